@@ -1,0 +1,30 @@
+// What the kitchen cooks, and the three answers that a cook can give.
+
+// Each dish has an oven or a fryer to itself. A price and a cost are for one portion, in pounds.
+pub table Dish | title: Str | appliance: Str | cook_minutes: Size | hold_minutes: Size
+    | full_batch: Size | price: Size | cost: Size {
+  pies  | "Pies"  | "Oven"       | 14 | 24 | 48 | 6 | 3
+  wings | "Wings" | "Wing fryer" | 9  | 15 | 36 | 7 | 4
+  chips | "Chips" | "Chip fryer" | 6  | 10 | 40 | 5 | 2
+}
+
+// What the kitchen gains by cooking and selling one more portion.
+pub fn Dish.margin(self) -> Int { @price - @cost }
+
+pub table Answer | title: Str {
+  full           | "Full"
+  half           | "Half"
+  wait           | "Wait"
+}
+
+pub fn Dish.portions(self, answer: Answer) -> Size {
+  match answer {
+    :full => @full_batch
+    :half => @full_batch / 2
+    :wait => 0
+  }
+}
+
+claim every dish: Dish {
+  dish.portions(:half) * 2 == dish.portions(:full) and dish.margin() > 0
+}

@@ -1,0 +1,136 @@
+// One dish's oven or fryer, its hot shelf and its till. The rules about food are all kept here.
+import ./menu { Dish }
+import ./timetable { closing }
+import ./tray { Tray }
+
+// What the till rang up in one minute, and whether that left the shelf empty.
+pub data Sales { sold: Size, is_sold_out: Bool }
+
+// `sales` has an entry for each minute that has passed. A station knows nothing of the orders to
+// come, nor of how many people it has turned away.
+pub type Station {
+  pub readonly dish: Dish,
+  pub readonly trays: List<Tray> = [],
+  pub readonly sales: List<Sales> = [],
+}
+  claim @sales.size <= closing
+  // Each tray cooks and keeps for as long as the menu says, and none is kept after closing.
+  claim every tray in @trays {
+    tray.started <= @sales.size
+      and tray.ready == tray.started + @dish.cook_minutes
+      and tray.expires == min(tray.ready + @dish.hold_minutes, closing)
+  }
+  // Nothing has been sold from a tray that's still cooking.
+  claim every tray in @trays { tray.ready <= @sales.size or tray.sold == 0 }
+  // One tray cooks at a time, so the trays are in order of age.
+  claim every later in 0..@trays.size {
+    every earlier in 0..later { @trays[earlier].ready <= @trays[later].started }
+  }
+  // The till agrees with the trays.
+  claim @sales.sum(minute => minute.sold) == @trays.sum(tray => tray.sold)
+
+pub fn Station.new(dish: Dish) -> Station { Station { dish } }
+
+pub fn Station.now(self) -> Size { @sales.size }
+
+// Whether the appliance is free, with time to finish a batch before closing.
+pub fn Station.can_cook(self) -> Bool {
+  @now() + @dish.cook_minutes < closing and @trays.all(tray => tray.ready <= @now())
+}
+
+// The tray that a batch of this dish would be, if it went in at `started`.
+pub fn batch(dish: Dish, started: Size, portions: Size) -> Tray {
+  require started + dish.cook_minutes < closing
+
+  ready = started + dish.cook_minutes
+  Tray { started, ready, expires: min(ready + dish.hold_minutes, closing), portions }
+}
+
+pub fn Station.cook(edit self, portions: Size) {
+  require @can_cook()
+  claim @trays == old @trays + [batch(@dish, @now(), portions)]
+  claim @sales == old @sales and @dish == old @dish
+
+  @trays.push(batch(@dish, @now(), portions))
+}
+
+// Serves one minute's orders, and moves on to the next minute.
+pub fn Station.serve(edit self, orders: Size) {
+  require @now() < closing
+  spec minute = old @sales.size
+  spec before = old @trays
+  claim @dish == old @dish and @sales.size == minute + 1 and @sales[..minute] == old @sales
+
+  // A tray changes only by selling more.
+  claim @trays.size == before.size
+  claim every i, tray in @trays {
+    tray.started == before[i].started
+      and tray.portions == before[i].portions
+      and tray.sold >= before[i].sold
+  }
+
+  // Food is never sold before it's ready, or after its holding time.
+  claim every i, tray in @trays {
+    if tray.sold > before[i].sold {
+      @dish.cook_minutes <= minute - tray.started < @dish.cook_minutes + @dish.hold_minutes
+    }
+  }
+
+  // The oldest goes first: a tray is only sold from once each older one is empty or has expired.
+  claim every later in 0..@trays.size {
+    every earlier in 0..later {
+      if @trays[later].sold > before[later].sold {
+        @trays[earlier].sold == @trays[earlier].portions or @trays[earlier].expires <= minute
+      }
+    }
+  }
+
+  // Nobody is turned away while there's food on the shelf, and nothing is sold unasked.
+  claim @sales[minute].sold == min(orders, before.sum(tray => tray.held(minute)))
+
+  now = @now()
+  held = @trays.sum(tray => tray.held(now))
+  sold = sell_oldest_first(edit @trays, now, orders)
+  @sales.push(Sales { sold, is_sold_out: sold == held })
+}
+
+// Returns how many portions were sold.
+fn sell_oldest_first(edit trays: List<Tray>, now: Size, orders: Size) -> Size {
+  var sold: Size = 0
+  for edit tray in trays {
+    taken = min(orders - sold, tray.held(now))
+    tray.sold += taken
+    sold += taken
+  }
+
+  sold
+}
+
+pub data Stock { cooking: Int, held: Int, sold: Int, discarded: Int }
+
+pub fn Station.stock(self) -> Stock {
+  // Every portion is cooking, held, sold or discarded.
+  claim result.cooking + result.held + result.sold + result.discarded
+    == @trays.sum(tray => tray.portions)
+  claim result.cooking >= 0 and result.held >= 0 and result.sold >= 0 and result.discarded >= 0
+
+  // No food is left out of the closing count.
+  claim if @now() == closing { result.cooking == 0 and result.held == 0 }
+
+  now = @now()
+  var stock = Stock { cooking: 0, held: 0, sold: 0, discarded: 0 }
+  for tray in @trays {
+    stock.cooking += tray.cooking(now)
+    stock.held += tray.held(now)
+    stock.sold += tray.sold
+    stock.discarded += tray.discarded(now)
+  }
+
+  stock
+}
+
+// Food that's still cooking or held counts for nothing yet, either way.
+pub fn Station.profit(self) -> Int {
+  stock = @stock()
+  stock.sold * @dish.margin() - stock.discarded * @dish.cost
+}
