@@ -1,3 +1,58 @@
 // The afternoon's timetable. A time is a count of minutes since the kitchen opened.
 
+pub const gates_open = 15
+pub const kickoff = 40
+pub const half_length = 45
+pub const rush_length = 15
 pub const closing = 120
+
+// The kitchen opens at 14:20, for a three o'clock kickoff.
+const opening_minute_of_day = 14 * 60 + 20
+
+pub fn clock_time(minute: Int) -> Text {
+  of_day = opening_minute_of_day + minute
+  "{of_day / 60}:{(of_day % 60).zero_pad(2)}"
+}
+
+// The minutes that the referee adds to the first half. Nobody knows them until the 45 are up.
+pub type AddedTime = Int where 1 <= it <= 5
+pub const added_time_shown = kickoff + half_length
+pub const usual_added_time = 3
+
+pub data Timetable { added: AddedTime = usual_added_time }
+
+pub fn Timetable.halftime(self) -> Int { kickoff + half_length + @added }
+pub fn Timetable.second_half(self) -> Int { @halftime() + rush_length }
+
+pub type Period = before_kickoff | first_half | halftime | second_half
+
+pub fn Timetable.period(self, minute: Int) -> Period {
+  if minute < kickoff { return :before_kickoff }
+  if minute < @halftime() { return :first_half }
+  if minute < @second_half() { :halftime } else { :second_half }
+}
+
+// What the clock on the stadium's scoreboard says.
+pub fn Timetable.match_clock(self, minute: Int) -> Text {
+  match @period(minute) {
+    :before_kickoff => "Kickoff {clock_time(kickoff)}"
+    :first_half if minute > added_time_shown => "{half_length}+{minute - added_time_shown}′"
+    :first_half => "{minute - kickoff}′"
+    :halftime => "Halftime"
+    :second_half => "{half_length + minute - @second_half()}′"
+  }
+}
+
+pub data Rush { key name: Text, start: Int, end: Int }
+
+pub fn Timetable.rushes(self) -> List<Rush> {
+  [
+    Rush { name: "Pre-match rush", start: kickoff - rush_length, end: kickoff },
+    Rush { name: "Halftime rush", start: @halftime(), end: @second_half() },
+  ]
+}
+
+// The rush that's on now, or else the next to come.
+pub fn Timetable.next_rush(self, minute: Int) -> Rush? {
+  @rushes().first_where(rush => minute < rush.end)
+}

@@ -1,0 +1,127 @@
+// Makes up a match: its teams, its goals, its news and every order that its crowd will place.
+import random
+import ./menu { Dish }
+import ./timetable { AddedTime, Timetable, closing, half_length, kickoff }
+import ./usual { usual_orders }
+
+// The same number always gives the same match.
+pub type MatchNumber = Int where 1 <= it <= 9999, "Choose a number from 1 to 9999."
+
+pub const home_team = "Kettleby Town"
+
+const visiting_teams: List<Text> = [
+  "Brinemouth", "Saltford Rovers", "Marrow Athletic", "Port Sorrel",
+  "Barley Vale", "Crumbleton", "Leekley United", "Pepperhill",
+]
+
+// Something that happens early in the first half, and changes what people buy from then on. Each
+// dish's column is a percentage of what it would have sold otherwise.
+pub table Twist | pies: Int | wings: Int | chips: Int | news: Str {
+  cold_wind     | 145       | 80         | 110        | "A bitter wind gets up. People are talking about hot pies."
+  sunshine      | 60        | 130        | 100        | "The sun is out and the coats are off. It's weather for wings, not pies."
+  school_trip   | 90        | 90         | 145        | "Six coachloads of schoolchildren turn up late, with chip money."
+  kiosk_shut    | 130       | 130        | 130        | "The kiosk next door has lost its power. Its queue will be yours."
+  free_pizza    | 70        | 70         | 70         | "A sponsor is handing out free pizza in your stand."
+  wing_advert   | 90        | 145        | 90         | "Your wings are up on the big screen, and they look wonderful."
+}
+
+fn Twist.percent(self, dish: Dish) -> Int {
+  match dish {
+    :pies => @pies
+    :wings => @wings
+    :chips => @chips
+  }
+}
+
+pub data Goal { minute: Int, is_home: Bool }
+pub data Score { home: Int, away: Int }
+
+// What the crowd asks for in one minute.
+pub data Orders { pies: Size, wings: Size, chips: Size }
+
+pub fn Orders.of_dish(self, dish: Dish) -> Size {
+  match dish {
+    :pies => @pies
+    :wings => @wings
+    :chips => @chips
+  }
+}
+
+pub data Fixture {
+  number: MatchNumber,
+  visitors: Text,
+  timetable: Timetable,
+  goals: List<Goal>,
+  twist: Twist,
+  twist_minute: Int,
+}
+
+pub fn Fixture.score(self, minute: Int) -> Score {
+  scored = @goals.filter(goal => goal.minute <= minute)
+  Score { home: scored.count(goal => goal.is_home), away: scored.count(goal => not goal.is_home) }
+}
+
+pub data Matchday { fixture: Fixture, orders: List<Orders> } where orders.size == closing
+
+pub fn Matchday.new(number: MatchNumber) -> Matchday {
+  var rng = random.new(number)
+  timetable = Timetable { added: AddedTime(rng.between(1, 5)) }
+  fixture = Fixture {
+    number,
+    visitors: visiting_teams[number % visiting_teams.size],
+    timetable,
+    goals: make_goals(edit rng, timetable),
+    twist: Twist.all[rng.below(Twist.all.size)],
+    twist_minute: kickoff + rng.between(5, 14),
+  }
+
+  Matchday { fixture, orders: make_orders(edit rng, fixture) }
+}
+
+fn make_goals(edit rng: random.Rng, timetable: Timetable) -> List<Goal> {
+  var goals = List<Goal>()
+  for minute in kickoff + 1..closing {
+    is_in_play = minute < kickoff + half_length or minute > timetable.second_half()
+    if is_in_play and rng.chance(0.04) { goals.push(Goal { minute, is_home: rng.chance(0.55) }) }
+  }
+
+  goals
+}
+
+fn make_orders(edit rng: random.Rng, fixture: Fixture) -> List<Orders> {
+  pies = make_dish_orders(edit rng, fixture, :pies)
+  wings = make_dish_orders(edit rng, fixture, :wings)
+  chips = make_dish_orders(edit rng, fixture, :chips)
+  List.filled_by(closing, i => Orders { pies: pies[i], wings: wings[i], chips: chips[i] })
+}
+
+fn make_dish_orders(edit rng: random.Rng, fixture: Fixture, dish: Dish) -> List<Size> {
+  appetite = F64(rng.between(75, 125)) / 100.0
+  var orders = List<Size>()
+  for minute in 0..closing {
+    average = usual_orders(dish, fixture.timetable, minute) * appetite * fixture.sway(dish, minute)
+    orders.push(poisson(edit rng, average))
+  }
+
+  orders
+}
+
+// How the twist and the score multiply a dish's orders. A winning crowd buys more.
+fn Fixture.sway(self, dish: Dish, minute: Int) -> F64 {
+  score = @score(minute)
+  mood = 100 + 12 * (score.home - score.away).clamp(-1, 1)
+  twist = if minute >= @twist_minute { @twist.percent(dish) } else { 100 }
+  F64(mood * twist) / 10_000.0
+}
+
+// Draws how many people turn up in a minute, by Knuth's method.
+fn poisson(edit rng: random.Rng, average: F64) -> Size {
+  limit = (-average).exp()
+  var count: Size = 0, product = rng.float()
+  while product > limit {
+    count += 1
+    product *= rng.float()
+  }
+
+  count
+}

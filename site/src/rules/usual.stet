@@ -1,0 +1,33 @@
+// How a usual crowd buys. Any cook at this ground would know this before the gates open.
+import ./menu { Dish }
+import ./timetable { Timetable, gates_open, kickoff, rush_length }
+
+// These are thousandths of the day's orders, for each minute of a rush.
+const pre_match_shares: List<Int> = [7, 9, 11, 13, 15, 16, 17, 18, 18, 18, 17, 15, 13, 10, 7]
+const halftime_shares: List<Int> = [32, 50, 58, 60, 58, 54, 50, 46, 42, 38, 33, 28, 23, 18, 12]
+
+// Some people leave their seats this many minutes before the whistle, to beat the queue.
+const early_leaving = 3
+
+table orders_in_a_day(dish: Dish) -> Int {
+  :pies  => 190
+  :wings => 150
+  :chips => 210
+}
+
+fn share(timetable: Timetable, minute: Int) -> Int {
+  pre_match = kickoff - rush_length
+  match timetable.period(minute) {
+    :before_kickoff if minute < gates_open => 0
+    :before_kickoff if minute < pre_match => 5
+    :before_kickoff => pre_match_shares[minute - pre_match]
+    :first_half if minute >= timetable.halftime() - early_leaving => 8
+    :halftime => halftime_shares[minute - timetable.halftime()]
+    :first_half | :second_half => 2
+  }
+}
+
+// The average number of orders for a dish in one minute.
+pub fn usual_orders(dish: Dish, timetable: Timetable, minute: Int) -> F64 {
+  F64(orders_in_a_day(dish) * share(timetable, minute)) / 1000.0
+}
