@@ -47,7 +47,7 @@ pub fn batch(dish: Dish, started: Size, portions: Size) -> Tray {
 }
 
 pub fn Station.cook(edit self, portions: Size) {
-  require @can_cook()
+  proved require @can_cook()
   claim @trays == old @trays + [batch(@dish, @now(), portions)]
   claim @sales == old @sales and @dish == old @dish
 

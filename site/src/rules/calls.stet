@@ -1,0 +1,35 @@
+// A call is the question that a free oven or fryer asks: full, half or wait?
+import ./menu { Answer, Dish }
+import ./timetable { Timetable, closing }
+
+const short_wait = 3
+const long_wait = 12
+
+// A call that has been answered.
+pub data Call { dish: Dish, minute: Size, answer: Answer }
+  where minute + dish.cook_minutes < closing
+
+// The minute at which an appliance asks again, after this answer.
+pub fn asks_again(dish: Dish, minute: Size, answer: Answer) -> Size {
+  claim result > minute
+
+  minute + if answer == :wait { wait_minutes(dish, minute) } else { dish.cook_minutes }
+}
+
+// A wait is short when timing matters. In a lull it's longer, to spare the cook from idle calls,
+// but it ends about when a batch could first be of use in the next rush.
+fn wait_minutes(dish: Dish, minute: Size) -> Size {
+  ready = minute + dish.cook_minutes
+  rush = Timetable {}.next_rush(ready) else return long_wait
+  Size((rush.start - ready - dish.hold_minutes).clamp(short_wait, long_wait))
+}
+
+test asks_again {
+  :pies, 50, :full  => 64
+  :pies, 50, :half  => 64
+  :pies, 50, :wait  => 53
+  :chips, 50, :wait => 62
+  :chips, 64, :wait => 72
+  :chips, 72, :wait => 75
+  :chips, 97, :wait => 109
+}

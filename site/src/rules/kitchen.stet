@@ -1,0 +1,119 @@
+// The three stations, and the queue of calls that they put to the cook.
+import ./calls { Call, asks_again }
+import ./matchday { Orders }
+import ./menu { Answer, Dish }
+import ./station { Station }
+import ./timetable { closing }
+
+// `stations` and `next_calls` have an entry for each dish. `calls` are those answered so far.
+pub type Kitchen {
+  pub readonly now: Size,
+  pub readonly stations: List<Station>,
+  next_calls: List<Size>,
+  pub readonly calls: List<Call>,
+}
+  claim @stations.size == Dish.all.size and @next_calls.size == Dish.all.size
+  claim every i, station in @stations { station.dish == Dish.all[i] and station.now() == @now }
+
+pub fn Kitchen.new() -> Kitchen {
+  Kitchen {
+    now: 0,
+    stations: Dish.all.map(dish => Station(dish)),
+    next_calls: List.filled(Dish.all.size, 0),
+    calls: [],
+  }
+}
+
+pub fn Kitchen.station(self, dish: Dish) -> read Station { @stations[Int(dish)] }
+
+pub fn Kitchen.profit(self) -> Int { @stations.sum(station => station.profit()) }
+
+// A call that's waiting for its answer, or still to come.
+pub data Due { key dish: Dish, minute: Size }
+
+// Each appliance's next call, soonest first. One that couldn't finish a batch by closing has none.
+pub fn Kitchen.queue(self) -> List<Due> {
+  Dish.all
+    .map(dish => Due { dish, minute: @next_calls[Int(dish)] })
+    .filter(due => due.minute + due.dish.cook_minutes < closing)
+    .sorted_by(due => due.minute)
+}
+
+// The dish whose call has to be answered before the clock can go on.
+pub fn Kitchen.calling(self) -> Dish? {
+  Dish.all.first_where(dish => @next_calls[Int(dish)] <= @now and @station(dish).can_cook())
+}
+
+// Answers the call at the head of the queue. It does nothing if no call is waiting.
+pub fn Kitchen.answer(edit self, answer: Answer) {
+  claim @now == old @now
+
+  dish = @calling() else return
+  if answer != :wait { @stations[Int(dish)].cook(dish.portions(answer)) }
+  @next_calls[Int(dish)] = asks_again(dish, @now, answer)
+  @calls.push(Call { dish, minute: @now, answer })
+}
+
+pub fn Kitchen.serve(edit self, orders: Orders) {
+  require @now < closing
+  claim @now == old @now + 1
+
+  for edit station in @stations { station.serve(orders.of_dish(station.dish)) }
+  @now += 1
+}
+
+// Runs the clock to the next call, and returns its dish. Returns none once the kitchen has closed.
+pub fn Kitchen.run_to_call(edit self, orders: [Orders]) -> Dish? {
+  while @calling() is none and @now < closing { @serve(orders[@now]) }
+  @calling()
+}
+
+// How many people found the shelf empty, in each minute so far.
+pub fn turned_away(station: Station, orders: [Orders]) -> List<Int> {
+  List.filled_by(station.now(), i => orders[i].of_dish(station.dish) - station.sales[i].sold)
+}
+
+// The kitchen after these minutes' orders and these answers. The clock stops early at a call that
+// has no answer yet.
+pub fn replay(orders: [Orders], answers: [Answer]) -> Kitchen {
+  require orders.size <= closing
+  claim result.now <= orders.size
+  claim result.now == orders.size or result.calling() is not none
+
+  latest = orders.last() else return Kitchen().with_answers(answers)
+  var kitchen = replay(orders[..orders.size - 1], answers)
+  if kitchen.calling() is not none { return kitchen }
+  kitchen.serve(latest)
+  kitchen.with_answers(answers)
+}
+
+// Gives each call that's waiting the next of the answers that hasn't been used.
+fn Kitchen.with_answers(take self, answers: [Answer]) -> Kitchen {
+  claim result.now == old @now
+
+  for _ in Dish.all {
+    if answers.get(@calls.size) is some(answer) { @answer(answer) }
+  }
+
+  self
+}
+
+// When a call is put to the cook, the kitchen is just as it would be with any other orders to come.
+pub proof fn the_future_is_hidden(orders: [Orders], others: [Orders], answers: [Answer]) {
+  require orders.size <= closing and others.size <= closing
+
+  spec kitchen = replay(orders, answers)
+
+  require kitchen.calling() is not none
+  require kitchen.now <= others.size and others[..kitchen.now] == orders[..kitchen.now]
+
+  claim replay(others, answers) == kitchen
+
+  decreases orders.size + others.size
+
+  if kitchen.now < orders.size {
+    the_future_is_hidden(orders[..orders.size - 1], others, answers)
+  } else if kitchen.now < others.size {
+    the_future_is_hidden(orders, others[..others.size - 1], answers)
+  }
+}
