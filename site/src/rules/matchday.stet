@@ -78,6 +78,10 @@ pub fn Matchday.new(number: MatchNumber) -> Matchday {
   Matchday { fixture, orders: make_orders(edit rng, fixture) }
 }
 
+pub fn Matchday.orders_of(self, dish: Dish) -> List<Size> {
+  @orders.map(orders => orders.of_dish(dish))
+}
+
 fn make_goals(edit rng: random.Rng, timetable: Timetable) -> List<Goal> {
   var goals = List<Goal>()
   for minute in kickoff + 1..closing {

@@ -1,0 +1,68 @@
+// Finds the most profitable way to run a station until closing, supposing that its orders are
+// known.
+//
+// The oldest tray sells first and also expires first, so each tray serves one unbroken run of the
+// line of people to come. All that a later call needs to know about the earlier ones is how far
+// along that line their trays reach. That leaves few enough states to try every plan.
+import ./calls { asks_again }
+import ./menu { Answer, Dish }
+import ./station { Station, batch }
+import ./timetable { closing }
+import ./tray { Tray }
+
+// `sold` is how much of an answer's own batch sells. `profit` is what that batch and all the later
+// ones make, if every later call gets its best answer.
+pub data Outcome { sold: Int, profit: Int }
+
+// `ordered_before` has the number of people still to come who will have ordered before each minute.
+// `best_profits` remembers the answers of `best_profit`.
+type Planner { dish: Dish, ordered_before: List<Int>, best_profits: Map<Int, Int> = Map() }
+
+// Returns the outcome of each answer to the station's call, in the order of `Answer.all`. `orders`
+// has an entry for every minute of the day, and those that have passed are ignored.
+pub fn outcomes(station: Station, orders: [Size]) -> List<Outcome> {
+  var ordered_before = List.filled(closing + 1, 0)
+  for minute in station.now()..closing {
+    ordered_before[minute + 1] = ordered_before[minute] + orders[minute]
+  }
+
+  var planner = Planner { dish: station.dish, ordered_before }, reached = 0
+  for tray in station.trays { reached = planner.run_served(tray, reached).end }
+
+  Answer.all.map(answer => planner.outcome(station.now(), reached, answer))
+}
+
+// Places in the line of people to come, from `start` up to but not including `end`.
+data Run { start: Int, end: Int }
+
+// Who a tray serves, if the older trays reach this far along the line.
+fn Planner.run_served(self, tray: Tray, reached: Int) -> Run {
+  start = max(reached, @ordered_before[tray.ready])
+  Run { start, end: min(start + tray.unsold(), @ordered_before[tray.expires]) }
+}
+
+fn Planner.outcome(edit self, minute: Size, reached: Int, answer: Answer) -> Outcome {
+  next_call = asks_again(@dish, minute, answer)
+  portions = @dish.portions(answer)
+  run = @run_served(batch(@dish, minute, portions), reached)
+  sold = run.end - run.start
+  own_profit = sold * @dish.price - portions * @dish.cost
+  Outcome { sold, profit: own_profit + @best_profit(next_call, run.end) }
+}
+
+fn Planner.best_profit(edit self, minute: Size, reached: Int) -> Int {
+  if minute + @dish.cook_minutes >= closing { return 0 }
+  state = reached * closing + minute
+  if @best_profits.get(state) is some(known) { return known }
+
+  var best = 0
+  for answer in Answer.all { best = max(best, @outcome(minute, reached, answer).profit) }
+
+  @best_profits[state] = best
+  best
+}
+
+// The most that any cook could have made from a dish, knowing every order in advance.
+pub fn best_possible(dish: Dish, orders: [Size]) -> Int {
+  outcomes(Station(dish), orders).map(outcome => outcome.profit).max() else 0
+}

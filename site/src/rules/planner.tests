@@ -1,0 +1,62 @@
+import ./kitchen { Kitchen }
+import ./matchday { Matchday }
+
+fn one_rush(minute: Int, people: Size) -> List<Size> {
+  List.filled_by(closing, i => if i == minute { people } else { 0 })
+}
+
+test "the best plan for one rush is the one worked out by hand" {
+  // Half a tray of chips costs £40, so it takes nine people at £5 to be worth cooking.
+  expect best_possible(:chips, one_rush(90, 8)) == 0
+  expect best_possible(:chips, one_rush(90, 9)) == 5
+  expect best_possible(:chips, one_rush(90, 30)) == 30 * 5 - 80
+
+  // Chips keep for ten minutes and cook in six, so the shelf never has more than two trays.
+  expect best_possible(:chips, one_rush(90, 500)) == 80 * 3
+}
+
+test "a new batch only sells to those that the older tray can't serve" {
+  var station = Station(:chips)
+  station.cook(20)
+  for _ in 0..6 { station.serve(0) }
+  expect outcomes(station, one_rush(15, 50)).map(outcome => outcome.sold) == [30, 20, 0]
+  expect outcomes(station, one_rush(16, 50)).map(outcome => outcome.sold) == [40, 20, 0]
+}
+
+test "a real kitchen that follows the plan makes just what was planned" {
+  day = Matchday(each(1..=8))
+  var kitchen = Kitchen()
+  while kitchen.run_to_call(day.orders) is some(dish) {
+    planned = outcomes(kitchen.station(dish), day.orders_of(dish))
+    kitchen.answer(Answer.all.max_by(answer => planned[Int(answer)].profit) else :wait)
+  }
+
+  for station in kitchen.stations {
+    expect station.profit() == best_possible(station.dish, day.orders_of(station.dish))
+  }
+}
+
+// Tries every answer to every call that's left, on a real station.
+fn best_by_trying(take station: Station, next_call: Int, orders: [Size]) -> Int {
+  while station.now() < closing and (station.now() < next_call or not station.can_cook()) {
+    station.serve(orders[station.now()])
+  }
+
+  if not station.can_cook() { return station.profit() }
+  profits = Answer.all.map(answer => {
+    var tried = copy station
+    if answer != :wait { tried.cook(station.dish.portions(answer)) }
+    best_by_trying(tried, asks_again(station.dish, station.now(), answer), orders)
+  })
+
+  profits.max() else 0
+}
+
+test "the plan for halftime is as good as the best of every possible one" {
+  dish = each(Dish.pies, Dish.wings, Dish.chips)
+  orders = Matchday(each(1..=4)).orders_of(dish)
+  var station = Station(dish)
+  for _ in 0..84 - 2 * dish.cook_minutes { station.serve(0) }
+  planned = outcomes(station, orders).map(outcome => outcome.profit).max()
+  expect planned == best_by_trying(station, station.now(), orders)
+}
