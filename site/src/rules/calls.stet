@@ -3,7 +3,10 @@ import ./menu { Answer, Dish }
 import ./timetable { Timetable, closing }
 
 const short_wait = 3
-const long_wait = 12
+const long_wait = 15
+
+// A batch is of little use in a rush unless it lasts for this many minutes of it.
+const useful_overlap = 4
 
 // A call that has been answered.
 pub data Call { dish: Dish, minute: Size, answer: Answer }
@@ -21,15 +24,15 @@ pub fn asks_again(dish: Dish, minute: Size, answer: Answer) -> Size {
 fn wait_minutes(dish: Dish, minute: Size) -> Size {
   ready = minute + dish.cook_minutes
   rush = Timetable {}.next_rush(ready) else return long_wait
-  Size((rush.start - ready - dish.hold_minutes).clamp(short_wait, long_wait))
+  Size((rush.start + useful_overlap - ready - dish.hold_minutes).clamp(short_wait, long_wait))
 }
 
 test asks_again {
   :pies, 50, :full  => 64
   :pies, 50, :half  => 64
   :pies, 50, :wait  => 53
-  :chips, 50, :wait => 62
-  :chips, 64, :wait => 72
-  :chips, 72, :wait => 75
-  :chips, 97, :wait => 109
+  :chips, 50, :wait => 65
+  :chips, 65, :wait => 76
+  :chips, 76, :wait => 79
+  :chips, 97, :wait => 112
 }

@@ -1,11 +1,11 @@
-const steady: List<Orders> = List.filled(closing, Orders { pies: 1, wings: 2, chips: 3 })
+const steady: List<Orders> = List.filled(closing, Orders { pies: 1, wings: 2, chips: 4 })
 
 test "all three appliances call at opening, and the clock waits for their answers" {
   expect replay(steady, []).calling() == :pies
   expect replay(steady, [:full]).calling() == :wings
   kitchen = replay(steady, [:full, :half])
   expect kitchen.calling() == :chips and kitchen.now == 0
-  expect kitchen.stations.map(station => station.stock().cooking) == [48, 18, 0]
+  expect kitchen.stations.map(station => station.stock().cooking) == [60, 22, 0]
 }
 
 test "the queue has whichever appliance comes free first at its head" {
@@ -21,10 +21,10 @@ test "an answer isn't used before its call has come" {
 }
 
 test "whoever isn't served is turned away" {
-  kitchen = replay(steady, [:full, :full, :half, :wait, :full, :wait, :wait])
+  kitchen = replay(steady, [:full, :full, :half, :wait, :full, :wait])
   expect kitchen.now == 14
-  expect turned_away(kitchen.station(:chips), steady) == [3, 3, 3, 3, 3, 3, 0, 0, 0, 0, 0, 0, 1, 3]
-  expect kitchen.profit() == 20 * 3 + 10 * 3
+  expect turned_away(kitchen.station(:chips), steady) == [4, 4, 4, 4, 4, 4, 0, 0, 0, 0, 0, 0, 0, 2]
+  expect kitchen.profit() == 30 * 3 + 10 * 4
 }
 
 test "any answers reach closing, through the calls that the queue promised" (

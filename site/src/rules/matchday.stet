@@ -1,7 +1,7 @@
 // Makes up a match: its teams, its goals, its news and every order that its crowd will place.
 import random
 import ./menu { Dish }
-import ./timetable { AddedTime, Timetable, closing, half_length, kickoff }
+import ./timetable { AddedTime, Timetable, added_time_shown, closing, half_length, kickoff }
 import ./usual { usual_orders }
 
 // The same number always gives the same match.
@@ -59,6 +59,11 @@ pub data Fixture {
 pub fn Fixture.score(self, minute: Int) -> Score {
   scored = @goals.filter(goal => goal.minute <= minute)
   Score { home: scored.count(goal => goal.is_home), away: scored.count(goal => not goal.is_home) }
+}
+
+// The first half's added time, once the whole ground has seen it.
+pub fn Fixture.announced_time(self, minute: Int) -> AddedTime? {
+  if minute >= added_time_shown { @timetable.added } else { none }
 }
 
 pub data Matchday { fixture: Fixture, orders: List<Orders> } where orders.size == closing

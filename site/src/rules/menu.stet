@@ -3,9 +3,9 @@
 // Each dish has an oven or a fryer to itself. A price and a cost are for one portion, in pounds.
 pub table Dish | title: Str | appliance: Str | cook_minutes: Size | hold_minutes: Size
     | full_batch: Size | price: Size | cost: Size {
-  pies  | "Pies"  | "Oven"       | 14 | 24 | 48 | 6 | 3
-  wings | "Wings" | "Wing fryer" | 9  | 15 | 36 | 7 | 4
-  chips | "Chips" | "Chip fryer" | 6  | 10 | 40 | 5 | 2
+  pies  | "Pies"  | "Oven"       | 14 | 26 | 60 | 6 | 3
+  wings | "Wings" | "Wing fryer" | 9  | 16 | 44 | 7 | 3
+  chips | "Chips" | "Chip fryer" | 6  | 10 | 60 | 5 | 2
 }
 
 // What the kitchen gains by cooking and selling one more portion.

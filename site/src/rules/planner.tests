@@ -6,21 +6,21 @@ fn one_rush(minute: Int, people: Size) -> List<Size> {
 }
 
 test "the best plan for one rush is the one worked out by hand" {
-  // Half a tray of chips costs £40, so it takes nine people at £5 to be worth cooking.
-  expect best_possible(:chips, one_rush(90, 8)) == 0
-  expect best_possible(:chips, one_rush(90, 9)) == 5
-  expect best_possible(:chips, one_rush(90, 30)) == 30 * 5 - 80
+  // Half a tray of chips costs £60, so it takes 13 people at £5 to be worth cooking.
+  expect best_possible(:chips, one_rush(90, 12)) == 0
+  expect best_possible(:chips, one_rush(90, 13)) == 5
+  expect best_possible(:chips, one_rush(90, 50)) == 50 * 5 - 120
 
   // Chips keep for ten minutes and cook in six, so the shelf never has more than two trays.
-  expect best_possible(:chips, one_rush(90, 500)) == 80 * 3
+  expect best_possible(:chips, one_rush(90, 500)) == 120 * 3
 }
 
 test "a new batch only sells to those that the older tray can't serve" {
   var station = Station(:chips)
   station.cook(20)
   for _ in 0..6 { station.serve(0) }
-  expect outcomes(station, one_rush(15, 50)).map(outcome => outcome.sold) == [30, 20, 0]
-  expect outcomes(station, one_rush(16, 50)).map(outcome => outcome.sold) == [40, 20, 0]
+  expect outcomes(station, one_rush(15, 45)).map(outcome => outcome.sold) == [25, 25, 0]
+  expect outcomes(station, one_rush(16, 45)).map(outcome => outcome.sold) == [45, 30, 0]
 }
 
 test "a real kitchen that follows the plan makes just what was planned" {

@@ -17,9 +17,14 @@ pub fn clock_time(minute: Int) -> Text {
 // The minutes that the referee adds to the first half. Nobody knows them until the 45 are up.
 pub type AddedTime = Int where 1 <= it <= 5
 pub const added_time_shown = kickoff + half_length
-pub const usual_added_time = 3
+const usual_added_time = 3
 
 pub data Timetable { added: AddedTime = usual_added_time }
+
+// The timetable to plan by, which supposes the usual added time until the real one is announced.
+pub fn Timetable.expected(announced: AddedTime?) -> Timetable {
+  Timetable { added: announced else usual_added_time }
+}
 
 pub fn Timetable.halftime(self) -> Int { kickoff + half_length + @added }
 pub fn Timetable.second_half(self) -> Int { @halftime() + rush_length }

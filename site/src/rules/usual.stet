@@ -10,9 +10,9 @@ const halftime_shares: List<Int> = [32, 50, 58, 60, 58, 54, 50, 46, 42, 38, 33, 
 const early_leaving = 3
 
 table orders_in_a_day(dish: Dish) -> Int {
-  :pies  => 190
-  :wings => 150
-  :chips => 210
+  :pies  => 210
+  :wings => 160
+  :chips => 230
 }
 
 fn share(timetable: Timetable, minute: Int) -> Int {

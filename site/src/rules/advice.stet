@@ -1,0 +1,75 @@
+// Proposes an answer to a call, by weighing empty shelves against full bins.
+import ./forecast { possibilities }
+import ./kitchen { Kitchen, replay, the_future_is_hidden }
+import ./matchday { Fixture, Matchday }
+import ./menu { Answer }
+import ./planner { Outcome, outcomes }
+import ./station { Station }
+import ./timetable { AddedTime, added_time_shown }
+
+// `outlooks` has each answer's average outcome, over the ways that the day might go.
+pub data Advice { answer: Answer, outlooks: List<Outcome> }
+
+pub fn Advice.outlook(self, answer: Answer) -> Outcome { @outlooks[Int(answer)] }
+
+// How many pounds an answer is expected to lose, compared with the advised one.
+pub fn Advice.regret(self, answer: Answer) -> Int {
+  @outlook(@answer).profit - @outlook(answer).profit
+}
+
+fn advise(station: Station, added: AddedTime?) -> Advice {
+  futures = possibilities(station, added).map(future => outcomes(station, future.whole_orders()))
+  outlooks = Answer.all.map(answer => average(futures.map(future => future[Int(answer)])))
+
+  // A tie goes to the answer that cooks less, since more will be known at the next call.
+  var best = Answer.wait
+  for answer in [Answer.half, :full] {
+    if outlooks[Int(answer)].profit > outlooks[Int(best)].profit { best = answer }
+  }
+
+  Advice { answer: best, outlooks }
+}
+
+fn average(all: [Outcome]) -> Outcome {
+  Outcome {
+    sold: rounded_mean(all.map(outcome => outcome.sold)),
+    profit: rounded_mean(all.map(outcome => outcome.profit)),
+  }
+}
+
+fn rounded_mean(numbers: [Int]) -> Int {
+  (numbers.sum() + numbers.size / 2).floor_div(numbers.size)
+}
+
+// The advice for the call that's waiting, if there is one.
+pub fn advice_for(kitchen: Kitchen, fixture: Fixture) -> Advice? {
+  advise(kitchen.station(try kitchen.calling()), fixture.announced_time(kitchen.now))
+}
+
+// Advice can't see the future. Two matches that have had the same orders so far, and the same added
+// time if that has been shown, get the same advice however differently they go on.
+pub proof fn advice_uses_only_the_past(day: Matchday, other: Matchday, answers: [Answer]) {
+  spec kitchen = replay(day.orders, answers)
+
+  require kitchen.calling() is not none
+  require other.orders[..kitchen.now] == day.orders[..kitchen.now]
+  require kitchen.now < added_time_shown or other.fixture.timetable == day.fixture.timetable
+
+  claim if advice_for(kitchen, day.fixture) returns advice {
+    if advice_for(replay(other.orders, answers), other.fixture) returns other_advice {
+      advice == other_advice
+    }
+  }
+
+  the_future_is_hidden(day.orders, other.orders, answers)
+}
+
+// The kitchen at closing, if the cook takes the advice at every call.
+pub fn follow_advice(day: Matchday) -> Kitchen {
+  var kitchen = Kitchen()
+  loop {
+    _ = kitchen.run_to_call(day.orders)
+    advice = advice_for(kitchen, day.fixture) else return kitchen
+    kitchen.answer(advice.answer)
+  }
+}

@@ -1,0 +1,45 @@
+import ./matchday { Orders }
+import ./menu { Dish }
+import ./planner { best_possible }
+import ./timetable { closing }
+
+fn idle_until(dish: Dish, minute: Int) -> Station {
+  var station = Station(dish)
+  for _ in 0..minute { station.serve(0) }
+  station
+}
+
+test "the advice is to wait in the lull, fill the fryer for halftime, and stop after it" {
+  expect advise(idle_until(:chips, 55), none).answer == :wait
+  expect advise(idle_until(:chips, 85), 3).answer == :full
+  expect advise(idle_until(:chips, 103), 3).answer == :wait
+}
+
+test "a batch that's sure to be wasted is regretted by what it costs" {
+  // It would be on the shelf for just the first minute after the gates open, and sell about one.
+  advice = advise(Station(:chips), none)
+  expect advice.outlook(:full).sold == 1
+  expect advice.regret(:wait) == 0 and advice.regret(:full) - advice.regret(:half) == 30 * 2
+}
+
+test "the people who were turned away make no difference to the advice" {
+  day = Matchday(each(1..=3))
+  var kitchen = Kitchen(), mobbed = Kitchen()
+  for orders in day.orders {
+    while advice_for(kitchen, day.fixture) is some(advice) {
+      expect advice_for(mobbed, day.fixture) == advice
+      kitchen.answer(advice.answer)
+      mobbed.answer(advice.answer)
+    }
+
+    runs_out = kitchen.station(:chips).stock().held <= orders.chips
+    kitchen.serve(orders)
+    mobbed.serve(if runs_out { Orders { ..orders, chips: 500 } } else { orders })
+  }
+}
+
+test "following the advice makes at least two thirds of what hindsight could" {
+  day = Matchday(each(1..=10))
+  best = Dish.all.sum(dish => best_possible(dish, day.orders_of(dish)))
+  expect best * 2 / 3 <= follow_advice(day).profit() <= best
+}

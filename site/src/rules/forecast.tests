@@ -1,0 +1,34 @@
+// A station with a tray of pies that's ready at minute 14, and these orders in minutes 15 to 24. A
+// usual crowd orders 1.05 pies in each of those.
+fn after_ten_minutes(portions: Size, orders: Size) -> Station {
+  var station = Station(:pies)
+  station.cook(portions)
+  for minute in 0..25 {
+    station.serve(if minute < 15 { 0 } else { orders })
+  }
+
+  station
+}
+
+fn is_near(a: F64, b: F64) -> Bool { (a - b).abs() < 0.000001 }
+
+test "the appetite starts at the usual, and follows the sales" {
+  expect Forecast(Station(:pies), none).appetite == 1.0
+  expect is_near(Forecast(after_ten_minutes(60, 3), none).appetite, 50.0 / 30.5)
+  expect is_near(Forecast(after_ten_minutes(60, 0), none).appetite, 20.0 / 30.5)
+}
+
+test "selling out isn't mistaken for a quiet crowd" {
+  expect is_near(Forecast(after_ten_minutes(30, 10), none).appetite, 40.0 / 22.1)
+}
+
+test "a trickle of less than one order a minute isn't rounded away" {
+  expect Forecast(Station(:pies), none).whole_orders()[40..80].sum() == 17
+}
+
+test "once the added time is announced, every possibility has it" {
+  station = Station(:wings)
+  expect possibilities(station, 2).map(future => future.timetable.added) == [2, 2, 2]
+  expect possibilities(station, 2).map(future => future.appetite) == [0.75, 1.0, 1.25]
+  expect possibilities(station, none).size == 9
+}
