@@ -1,7 +1,6 @@
 import ./matchday { Orders }
 import ./menu { Dish }
 import ./planner { best_possible }
-import ./timetable { closing }
 
 fn idle_until(dish: Dish, minute: Int) -> Station {
   var station = Station(dish)

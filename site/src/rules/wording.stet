@@ -1,0 +1,48 @@
+// Turns figures into the words that the page shows.
+import ./advice { Advice }
+import ./menu { Answer, Dish }
+import ./timetable { AddedTime, Timetable, kickoff }
+
+pub fn pounds(amount: Int) -> Text {
+  "{if amount < 0 { "−" } else { "" }}£{amount.abs().with_commas()}"
+}
+
+pub fn appetite_in_words(appetite: F64) -> Text {
+  percent = ((appetite - 1.0) * 100.0).round()
+  if percent == 0.0 { return "as usual" }
+  "{percent.abs().to_fixed(0)}% {if percent > 0.0 { "above" } else { "below" }} usual"
+}
+
+pub data Countdown { name: Text, time: Text }
+
+// The next rush and how far off it is. Halftime is only "about" until the added time is announced.
+pub fn countdown(added: AddedTime?, now: Int) -> Countdown {
+  rush = Timetable.expected(added).next_rush(now)
+    else return Countdown { name: "Next rush", time: "none today" }
+  if rush.start <= now {
+    return Countdown { name: rush.name, time: "{rush.end - now} min left" }
+  }
+
+  about = if added is none and rush.start > kickoff { "about " } else { "" }
+  Countdown { name: rush.name, time: "in {about}{rush.start - now} min" }
+}
+
+pub table proposal(answer: Answer) -> Str {
+  :full => "Cook a full tray."
+  :half => "Cook half a tray."
+  :wait => "Wait."
+}
+
+pub fn reason(dish: Dish, advice: Advice) -> Text {
+  full_waste = dish.portions(:full) - advice.outlook(:full).sold
+  half_waste = dish.portions(:half) - advice.outlook(:half).sold
+  half_pays = advice.outlook(:half).sold * dish.margin() > half_waste * dish.cost
+  match advice.answer {
+    :full if full_waste == 0 => "All of it should sell, so less would turn people away."
+    :full => "About {full_waste} may be binned, but running out would cost more."
+    :half if full_waste == 0 => "That should last until a fresher tray can follow it."
+    :half => "A full one would bin about {full_waste}, and waiting would lose sales."
+    :wait if half_pays => "A tray would pay now, but a later one should do better."
+    :wait => "Even half a tray would bin about {half_waste}."
+  }
+}

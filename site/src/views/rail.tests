@@ -1,0 +1,48 @@
+import test_tabs { css, open_tab, wait }
+import ../helpers { answer_calls }
+
+with test_tabs
+
+test "the first ticket has the facts, the advice and what each answer should bring" {
+  tab = open_tab("/")
+  expect tab.texts(css(".question h2")) == ["Oven is free. Cook pies?"]
+  expect tab.texts(css(".question dd")) == ["14:34–15:00", "in 25 min", "0", "none yet"]
+  expect tab.texts(css(".advice b")) == ["Advice: Cook half a tray."]
+
+  // A usual crowd orders 54 pies before kickoff, a quiet one 40, and a busy one more than the 60.
+  expect tab.texts(css(".outlook"))
+    == ["Cook 60: sell about 51, bin 9", "Cook 30: sell about 30, bin 0", "Ask again at 14:23"]
+  expect tab.texts(css(".regret")) == ["£19 worse", "Advised", "£5 worse"]
+  expect tab.texts(css(".queue li")) == ["Wings now", "Chips now"]
+}
+
+test "the clock stands still at a call, and runs to the next once they're all answered" {
+  tab = open_tab("/")
+  answer_calls(tab, ["Full", "Half"])
+  wait(1m)
+  expect tab.texts(css("#time")) == ["14:20"]
+  answer_calls(tab, ["Full"])
+  expect tab.texts(css(".scoreboard dd")) == ["14:26", "in 19 min", "£0"]
+  expect tab.texts(css(".serial span")) == ["Call 4", "14:26"]
+  expect tab.texts(css(".question h2")) == ["Chip fryer is free. Cook chips?"]
+  expect tab.texts(css(".question dd")) == ["14:32–14:42", "in 19 min", "60", "none yet"]
+  expect tab.texts(css(".queue li")) == ["Wings 14:29", "Pies 14:34"]
+}
+
+test "a double click answers only one call" {
+  tab = open_tab("/")
+  tab.double_click("Full")
+  expect tab.texts(css(".stamp")) == ["Full"]
+  wait(5s)
+  expect tab.texts(css(".serial span")) == ["Call 2", "14:20"] and tab.count(css(".stamp")) == 0
+}
+
+test "a press while the clock is running isn't saved up for the next call" {
+  tab = open_tab("/")
+  answer_calls(tab, ["Full", "Full"])
+  tab.click("Full")
+  wait(700ms)
+  tab.press("enter")
+  wait(10s)
+  expect tab.texts(css(".serial span")) == ["Call 4", "14:26"] and tab.is_focused("Full")
+}
