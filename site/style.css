@@ -11,8 +11,6 @@
   --binned: #b4a0f5;
 }
 
-body { background: #101417 }
-
 .dish-pies { --dish: #f0a860 }
 .dish-wings { --dish: #6fd0b4 }
 .dish-chips { --dish: #f3dc62 }
@@ -26,6 +24,7 @@ body { background: #101417 }
 
 .service { display: grid; grid-template-columns: 22rem minmax(0, 1fr); align-items: start; gap: 0.75rem 1rem }
 .pass { display: grid; gap: 0.75rem }
+.counters { display: grid; grid-template-columns: minmax(0, 1fr); gap: 0.45rem }
 
 .caption {
   margin: 0 0 0.3rem;

@@ -1,4 +1,6 @@
 import icons { Icon }
+import ./rules/menu { Dish }
+import ./views/counter { Counter }
 import ./views/rail { Rail }
 import ./views/scoreboard { Scoreboard }
 
@@ -11,6 +13,9 @@ view Page() {
     <Scoreboard/>
     <main class="service">
       <div class="pass"><Rail/></div>
+      <div class="counters">
+        for dish in Dish.all { <Counter dish={dish}/> }
+      </div>
     </main>
   </div>
 }

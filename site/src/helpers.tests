@@ -12,3 +12,15 @@ pub fn answer_calls(tab: BrowserTab, answers: [Str]) {
     expect becomes_true(10s, () => is_asking(tab))
   }
 }
+
+// Answers Full to the calls listed, such as "pies 14:20", and Wait to the rest, until a call at
+// `end`.
+pub fn cook_only(tab: BrowserTab, calls: [Str], end: Str) {
+  while tab.texts(css("#time"))[0] < end {
+    dish = tab.texts(css("mark"))[0].replace("Cook ", "").replace("?", "")
+    call = "{dish} {tab.texts(css("#time"))[0]}"
+    answer_calls(tab, [if calls.has(call) { "Full" } else { "Wait" }])
+  }
+
+  expect tab.texts(css("#time")) == [end]
+}

@@ -1,0 +1,103 @@
+// One dish's part of the kitchen, drawn in the order that its food moves: appliance, shelf, crowd.
+import ../rules/kitchen { turned_away }
+import ../rules/menu { Dish }
+import ../rules/station { Station }
+import ../rules/timetable { gates_open }
+import ../rules/wording { pounds }
+import ../shift
+import ./pictures { Crowd, TrayPicture }
+
+// A tray is marked as going off when it has this many minutes left.
+const warning_minutes = 3
+
+pub view Counter(dish: Dish) {
+  live station = shift.kitchen.station(dish)
+  live missed = turned_away(@station, shift.day.orders)
+  live is_calling = shift.is_asking and shift.kitchen.calling() == dish
+
+  <section class="counter dish-{dish.name}" class.calling={@is_calling} aria-label={dish.title}>
+    <header>
+      <h2>{dish.title}</h2>
+      <p>
+        "Cook {dish.cook_minutes} min · keep {dish.hold_minutes} min · cost {pounds(dish.cost)} · sell {pounds(dish.price)}"
+      </p>
+      <Tally station={@station} missed={@missed.sum()}/>
+    </header>
+    <div class="scene">
+      <Appliance station={@station}/>
+      <Shelf station={@station}/>
+      <Hatch station={@station} missed={@missed.last() else 0}/>
+    </div>
+  </section>
+}
+
+view Tally(station: Station, missed: Int) {
+  stock = station.stock()
+
+  <ul class="tally">
+    <li><b>"{stock.cooking}"</b>" cooking"</li>
+    <li><b>"{stock.held}"</b>" held"</li>
+    <li><b>"{stock.sold}"</b>" sold"</li>
+    <li class.binned={stock.discarded > 0}><b>"{stock.discarded}"</b>" binned"</li>
+    <li class.missed={missed > 0}><b>"{missed}"</b>" turned away"</li>
+  </ul>
+}
+
+view Appliance(station: Station) {
+  now = station.now()
+  cooking = station.trays.first_where(tray => tray.cooking(now) > 0)
+
+  <figure class="appliance" class.fryer={station.dish != :pies} class.lit={cooking is not none}>
+    <div class="window">
+      if cooking is some(tray) {
+        <TrayPicture dish={station.dish} portions={tray.portions}/>
+      }
+    </div>
+    <figcaption>
+      if cooking is some(tray) {
+        "Ready in {tray.ready - now} min"
+      } else {
+        "{station.dish.appliance} is free"
+      }
+    </figcaption>
+  </figure>
+}
+
+view Shelf(station: Station) {
+  now = station.now()
+  held = station.trays.filter(tray => tray.held(now) > 0)
+
+  <div class="shelf" class.stocked={not held.is_empty()}>
+    if held.is_empty() { <p>"The hot shelf is empty"</p> }
+    for tray in held key tray.started {
+      minutes_left = tray.expires - now
+      <figure class.going-off={minutes_left <= warning_minutes}>
+        <TrayPicture dish={station.dish} portions={tray.held(now)}/>
+        <div
+          class="freshness"
+          style.width="{100 * minutes_left / station.dish.hold_minutes}%"
+        ></div>
+        <figcaption>"{tray.held(now)} left · {minutes_left} min"</figcaption>
+      </figure>
+    }
+  </div>
+}
+
+// The people who came in the last minute.
+view Hatch(station: Station, missed: Int) {
+  served = station.sales.last()?.sold else 0
+
+  <figure class="hatch">
+    <Crowd key={station.now()} served={served} missed={missed}/>
+    <figcaption>
+      if station.now() < gates_open {
+        "The gates are shut"
+      } else if served + missed == 0 {
+        "Nobody at the hatch"
+      } else {
+        "Just now: {served} served"
+        if missed > 0 { <span class="missed">", {missed} turned away"</span> }
+      }
+    </figcaption>
+  </figure>
+}

@@ -1,0 +1,42 @@
+// In match 1, these are the orders in each minute from 14:35 to 14:49.
+//   Pies:  1 0 3 2 0  2 3 2 0 0  2 0 1 1 6
+//   Wings: 1 0 0 3 1  1 1 0 1 1  0 1 4 3 3
+//   Chips: 1 0 3 3 1  0 2 0 1 2  4 1 2 3 5
+import test_tabs { css, open_tab }
+import ../helpers { cook_only }
+
+with test_tabs
+
+test "the kitchen opens empty" {
+  tab = open_tab("/")
+  expect tab.texts(css(".counter.dish-pies figcaption")) == ["Oven is free", "The gates are shut"]
+  expect tab.texts(css(".dish-pies .shelf")) == ["The hot shelf is empty"]
+  expect tab.count(css(".tray")) == 0 and tab.texts(css(".calling h2")) == ["Pies"]
+}
+
+test "every portion and every customer is counted and drawn" {
+  tab = open_tab("/")
+  cook_only(tab, ["pies 14:20", "pies 14:34", "chips 14:20", "wings 14:45"], "14:48")
+
+  expect tab.texts(css(".dish-pies .tally b")) == ["0", "104", "16", "0", "0"]
+  expect tab.texts(css(".dish-pies .shelf figcaption")) == ["44 left · 12 min", "60 left · 26 min"]
+  expect tab.count(css(".dish-pies .shelf path")) == 104
+  expect tab.texts(css(".dish-pies .hatch")) == ["Just now: 1 served"]
+  expect tab.count(css(".dish-pies .fan")) == 1 and tab.count(css(".food")) == 1
+
+  expect tab.texts(css(".dish-wings .tally b")) == ["44", "0", "0", "0", "14"]
+  expect tab.texts(css(".dish-wings figcaption"))
+    == ["Ready in 6 min", "Just now: 0 served, 4 turned away"]
+  expect tab.count(css(".dish-wings .appliance path")) == 44
+  expect tab.count(css(".dish-wings .hungry")) == 4
+
+  expect tab.texts(css(".dish-chips .tally li"))
+    == ["0 cooking", "0 held", "1 sold", "59 binned", "19 turned away"]
+
+  // That's 16 pies and a portion of chips at a margin of £3, less 59 of chips at a cost of £2.
+  expect tab.texts(css("#profit")) == ["−£67"]
+  expect tab.texts(css(".rushing dd")) == ["12 min left"]
+
+  // A usual crowd would have bought 16.17 pies by now.
+  expect tab.texts(css(".question dd")) == ["15:02–15:28", "12 min left", "104", "as usual"]
+}
