@@ -1,5 +1,6 @@
 import icons { Icon }
 import ./rules/menu { Dish }
+import ./views/chart { Legend }
 import ./views/counter { Counter }
 import ./views/rail { Rail }
 import ./views/scoreboard { Scoreboard }
@@ -15,6 +16,7 @@ view Page() {
       <div class="pass"><Rail/></div>
       <div class="counters">
         for dish in Dish.all { <Counter dish={dish}/> }
+        <Legend/>
       </div>
     </main>
   </div>

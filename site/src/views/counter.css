@@ -1,8 +1,8 @@
 .counter {
   display: grid;
   grid-template-columns: minmax(0, 1fr);
-  gap: 0.4rem;
-  padding: 0.45rem 0.9rem 0.35rem;
+  gap: 0.25rem;
+  padding: 0.35rem 0.9rem 0.25rem;
   border: 1.5px solid transparent;
   border-radius: 12px;
   background: var(--panel);
@@ -12,7 +12,7 @@
 .counter.calling { border-color: var(--dish) }
 
 header { display: flex; flex-wrap: wrap; align-items: baseline; gap: 0 0.7rem }
-h2 { margin: 0; color: var(--dish); font-size: 1.2rem; font-weight: 700; letter-spacing: 0.04em; text-transform: uppercase }
+h2 { margin: 0; color: var(--dish); font: 700 1.2rem/1.3 var(--font-heading); letter-spacing: 0.04em; text-transform: uppercase }
 p, figcaption, .tally { margin: 0; color: var(--muted-foreground); font-size: 0.75rem }
 
 .tally { display: flex; flex-wrap: wrap; gap: 0 0.8rem; margin-inline-start: auto; padding: 0; list-style: none }

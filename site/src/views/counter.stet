@@ -5,6 +5,7 @@ import ../rules/station { Station }
 import ../rules/timetable { gates_open }
 import ../rules/wording { pounds }
 import ../shift
+import ./chart { Chart }
 import ./pictures { Crowd, TrayPicture }
 
 // A tray is marked as going off when it has this many minutes left.
@@ -28,6 +29,7 @@ pub view Counter(dish: Dish) {
       <Shelf station={@station}/>
       <Hatch station={@station} missed={@missed.last() else 0}/>
     </div>
+    <Chart station={@station} proposed={if @is_calling { shift.ticket?.tray } else { none }}/>
   </section>
 }
 
