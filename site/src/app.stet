@@ -2,6 +2,7 @@ import icons { Icon }
 import ./rules/menu { Dish }
 import ./views/chart { Legend }
 import ./views/counter { Counter }
+import ./views/radio { Radio }
 import ./views/rail { Rail }
 import ./views/scoreboard { Scoreboard }
 
@@ -13,7 +14,7 @@ view Page() {
     </header>
     <Scoreboard/>
     <main class="service">
-      <div class="pass"><Rail/></div>
+      <div class="pass"><Rail/><Radio/></div>
       <div class="counters">
         for dish in Dish.all { <Counter dish={dish}/> }
         <Legend/>
