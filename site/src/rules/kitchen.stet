@@ -69,7 +69,7 @@ pub fn Kitchen.run_to_call(edit self, orders: [Orders]) -> Dish? {
 }
 
 // How many people found the shelf empty, in each minute so far.
-pub fn turned_away(station: Station, orders: [Orders]) -> List<Int> {
+pub fn turned_away(station: Station, orders: [Orders]) -> List<Size> {
   List.filled_by(station.now(), i => orders[i].of_dish(station.dish) - station.sales[i].sold)
 }
 

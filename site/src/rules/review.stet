@@ -1,0 +1,75 @@
+// Goes back over a finished shift, with the hindsight that the cook and the adviser didn't have.
+import ./advice { advice_for }
+import ./blame { shortages }
+import ./calls { Call }
+import ./kitchen { Kitchen, turned_away }
+import ./matchday { Matchday }
+import ./menu { Answer, Dish }
+import ./planner { best_possible, outcomes }
+
+// What came of one call. `best` is the answer that hindsight would give, and `loss` is how far the
+// cook's answer lowered the most that could still be made. The losses therefore add up to the gap
+// between the cook's profit and the best possible.
+pub data Verdict {
+  key number: Int,
+  minute: Int,
+  dish: Dish,
+  answer: Answer,
+  advised: Answer,
+  best: Answer,
+  loss: Int,
+  binned: Int,
+  missed: Int,
+}
+
+pub fn review(day: Matchday, finished: Kitchen) -> List<Verdict> {
+  var kitchen = Kitchen(), verdicts = List<Verdict>()
+  for i, call in finished.calls {
+    _ = kitchen.run_to_call(day.orders)
+    advice = advice_for(kitchen, day.fixture) else panic("a replay asks the same calls")
+    (best, loss) = hindsight(day, kitchen, call)
+    verdicts.push(Verdict {
+      number: i + 1,
+      minute: call.minute,
+      dish: call.dish,
+      answer: call.answer,
+      advised: advice.answer,
+      best,
+      loss,
+      binned: waste(finished, call),
+      missed: shortage(day, finished, call),
+    })
+
+    kitchen.answer(call.answer)
+  }
+
+  verdicts
+}
+
+// Returns the best answer to a call, which is the cook's own if that was as good, and the loss.
+fn hindsight(day: Matchday, kitchen: Kitchen, call: Call) -> (Answer, Int) {
+  profits =
+    outcomes(kitchen.station(call.dish), day.orders_of(call.dish)).map(outcome => outcome.profit)
+  var best = call.answer
+  for answer in Answer.all {
+    if profits[Int(answer)] > profits[Int(best)] { best = answer }
+  }
+
+  (best, profits[Int(best)] - profits[Int(call.answer)])
+}
+
+fn waste(finished: Kitchen, call: Call) -> Int {
+  cooked = finished.station(call.dish).trays.filter(tray => tray.started == call.minute)
+  cooked.sum(tray => tray.discarded(finished.now))
+}
+
+fn shortage(day: Matchday, finished: Kitchen, call: Call) -> Int {
+  calls = finished.calls.filter(other => other.dish == call.dish)
+  blamed = shortages(calls, turned_away(finished.station(call.dish), day.orders))
+  blamed[calls.count(other => other.minute < call.minute)]
+}
+
+// The most that any cook could have made of this match.
+pub fn perfect_profit(day: Matchday) -> Int {
+  Dish.all.sum(dish => best_possible(dish, day.orders_of(dish)))
+}
