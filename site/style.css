@@ -26,6 +26,22 @@
 .pass { display: grid; gap: 0.75rem }
 .counters { display: grid; grid-template-columns: minmax(0, 1fr); gap: 0.45rem }
 
+.paper {
+  --paper: #fbf5e6;
+  --ink: #241e16;
+  --faded: #665b4a;
+  position: relative;
+  padding: 0.8rem 1.1rem 1.4rem;
+  border-top: 7px solid #8d969c;
+  border-radius: 4px 4px 0 0;
+  background: var(--paper);
+  color: var(--ink);
+  /* This cuts the torn edge along the bottom. */
+  mask: conic-gradient(from -45deg at bottom, #0000, #000 1deg 89deg, #0000 90deg) 50% / 14px 100%;
+}
+
+.paper mark { padding: 0 0.25em; border-radius: 3px; background: var(--dish); color: inherit; white-space: nowrap }
+
 .caption {
   margin: 0 0 0.3rem;
   color: var(--muted-foreground);

@@ -1,9 +1,9 @@
 import icons { Icon }
-import ./rules/menu { Dish }
-import ./views/chart { Legend }
-import ./views/counter { Counter }
+import ./shift
+import ./views/counter { Counters }
 import ./views/radio { Radio }
 import ./views/rail { Rail }
+import ./views/report { Report }
 import ./views/scoreboard { Scoreboard }
 
 view Page() {
@@ -13,12 +13,13 @@ view Page() {
       <p>"Cook too soon and it's binned. Cook too late and halftime walks away."</p>
     </header>
     <Scoreboard/>
-    <main class="service">
-      <div class="pass"><Rail/><Radio/></div>
-      <div class="counters">
-        for dish in Dish.all { <Counter dish={dish}/> }
-        <Legend/>
-      </div>
-    </main>
+    if shift.is_closed {
+      <main><Report/></main>
+    } else {
+      <main class="service">
+        <div class="pass"><Rail/><Radio/></div>
+        <Counters/>
+      </main>
+    }
   </div>
 }

@@ -24,3 +24,13 @@ pub fn cook_only(tab: BrowserTab, calls: [Str], end: Str) {
 
   expect tab.texts(css("#time")) == [end]
 }
+
+pub fn is_closed(tab: BrowserTab) -> Bool { tab.count(css("#headline")) == 1 }
+
+// Clicks the same target at every call that's left.
+pub fn play_to_closing(tab: BrowserTab, target: Str) {
+  while not is_closed(tab) {
+    tab.click(target)
+    expect becomes_true(20s, () => is_asking(tab) or is_closed(tab))
+  }
+}

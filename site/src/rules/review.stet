@@ -1,4 +1,5 @@
 // Goes back over a finished shift, with the hindsight that the cook and the adviser didn't have.
+import fields
 import ./advice { advice_for }
 import ./blame { shortages }
 import ./calls { Call }
@@ -21,6 +22,8 @@ pub data Verdict {
   binned: Int,
   missed: Int,
 }
+
+pub Verdict is fields.Fields
 
 pub fn review(day: Matchday, finished: Kitchen) -> List<Verdict> {
   var kitchen = Kitchen(), verdicts = List<Verdict>()
@@ -72,4 +75,13 @@ fn shortage(day: Matchday, finished: Kitchen, call: Call) -> Int {
 // The most that any cook could have made of this match.
 pub fn perfect_profit(day: Matchday) -> Int {
   Dish.all.sum(dish => best_possible(dish, day.orders_of(dish)))
+}
+
+pub fn Verdict.is_harmless(self) -> Bool { @binned == 0 and @missed == 0 and @loss == 0 }
+
+// Up to `count` of the calls that lost money, worst first.
+pub fn costliest(verdicts: [Verdict], count: Size) -> List<Verdict> {
+  var worst = verdicts.filter(verdict => verdict.loss > 0).sorted_by(verdict => -verdict.loss)
+  worst.truncate(count)
+  worst
 }

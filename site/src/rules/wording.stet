@@ -1,6 +1,7 @@
 // Turns figures into the words that the page shows.
 import ./advice { Advice }
 import ./menu { Answer, Dish }
+import ./review { Verdict }
 import ./timetable { AddedTime, Timetable, kickoff }
 
 pub fn pounds(amount: Int) -> Text {
@@ -44,5 +45,22 @@ pub fn reason(dish: Dish, advice: Advice) -> Text {
     :half => "A full one would bin about {full_waste}, and waiting would lose sales."
     :wait if half_pays => "A tray would pay now, but a later one should do better."
     :wait => "Even half a tray would bin about {half_waste}."
+  }
+}
+
+pub fn headline(yours: Int, advisers: Int) -> Text {
+  if yours == advisers { return "You drew with the adviser." }
+  gap = pounds((yours - advisers).abs())
+  if yours > advisers { "You beat the adviser by {gap}." } else { "The adviser beat you by {gap}." }
+}
+
+pub fn consequence(verdict: Verdict) -> Text {
+  waste = "put {verdict.binned} in the bin"
+  shortage = "turned away {verdict.missed.with_noun("person", "people")}"
+  match (verdict.binned > 0, verdict.missed > 0) {
+    (true, true) => "It {waste} and {shortage}."
+    (true, false) => "It {waste}."
+    (false, true) => "It {shortage}."
+    (false, false) => "It left the later calls with worse choices."
   }
 }

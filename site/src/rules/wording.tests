@@ -35,3 +35,9 @@ test reason_for_pies {
   :wait, 16, 16 => "A tray would pay now, but a later one should do better."
   :wait, 15, 15 => "Even half a tray would bin about 15."
 }
+
+test headline {
+  120, 100 => "You beat the adviser by £20."
+  100, 100 => "You drew with the adviser."
+  -5, 100  => "The adviser beat you by £105."
+}

@@ -5,13 +5,20 @@ import ../rules/station { Station }
 import ../rules/timetable { gates_open }
 import ../rules/wording { pounds }
 import ../shift
-import ./chart { Chart }
+import ./chart { Chart, Legend }
 import ./pictures { Crowd, TrayPicture }
 
 // A tray is marked as going off when it has this many minutes left.
 const warning_minutes = 3
 
-pub view Counter(dish: Dish) {
+pub view Counters() {
+  <div class="counters">
+    for dish in Dish.all { <Counter dish={dish}/> }
+    <Legend/>
+  </div>
+}
+
+view Counter(dish: Dish) {
   live station = shift.kitchen.station(dish)
   live missed = turned_away(@station, shift.day.orders)
   live is_calling = shift.is_asking and shift.kitchen.calling() == dish
@@ -24,11 +31,13 @@ pub view Counter(dish: Dish) {
       </p>
       <Tally station={@station} missed={@missed.sum()}/>
     </header>
-    <div class="scene">
-      <Appliance station={@station}/>
-      <Shelf station={@station}/>
-      <Hatch station={@station} missed={@missed.last() else 0}/>
-    </div>
+    if not shift.is_closed {
+      <div class="scene">
+        <Appliance station={@station}/>
+        <Shelf station={@station}/>
+        <Hatch station={@station} missed={@missed.last() else 0}/>
+      </div>
+    }
     <Chart station={@station} proposed={if @is_calling { shift.ticket?.tray } else { none }}/>
   </section>
 }

@@ -1,24 +1,9 @@
-.ticket {
-  --paper: #fbf5e6;
-  --ink: #241e16;
-  --faded: #665b4a;
-  position: relative;
-  padding: 0.8rem 1.1rem 1.4rem;
-  border-top: 7px solid #8d969c;
-  border-radius: 4px 4px 0 0;
-  background: var(--paper);
-  color: var(--ink);
-  /* This cuts the torn edge along the bottom. */
-  mask: conic-gradient(from -45deg at bottom, #0000, #000 1deg 89deg, #0000 90deg) 50% / 14px 100%;
-}
-
 .question { display: grid; gap: 0.5rem; animation: print 0.25s ease-out }
 .question > * { margin: 0 }
 .serial, dl { font: 0.8rem/1.55 var(--font-ticket) }
 .serial, dl div { display: flex; justify-content: space-between; gap: 0.5rem }
 .serial { color: var(--faded); text-transform: uppercase }
 .question h2 { font: 700 1.3rem/1.25 var(--font-heading) }
-mark { padding: 0 0.25em; border-radius: 3px; background: var(--dish); color: inherit; white-space: nowrap }
 dl { display: block; padding-block: 0.45rem; border-block: 1px dashed #b3a78f }
 dt { color: var(--faded); font: inherit }
 dd { margin: 0; font-weight: 700 }

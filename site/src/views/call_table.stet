@@ -1,0 +1,50 @@
+// The report's table of calls.
+import extra/data_table { column }
+import ../rules/review { Verdict }
+import ../rules/timetable { clock_time }
+import ../rules/wording { pounds }
+
+pub view CallTable(verdicts: [Verdict]) {
+  var shows_all = false
+  live rows = verdicts.filter(verdict => @shows_all or not verdict.is_harmless())
+  live columns = [
+    column("minute", "Time"),
+    column("dish", "Dish", filter: true),
+    column("answer", "You said"),
+    column("advised", "Advice"),
+    column("best", "Hindsight"),
+    column("binned", "Binned"),
+    column("missed", "Turned away"),
+    column("loss", "Profit lost"),
+  ]
+  live table =
+    data_table.table(@rows, verdict => "{verdict.number}", @columns, default_sort: "minute")
+
+  <div class="stack">
+    <p class="muted">
+      "A shortage is put down to the last call that could have had food ready. Some waste and some "
+      "shortage are worth it, so a call only loses profit if another answer would have made more."
+    </p>
+    <div class="row">
+      <data_table.Filter table={@table} field="dish"/>
+      <label><input type="checkbox" checked={edit @shows_all}/>"Show the harmless calls too"</label>
+    </div>
+    <data_table.Table table={@table} label="Calls" empty="No call did any harm." cards={false}>
+      view cell(verdict, field) {
+        match field {
+          "minute" => "{clock_time(verdict.minute)}"
+          "dish" => <b class="dish dish-{verdict.dish.name}">{verdict.dish.title}</b>
+          "binned" => <span class={if verdict.binned > 0 { "binned" } else { "muted" }}>
+            "{verdict.binned}"
+          </span>
+          "missed" => <span class={if verdict.missed > 0 { "missed" } else { "muted" }}>
+            "{verdict.missed}"
+          </span>
+          "loss" => <span class.muted={verdict.loss == 0}>{pounds(verdict.loss)}</span>
+          else => "{@table.cell_text(verdict, field)}"
+        }
+      }
+    </data_table.Table>
+    <data_table.Footer table={@table}/>
+  </div>
+}

@@ -1,0 +1,97 @@
+// The closing report.
+import ../rules/advice { follow_advice }
+import ../rules/kitchen { turned_away }
+import ../rules/review { Verdict, costliest, perfect_profit, review }
+import ../rules/timetable { clock_time }
+import ../rules/wording { consequence, headline, pounds }
+import ../shift
+import ./call_table { CallTable }
+import ./counter { Counters }
+
+pub view Report() {
+  live verdicts = review(shift.day, shift.kitchen)
+  live worst = costliest(@verdicts, 3)
+
+  <div class="report">
+    <Result verdicts={@verdicts}/>
+    <section>
+      <h2>"Your costliest calls"</h2>
+      if @worst.is_empty() {
+        <p class="note">"There were none. Nobody could have made more of this match."</p>
+      } else {
+        <p class="note">"Each cost includes the knock-on effect on later batches."</p>
+      }
+      <div class="slips">
+        for verdict in @worst { <Slip verdict={verdict}/> }
+      </div>
+    </section>
+    <section>
+      <h2>"How the afternoon went"</h2>
+      <Counters/>
+    </section>
+    <section>
+      <h2>"Call by call"</h2>
+      <CallTable verdicts={@verdicts}/>
+    </section>
+  </div>
+}
+
+view Result(verdicts: [Verdict]) {
+  live yours = shift.kitchen.profit()
+  live advisers = follow_advice(shift.day).profit()
+  live perfect = perfect_profit(shift.day)
+
+  <section class="result">
+    <div>
+      <p class="caption">"Closing report"</p>
+      <h2 id="headline" tabindex="-1" autofocus>{headline(@yours, @advisers)}</h2>
+      <Totals verdicts={verdicts}/>
+    </div>
+    <dl class="standings">
+      <Standing name="You" profit={@yours} most={@perfect}/>
+      <Standing name="Always taking the advice" profit={@advisers} most={@perfect}/>
+      <Standing name="With perfect hindsight" profit={@perfect} most={@perfect}/>
+    </dl>
+  </section>
+}
+
+view Totals(verdicts: [Verdict]) {
+  stations = shift.kitchen.stations
+  sold = stations.sum(station => station.stock().sold)
+  binned = stations.sum(station => station.stock().discarded)
+  missed = stations.sum(station => turned_away(station, shift.day.orders).sum())
+  unblamed = missed - verdicts.sum(verdict => verdict.missed)
+  followed = verdicts.count(verdict => verdict.answer == verdict.advised)
+
+  <ul class="totals">
+    <li>
+      "You cooked {sold + binned} portions, sold {sold} and "
+      <b class="binned">"binned {binned}"</b>"."
+    </li>
+    <li>
+      "You " <b class="missed">"turned away {missed.with_noun("person", "people")}"</b>
+      if unblamed > 0 { ", {unblamed} of them when even a full tray wasn't enough." } else { "." }
+    </li>
+    <li>"You took the advice on {followed} of {verdicts.size} calls."</li>
+  </ul>
+}
+
+view Standing(name: Str, profit: Int, most: Int) {
+  <div>
+    <dt>{name}</dt>
+    <dd>{pounds(profit)} <i style.width="{100 * max(profit, 0) / max(most, 1)}%"></i></dd>
+  </div>
+}
+
+view Slip(verdict: Verdict) {
+  <article class="slip paper light dish-{verdict.dish.name}">
+    <p class="serial">"Call {verdict.number} · {clock_time(verdict.minute)}"</p>
+    <h3>
+      <span>"{verdict.answer.title} on " <mark>{verdict.dish.name}</mark></span>" "
+      <b>{pounds(-verdict.loss)}</b>
+    </h3>
+    <p class="story">
+      "{consequence(verdict)} Hindsight says {verdict.best.name}, and the advice was {verdict.advised.name}."
+    </p>
+  </article>
+}

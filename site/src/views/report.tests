@@ -1,0 +1,51 @@
+// The crowd at match 1 places 672 orders.
+import test_tabs { css, open_tab }
+import ../helpers { play_to_closing }
+
+with test_tabs
+
+test "the report adds up, and names the calls behind the waste and the shortages" {
+  tab = open_tab("/")
+  play_to_closing(tab, css(".advised"))
+  expect tab.is_focused(css("#headline")) and tab.is_visible("You drew with the adviser.")
+
+  // Pies make (193 − 17) × £3, wings 141 × £4 − 35 × £3, and chips 234 × £3 − 6 × £2.
+  expect tab.texts(css(".tally b")).join(" ") == "0 0 193 17 3 0 0 141 35 19 0 0 234 6 82"
+  expect tab.texts(css(".standings dd")) == ["£1,677", "£1,677", "£1,827"]
+  expect tab.texts(css(".totals li")) == [
+    "You cooked 626 portions, sold 568 and binned 58.",
+    "You turned away 104 people, 35 of them when even a full tray wasn't enough.",
+    "You took the advice on 40 of 40 calls.",
+  ]
+
+  expect tab.texts(css(".slip h3"))
+    == ["Full on wings −£73", "Wait on chips −£60", "Wait on pies −£12"]
+  expect tab.texts(css(".story"))[..2] == [
+    "It put 35 in the bin. Hindsight says wait, and the advice was full.",
+    "It turned away 4 people. Hindsight says full, and the advice was wait.",
+  ]
+
+  expect tab.texts(css("tbody tr")).filter(row => row.contains("Pies")) == [
+    "14:37 Pies Wait Wait Half 0 3 £12",
+    "14:40 Pies Half Half Half 3 0 £0",
+    "15:43 Pies Half Half Half 14 0 £0",
+  ]
+
+  expect tab.count(css("tbody tr")) == 20
+  tab.click("Show the harmless calls too")
+  expect tab.texts(css("tbody tr")).first() == "14:20 Pies Half Half Half 0 0 £0"
+}
+
+test "a cook who always waits makes nothing, and turns everyone away" {
+  tab = open_tab("/")
+  play_to_closing(tab, "Wait")
+  expect tab.is_visible("The adviser beat you by £1,677.")
+  expect tab.texts(css(".standings dd")) == ["£0", "£1,677", "£1,827"]
+  expect tab.texts(css(".totals li"))[..2]
+    == ["You cooked 0 portions, sold 0 and binned 0.", "You turned away 672 people."]
+
+  // The first wait could have had pies out from 14:34, and the next from 14:37.
+  expect tab.texts(css("tbody tr"))[0].starts_with("14:20 Pies Wait Half Half 0 1 ")
+  bars = [1, 2, 3].map(n => tab.attribute(css(".standings div:nth-child({n}) i"), "style") else "")
+  expect bars == ["width: 0%;", "width: 91%;", "width: 100%;"]
+}
