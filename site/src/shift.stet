@@ -1,6 +1,8 @@
 // The page's state. Everything in the kitchen follows from a match, the answers and the clock.
+import json { Json }
+import storage
 import ./rules/kitchen { replay }
-import ./rules/matchday { Matchday }
+import ./rules/matchday { MatchNumber, Matchday }
 import ./rules/menu { Answer }
 import ./rules/ticket { next_ticket }
 import ./rules/timetable { Timetable, closing }
@@ -11,10 +13,18 @@ const rush_minute = 450ms
 // An answered ticket stays up for this long, so that a double click can't answer the next one too.
 const stamping_time = 400ms
 
-var answers: List<Answer> = []
-var clock: Size = 0
+data Progress { number: MatchNumber = 1, answers: List<Answer> = [] }
+Progress is Json
 
-pub live day = Matchday(1)
+// The kitchen stops at the first call that has no answer, so a clock that's set to closing goes
+// straight there. That's how a reload or another tab catches up.
+var clock: Size = closing
+
+live progress = storage.slot("progress", Progress {}, on.outside_change: @clock = closing)
+live answers = @progress.value.answers
+pub live number = @progress.value.number
+
+pub live day = Matchday(@number)
 pub live kitchen = replay(@day.orders[..@clock], @answers)
 pub live now = @kitchen.now
 pub live is_closed = @now == closing
@@ -34,7 +44,11 @@ pub action answer(choice: Answer) {
   skip if running
 
   if @kitchen.calling() is none { return }
-  @answers.push(choice)
+  @clock = @now
+
+  // If another tab has just answered this call, this answer mustn't go to the next one.
+  seen = @progress.value
+  @progress.change(it => if it == seen { it.answers.push(choice) })
   await sleep(stamping_time)
 }
 
