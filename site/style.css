@@ -15,12 +15,13 @@
 .dish-wings { --dish: #6fd0b4 }
 .dish-chips { --dish: #f3dc62 }
 
-.page { display: grid; grid-template-columns: minmax(0, 1fr); gap: 0.75rem; max-width: 84rem; margin-inline: auto; padding: 0.6rem 1.25rem 1rem }
+.page { display: grid; grid-template-columns: minmax(0, 1fr); gap: 0.75rem; max-width: 84rem; margin-inline: auto; padding: 0.5rem 1.25rem }
 
 .masthead { display: flex; align-items: center; gap: 1rem }
 .masthead h1 { display: flex; align-items: center; gap: 0.5rem; margin: 0; font-size: 1.45rem; font-weight: 700; white-space: nowrap }
 .masthead h1 svg { color: var(--lamp) }
 .masthead > p { margin: 0; color: var(--muted-foreground) }
+.tools { display: flex; align-items: center; gap: 0.25rem; margin-inline-start: auto; white-space: nowrap }
 
 .service { display: grid; grid-template-columns: 22rem minmax(0, 1fr); align-items: start; gap: 0.75rem 1rem }
 .pass { display: grid; gap: 0.75rem }
@@ -56,7 +57,11 @@
 
 @media (max-width: 56rem) {
   .page { padding-inline: 0.75rem }
+  .masthead { gap: 0.25rem }
   .masthead h1 { font-size: 1.15rem }
+  .tools { gap: 0 }
+  .tools button { padding-inline: 0.5rem }
+  .tools button span { position: absolute; width: 1px; overflow: hidden; clip-path: inset(50%) }
   .service { grid-template-columns: minmax(0, 1fr) }
 }
 

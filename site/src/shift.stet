@@ -27,6 +27,7 @@ pub live number = @progress.value.number
 pub live day = Matchday(@number)
 pub live kitchen = replay(@day.orders[..@clock], @answers)
 pub live now = @kitchen.now
+pub live has_begun = not @kitchen.calls.is_empty()
 pub live is_closed = @now == closing
 
 pub live added_time = @day.fixture.announced_time(@now)
@@ -50,6 +51,23 @@ pub action answer(choice: Answer) {
   seen = @progress.value
   @progress.change(it => if it == seen { it.answers.push(choice) })
   await sleep(stamping_time)
+}
+
+pub fn start(chosen: MatchNumber) { go_to(Progress { number: chosen }) }
+
+// Goes back to a call, forgetting its answer and all the later ones. Calls count from 1.
+pub fn retake(call: Int) {
+  go_to(Progress { number: @number, answers: @answers[..call - 1] })
+}
+
+pub fn undo() {
+  if @has_begun { retake(@kitchen.calls.size) }
+}
+
+fn go_to(next: Progress) {
+  answer.stop()
+  @clock = closing
+  @progress.set(next)
 }
 
 task run_clock {

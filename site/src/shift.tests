@@ -1,5 +1,5 @@
 import test_tabs { css, open_tab, wait }
-import ./helpers { answer_calls }
+import ./helpers { answer_calls, play_to_closing }
 
 with test_tabs
 
@@ -40,4 +40,41 @@ test "the shift goes on when the browser has no room to save it" {
   tab.set_storage_full(true)
   answer_calls(tab, ["Full", "Half", "Full"])
   expect tab.texts(css(".serial span")) == ["Call 4", "14:26"]
+}
+
+test "undo takes back one answer at a time, and stops the clock that it started" {
+  tab = open_tab("/")
+  expect tab.is_disabled("Undo")
+  answer_calls(tab, ["Full", "Half"])
+  tab.click("Full")
+  wait(700ms)
+  tab.click("Undo")
+  wait(10s)
+  expect tab.texts(css(".serial span")) == ["Call 3", "14:20"]
+  expect tab.texts(css(".tally li:first-child")) == ["60 cooking", "22 cooking", "0 cooking"]
+  tab.double_click("Undo")
+  expect tab.is_visible("Call 1") and tab.is_disabled("Undo")
+}
+
+test "a call can be retaken from the report, to leave out a tray that was wasted" {
+  tab = open_tab("/")
+  play_to_closing(tab, css(".advised"))
+  tab.click("Retake from call 35")
+  expect tab.texts(css(".serial span, mark")) == ["Call 35", "15:48", "Cook wings?"]
+
+  // The chips are cooked as before. Those wings had lost 35 × £3, and made only 9 × £4.
+  answer_calls(tab, ["Wait", "Wait", "Full"])
+  play_to_closing(tab, "Wait")
+  expect tab.is_visible("You beat the adviser by £69.")
+
+  tab.click("Retake call 10")
+  expect tab.texts(css(".serial span, mark")) == ["Call 10", "14:37", "Cook pies?"]
+}
+
+test "the report leads to the same match again, or to the next" {
+  tab = open_tab("/")
+  play_to_closing(tab, "Full")
+  (button, badge) = each(("Try this match again", "Match 1"), ("Next match", "Match 2"))
+  tab.click(button)
+  expect tab.is_visible(badge) and tab.texts(css(".serial span")) == ["Call 1", "14:20"]
 }

@@ -7,6 +7,8 @@ import ./usual { usual_orders }
 // The same number always gives the same match.
 pub type MatchNumber = Int where 1 <= it <= 9999, "Choose a number from 1 to 9999."
 
+pub fn next_match(number: MatchNumber) -> MatchNumber { MatchNumber.of(number + 1) else 1 }
+
 pub const home_team = "Kettleby Town"
 
 const visiting_teams: List<Text> = [

@@ -1,8 +1,11 @@
 // The report's table of calls.
+import icons { Icon }
 import extra/data_table { column }
+import widgets/tooltips
 import ../rules/review { Verdict }
 import ../rules/timetable { clock_time }
 import ../rules/wording { pounds }
+import ../shift
 
 pub view CallTable(verdicts: [Verdict]) {
   var shows_all = false
@@ -16,6 +19,7 @@ pub view CallTable(verdicts: [Verdict]) {
     column("binned", "Binned"),
     column("missed", "Turned away"),
     column("loss", "Profit lost"),
+    data_table.actions_column("Retake"),
   ]
   live table =
     data_table.table(@rows, verdict => "{verdict.number}", @columns, default_sort: "minute")
@@ -41,10 +45,19 @@ pub view CallTable(verdicts: [Verdict]) {
             "{verdict.missed}"
           </span>
           "loss" => <span class.muted={verdict.loss == 0}>{pounds(verdict.loss)}</span>
+          "actions" => <button
+            class="ghost icon small"
+            aria-label="Retake call {verdict.number}"
+            data-tip="Retake from here"
+            on.click={shift.retake(verdict.number)}
+          >
+            <Icon name={icons.rotate_ccw}/>
+          </button>
           else => "{@table.cell_text(verdict, field)}"
         }
       }
     </data_table.Table>
     <data_table.Footer table={@table}/>
+    <tooltips.Tooltips/>
   </div>
 }

@@ -8,7 +8,12 @@ import ../shift
 
 pub view Rail() {
   if shift.ticket is some(ticket) {
-    <section class="paper light dish-{ticket.dish.name}" aria-label="Your call">
+    <section
+      class="paper light dish-{ticket.dish.name}"
+      aria-label="Your call"
+      tabindex="-1"
+      autofocus
+    >
       <div aria-live="polite"><Question key={ticket.number} ticket={ticket}/></div>
       <div class="answers">
         for answer in Answer.all { <AnswerButton ticket={ticket} answer={answer}/> }

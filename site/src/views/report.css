@@ -13,7 +13,7 @@ h2 { margin: 0 0 0.6rem; font: 700 1.35rem/1.2 var(--font-heading) }
 }
 
 .result h2 { font-size: 2.2rem; outline: none }
-.totals { margin: 0; padding: 0; list-style: none; font-size: 1rem }
+.totals { margin: 0 0 1rem; padding: 0; list-style: none; font-size: 1rem }
 .totals li { margin: 0 }
 .binned { color: var(--binned) }
 .missed { color: var(--turned-away) }
@@ -27,6 +27,8 @@ h2 { margin: 0 0 0.6rem; font: 700 1.35rem/1.2 var(--font-heading) }
 .slips { display: grid; grid-template-columns: repeat(auto-fit, minmax(15rem, 1fr)); gap: 1rem }
 .slip { display: grid; grid-template-rows: auto auto 1fr; gap: 0.45rem }
 .slip > * { margin: 0 }
+.slip button { justify-self: start; border: 1.5px solid var(--ink); background: none; box-shadow: none; color: var(--ink) }
+.slip button:hover { background: #efe4c9 }
 .serial { color: var(--faded); font: 0.8rem var(--font-ticket); text-transform: uppercase }
 h3 { display: flex; justify-content: space-between; font: 700 1.3rem var(--font-heading) }
 h3 b { color: #b92d1e }

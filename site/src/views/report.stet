@@ -1,6 +1,7 @@
 // The closing report.
 import ../rules/advice { follow_advice }
 import ../rules/kitchen { turned_away }
+import ../rules/matchday { next_match }
 import ../rules/review { Verdict, costliest, perfect_profit, review }
 import ../rules/timetable { clock_time }
 import ../rules/wording { consequence, headline, pounds }
@@ -46,6 +47,12 @@ view Result(verdicts: [Verdict]) {
       <p class="caption">"Closing report"</p>
       <h2 id="headline" tabindex="-1" autofocus>{headline(@yours, @advisers)}</h2>
       <Totals verdicts={verdicts}/>
+      <div class="row">
+        <button class="primary" on.click={shift.start(next_match(shift.number))}>
+          "Next match"
+        </button>
+        <button on.click={shift.start(shift.number)}>"Try this match again"</button>
+      </div>
     </div>
     <dl class="standings">
       <Standing name="You" profit={@yours} most={@perfect}/>
@@ -93,5 +100,6 @@ view Slip(verdict: Verdict) {
     <p class="story">
       "{consequence(verdict)} Hindsight says {verdict.best.name}, and the advice was {verdict.advised.name}."
     </p>
+    <button on.click={shift.retake(verdict.number)}>"Retake from call {verdict.number}"</button>
   </article>
 }

@@ -1,0 +1,37 @@
+import widgets/dialog
+import ../rules/matchday { MatchNumber, Matchday, home_team, next_match }
+import ../shift
+
+pub view MatchPicker(on.close) {
+  var number: MatchNumber? = next_match(shift.number)
+
+  fn start() {
+    shift.start(@number else return)
+    on.close()
+  }
+
+  <dialog.Dialog aria-label="New match" on.close={on.close()}>
+    <form on.submit={start()}>
+      <h2>"New match"</h2>
+      <p class="muted">"A number always gives the same match, so a friend can try to beat you."</p>
+      <label>
+        "Match number"
+        <input inputmode="numeric" value={edit @number}/>
+      </label>
+      <p id="picked-match">
+        if @number is some(number) {
+          "{home_team} v {Matchday(number).fixture.visitors}"
+        } else {
+          "Matches go from 1 to 9999."
+        }
+      </p>
+      if shift.has_begun and not shift.is_closed {
+        <p class="warning">"This ends your shift at match {shift.number}."</p>
+      }
+      <footer>
+        <button type="button" on.click={on.close()}>"Cancel"</button>
+        <button class="primary" disabled={@number is none}>"Open the kitchen"</button>
+      </footer>
+    </form>
+  </dialog.Dialog>
+}
