@@ -51,7 +51,7 @@
   text-transform: uppercase;
 }
 
-@media (max-width: 72rem) {
+@media (max-width: 78rem) {
   .masthead > p { display: none }
 }
 

@@ -1,30 +1,30 @@
 import icons { Icon }
+import widgets/shortcuts
+import ./commands { Shortcut, commands }
 import ./shift
 import ./views/counter { Counters }
+import ./views/help { Help }
 import ./views/match_picker { MatchPicker }
 import ./views/radio { Radio }
 import ./views/rail { Rail }
 import ./views/report { Report }
 import ./views/scoreboard { Scoreboard }
 
-view Page() {
-  var is_picking = false
+type Popup = help | match_picker
 
-  <div class="page dark">
-    <header class="masthead">
-      <h1><Icon name={icons.chef_hat}/>"Cook Another Batch"</h1>
-      <p>"Cook too soon and it's binned. Cook too late and halftime walks away."</p>
-      <div class="tools">
-        <span class="badge">"Match {shift.number}"</span>
-        <button class="ghost" disabled={not shift.has_begun} on.click={shift.undo()}>
-          <Icon name={icons.undo_2}/><span>"Undo"</span>
-        </button>
-        <button class="ghost" on.click={@is_picking = true}>
-          <Icon name={icons.ticket}/><span>"New match"</span>
-        </button>
-      </div>
-    </header>
-    if @is_picking { <MatchPicker on.close={@is_picking = false}/> }
+var popup: Popup? = none
+
+view Page() {
+  var listener = shortcuts.Listener()
+
+  // A key that's held down would answer calls before the cook had read them.
+  <div
+    class="page dark"
+    on.keydown={
+      if not event.repeat and @listener.press(event, commands) is some(shortcut) { run(shortcut) }
+    }
+  >
+    <Masthead/>
     <Scoreboard/>
     if shift.is_closed {
       <main><Report/></main>
@@ -34,5 +34,35 @@ view Page() {
         <Counters/>
       </main>
     }
+    if @popup == :help { <Help on.close={@popup = none}/> }
+    if @popup == :match_picker { <MatchPicker on.close={@popup = none}/> }
   </div>
+}
+
+fn run(shortcut: Shortcut) {
+  match shortcut {
+    :answer(answer) => shift.answer(answer)
+    :take_advice => shift.take_advice()
+    :undo => shift.undo()
+    :help => @popup = :help
+  }
+}
+
+view Masthead() {
+  <header class="masthead">
+    <h1><Icon name={icons.chef_hat}/>"Cook Another Batch"</h1>
+    <p>"Too soon and it's binned. Too late and halftime walks away. Can you beat the adviser?"</p>
+    <div class="tools">
+      <span class="badge">"Match {shift.number}"</span>
+      <button class="ghost" disabled={not shift.has_begun} on.click={shift.undo()}>
+        <Icon name={icons.undo_2}/><span>"Undo"</span>
+      </button>
+      <button class="ghost" on.click={@popup = :match_picker}>
+        <Icon name={icons.ticket}/><span>"New match"</span>
+      </button>
+      <button class="ghost" on.click={@popup = :help}>
+        <Icon name={icons.circle_help}/><span>"How to play"</span>
+      </button>
+    </div>
+  </header>
 }

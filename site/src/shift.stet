@@ -53,6 +53,10 @@ pub action answer(choice: Answer) {
   await sleep(stamping_time)
 }
 
+pub fn take_advice() {
+  if @is_asking and @ticket is some(ticket) { answer(ticket.advice.answer) }
+}
+
 pub fn start(chosen: MatchNumber) { go_to(Progress { number: chosen }) }
 
 // Goes back to a call, forgetting its answer and all the later ones. Calls count from 1.

@@ -1,4 +1,6 @@
 // The ticket for the call at the head of the queue, and the calls that are behind it.
+import widgets/shortcuts { KeyCaps }
+import ../commands { key_for }
 import ../rules/calls { asks_again }
 import ../rules/menu { Answer }
 import ../rules/ticket { Ticket }
@@ -65,6 +67,7 @@ view AnswerButton(ticket: Ticket, answer: Answer) {
     on.click={shift.answer(answer)}
   >
     <b>{answer.title}</b>
+    <span class="wide-only"><KeyCaps keys={key_for(answer)}/></span>
     <span class="outlook" id="outlook-{answer.name}">{outlook(ticket, answer)}</span>
     <span class="regret" id="regret-{answer.name}">
       if @is_advised {

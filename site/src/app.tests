@@ -1,0 +1,39 @@
+import test_tabs { css, open_tab, wait }
+
+with test_tabs
+
+test "the keys answer, take the advice and undo" {
+  tab = open_tab("/")
+  (key, cooking) =
+    each(("f", "60 cooking"), ("h", "30 cooking"), ("w", "0 cooking"), ("a", "30 cooking"))
+  tab.press(key)
+  wait(1s)
+  expect tab.is_visible("Call 2") and tab.texts(css(".tally li"))[0] == cooking
+  tab.press("u")
+  tab.press("u")
+  expect tab.is_visible("Call 1")
+}
+
+test "a key that's held down answers only one call" {
+  tab = open_tab("/")
+  tab.key_down("f")
+  wait(1s)
+  tab.key_repeat("f")
+  wait(1s)
+  expect tab.is_visible("Call 2")
+}
+
+test "no key answers a call from behind the help" {
+  tab = open_tab("/")
+  tab.press("?")
+  tab.press("f")
+  tab.click("Back to the kitchen")
+  wait(1s)
+  expect tab.is_visible("Call 1") and tab.count(css("dialog")) == 0
+}
+
+test "clicking, typing and reloading at random never breaks the page" {
+  tab = open_tab("/")
+  tab.run_random_steps(150)
+  expect tab.count(css(".counter")) == 3
+}

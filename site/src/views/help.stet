@@ -1,0 +1,27 @@
+import widgets/dialog
+import widgets/shortcuts
+import ../commands { commands }
+import ../rules/timetable { clock_time, closing }
+
+pub view Help(on.close) {
+  <dialog.Dialog aria-label="How to play" on.close={on.close()}>
+    <div class="stack">
+      <h2 tabindex="-1" autofocus>"How to play"</h2>
+      <p>
+        "You run a stadium kitchen until {clock_time(closing)}. Whenever the oven or a fryer is free, "
+        "the clock stops and a ticket asks you: full, half or wait?"
+      </p>
+      <p>
+        "Food sells oldest first, and is binned when its time is up. Anyone who finds the shelf "
+        "empty walks away. Your profit is what you've sold, less the cost of that and of the waste."
+      </p>
+      <p>
+        <b>"Try to beat the adviser."</b>
+        " It knows the timetable, how a usual crowd buys, and today's sales so far. It can't hear "
+        "the score or the tips from around the ground, and you can."
+      </p>
+      <shortcuts.Sheet commands={commands}/>
+      <button class="primary" on.click={on.close()}>"Back to the kitchen"</button>
+    </div>
+  </dialog.Dialog>
+}
