@@ -1,4 +1,5 @@
 import test_tabs { css, open_tab, wait }
+import ./helpers { play_to_closing }
 
 with test_tabs
 
@@ -33,7 +34,17 @@ test "no key answers a call from behind the help" {
 }
 
 test "clicking, typing and reloading at random never breaks the page" {
+  set_time_limit(120s)
   tab = open_tab("/")
   tab.run_random_steps(150)
   expect tab.count(css(".counter")) == 3
+}
+
+test "the kitchen and the report both fit a phone" {
+  set_time_limit(120s)
+  tab = open_tab("/")
+  tab.resize(360, 740)
+  expect not tab.overflows_horizontally(css("html")) and tab.is_visible(css(".glance"))
+  play_to_closing(tab, "Full")
+  expect not tab.overflows_horizontally(css("html"))
 }

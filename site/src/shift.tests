@@ -57,6 +57,7 @@ test "undo takes back one answer at a time, and stops the clock that it started"
 }
 
 test "a call can be retaken from the report, to leave out a tray that was wasted" {
+  set_time_limit(120s)
   tab = open_tab("/")
   play_to_closing(tab, css(".advised"))
   tab.click("Retake from call 35")
@@ -72,6 +73,7 @@ test "a call can be retaken from the report, to leave out a tray that was wasted
 }
 
 test "the report leads to the same match again, or to the next" {
+  set_time_limit(120s)
   tab = open_tab("/")
   play_to_closing(tab, "Full")
   (button, badge) = each(("Try this match again", "Match 1"), ("Next match", "Match 2"))

@@ -11,8 +11,8 @@ pub view CallTable(verdicts: [Verdict]) {
   var shows_all = false
   live rows = verdicts.filter(verdict => @shows_all or not verdict.is_harmless())
   live columns = [
-    column("minute", "Time"),
-    column("dish", "Dish", filter: true),
+    column("minute", "Time", cell_class: "card-top"),
+    column("dish", "Dish", filter: true, cell_class: "card-top"),
     column("answer", "You said"),
     column("advised", "Advice"),
     column("best", "Hindsight"),
@@ -33,7 +33,7 @@ pub view CallTable(verdicts: [Verdict]) {
       <data_table.Filter table={@table} field="dish"/>
       <label><input type="checkbox" checked={edit @shows_all}/>"Show the harmless calls too"</label>
     </div>
-    <data_table.Table table={@table} label="Calls" empty="No call did any harm." cards={false}>
+    <data_table.Table table={@table} label="Calls" empty="No call did any harm.">
       view cell(verdict, field) {
         match field {
           "minute" => "{clock_time(verdict.minute)}"

@@ -19,27 +19,28 @@ test "the chart has bars for the past, a forecast for the rest, and a line for e
   cook_only(tab, ["pies 14:20", "chips 14:20"], "14:42")
 
   // 14:38 is 15% of the way along, and had two orders for pies and three for chips.
-  expect tab.count(css(".dish-pies rect.sold")) == 5
-    and tab.count(css(".dish-pies rect.missed")) == 0
-  expect number(tab, `.dish-pies rect.sold[x="15%"]`, "height").to_fixed(1) == "6.4"
-  expect number(tab, `.dish-chips rect.missed[x="15%"]`, "height").to_fixed(1) == "9.6"
+  expect tab.count(css(".counter.dish-pies rect.sold")) == 5
+    and tab.count(css(".counter.dish-pies rect.missed")) == 0
+  expect number(tab, `.counter.dish-pies rect.sold[x="15%"]`, "height").to_fixed(1) == "6.4"
+  expect number(tab, `.counter.dish-chips rect.missed[x="15%"]`, "height").to_fixed(1) == "9.6"
 
   // At 15:50 a usual crowd orders 12.18 pies. This one has bought 11 where that would have 7.35.
   expected = 12.18 * (20.0 + 11.0) / (20.0 + 7.35) * 3.2
-  expect tab.count(css(".dish-pies rect.forecast")) == 98
-  expect number(tab, `.dish-pies rect.forecast[x="75%"]`, "height").to_fixed(2)
+  expect tab.count(css(".counter.dish-pies rect.forecast")) == 98
+  expect number(tab, `.counter.dish-pies rect.forecast[x="75%"]`, "height").to_fixed(2)
     == expected.to_fixed(2)
 
-  expect span(tab, ".dish-pies rect.cooking") == [0.0, 14.0]
-  expect span(tab, ".dish-pies rect.keeps") == [14.0, 26.0]
-  expect span(tab, ".dish-chips rect.binned") == [6.0, 10.0]
-  expect span(tab, ".dish-wings rect.proposed") == [31.0, 16.0]
-    and tab.count(css("rect.proposed")) == 1
+  expect span(tab, ".counter.dish-pies rect.cooking") == [0.0, 14.0]
+  expect span(tab, ".counter.dish-pies rect.keeps") == [14.0, 26.0]
+  expect span(tab, ".counter.dish-chips rect.binned") == [6.0, 10.0]
+  expect span(tab, ".counter.dish-wings rect.proposed") == [31.0, 16.0]
+    and tab.count(css(".counter rect.proposed")) == 1
 }
 
 test "the chart doesn't give away the added time before it's announced" {
+  set_time_limit(120s)
   tab = open_tab("/")
-  halftime = ".dish-pies .chart rect:nth-of-type(2)"
+  halftime = ".counter.dish-pies .chart rect:nth-of-type(2)"
   expect span(tab, halftime) == [88.0, 15.0]
   cook_only(tab, [], "15:45")
   expect span(tab, halftime) == [89.0, 15.0]

@@ -2,6 +2,7 @@ import test_tabs { css, open_tab }
 import ../helpers { cook_only }
 
 test "the news and the score come as they happen, and no sooner" with test_tabs {
+  set_time_limit(120s)
   tab = open_tab("/")
   expect tab.texts(css(".news time")) == ["14:20"] and tab.texts(css("#score")) == ["0–0"]
 

@@ -33,6 +33,7 @@ dd { margin: 0; font-weight: 700 }
 .answer[aria-disabled="true"] { opacity: 0.3; cursor: default }
 .answer.chosen { opacity: 0.85 }
 .answer b { font: 700 1.15rem/1.25 var(--font-heading); letter-spacing: 0.04em; text-transform: uppercase }
+.answer :global(kbd) { border-color: #8a7e68; color: inherit }
 .outlook { grid-area: 2 / 1 / 3 / -1; font-size: 0.82rem }
 .regret { grid-area: 1 / 3; font: 0.78rem var(--font-ticket) }
 .advised .regret { color: var(--lamp); font-weight: 700 }
@@ -53,10 +54,21 @@ dd { margin: 0; font-weight: 700 }
   animation: stamp 0.14s ease-in;
 }
 
+.glance { padding: 0.5rem 0.9rem 0.25rem; border-radius: 12px; background: var(--panel) }
+
+.queue { display: grid; grid-template-columns: min-content 1fr; align-items: center; gap: 0.6rem }
+.queue h2 { margin: 0 }
 .queue p { margin: 0; font-size: 0.85rem; line-height: 1.9rem }
 ol { display: grid; grid-template-columns: repeat(3, 1fr); gap: 0.4rem; margin: 0; padding: 0; list-style: none }
 li { margin: 0; border-radius: 6px; background: var(--panel); font-size: 0.85rem; line-height: 1.9rem; text-align: center }
 li b { color: var(--dish) }
+
+@media (max-width: 56rem) {
+  .answers { grid-template-columns: repeat(3, 1fr) }
+  .answer { align-content: start; min-height: 6.3rem; padding-inline: 0.5rem }
+  .regret { grid-area: 2 / 1 / 3 / -1 }
+  .outlook { grid-row: 3; line-height: 1.25 }
+}
 
 @keyframes print { from { opacity: 0; translate: 0 -0.75rem } }
 @keyframes stamp { from { opacity: 0; scale: 1.8 } }

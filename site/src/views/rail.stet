@@ -7,6 +7,7 @@ import ../rules/ticket { Ticket }
 import ../rules/timetable { clock_time, closing }
 import ../rules/wording { appetite_in_words, pounds, proposal, reason }
 import ../shift
+import ./chart { Chart }
 
 pub view Rail() {
   if shift.ticket is some(ticket) {
@@ -22,6 +23,14 @@ pub view Rail() {
       </div>
       if shift.stamp is some(answer) { <b class="stamp" aria-hidden="true">{answer.title}</b> }
     </section>
+
+    // On a phone the counters are out of sight, so this dish's chart is repeated by its ticket.
+    <div class="glance narrow-only dish-{ticket.dish.name}">
+      <Chart
+        station={shift.kitchen.station(ticket.dish)}
+        proposed={if shift.is_asking { ticket.tray } else { none }}
+      />
+    </div>
   }
   <Queue/>
 }

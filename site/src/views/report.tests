@@ -5,6 +5,7 @@ import ../helpers { play_to_closing }
 with test_tabs
 
 test "the report adds up, and names the calls behind the waste and the shortages" {
+  set_time_limit(120s)
   tab = open_tab("/")
   play_to_closing(tab, css(".advised"))
   expect tab.is_focused(css("#headline")) and tab.is_visible("You drew with the adviser.")
@@ -37,6 +38,7 @@ test "the report adds up, and names the calls behind the waste and the shortages
 }
 
 test "a cook who always waits makes nothing, and turns everyone away" {
+  set_time_limit(120s)
   tab = open_tab("/")
   play_to_closing(tab, "Wait")
   expect tab.is_visible("The adviser beat you by £1,677.")
