@@ -2,7 +2,7 @@
 import ./calls { Call, asks_again }
 import ./matchday { Orders }
 import ./menu { Answer, Dish }
-import ./station { Station }
+import ./station { Station, batch }
 import ./timetable { closing }
 
 // `stations` and `next_calls` have an entry for each dish. `calls` are those answered so far.
@@ -48,6 +48,16 @@ pub fn Kitchen.calling(self) -> Dish? {
 pub fn Kitchen.answer(edit self, answer: Answer) {
   claim @now == old @now
 
+  // An answer cooks just what it says, and only in the appliance that asked.
+  claim every i, station in @stations {
+    if old @calling() == station.dish and answer != :wait {
+      station.trays
+        == (old @stations)[i].trays + [batch(station.dish, @now, station.dish.portions(answer))]
+    } else {
+      station == (old @stations)[i]
+    }
+  }
+
   dish = @calling() else return
   if answer != :wait { @stations[Int(dish)].cook(dish.portions(answer)) }
   @next_calls[Int(dish)] = asks_again(dish, @now, answer)
@@ -87,7 +97,8 @@ pub fn replay(orders: [Orders], answers: [Answer]) -> Kitchen {
   kitchen.with_answers(answers)
 }
 
-// Gives each call that's waiting the next of the answers that hasn't been used.
+// Gives each call that's waiting the next of the answers that hasn't been used. No dish calls twice
+// in one minute.
 fn Kitchen.with_answers(take self, answers: [Answer]) -> Kitchen {
   claim result.now == old @now
 
