@@ -40,3 +40,13 @@ test "every portion and every customer is counted and drawn" {
   // A usual crowd would have bought 16.17 pies by now.
   expect tab.texts(css(".question dd")) == ["15:02–15:28", "12 min left", "104", "as usual"]
 }
+
+test "a tray shows how much of its holding time is left, and is marked for its last three minutes" {
+  tab = open_tab("/")
+  expect tab.texts(css(".dish-chips header p")) == ["Cook 6 min · keep 10 min · cost £2 · sell £5"]
+  cook_only(tab, ["chips 14:20"], "14:30")
+  expect tab.attribute(css(".freshness"), "style") == "width: 60%;"
+  expect tab.count(css(".going-off")) == 0
+  cook_only(tab, [], "14:33")
+  expect tab.texts(css(".going-off")) == ["60 left · 3 min"]
+}

@@ -1,5 +1,5 @@
 import test_tabs { css, open_tab, wait }
-import ../helpers { answer_calls }
+import ../helpers { answer_calls, cook_only }
 
 with test_tabs
 
@@ -45,4 +45,15 @@ test "a press while the clock is running isn't saved up for the next call" {
   tab.press("enter")
   wait(10s)
   expect tab.texts(css(".serial span")) == ["Call 4", "14:26"] and tab.is_focused("Full")
+}
+
+test "a ticket only guesses at halftime, and says when a wait would be the last" {
+  set_time_limit(120s)
+  tab = open_tab("/")
+  cook_only(tab, [], "15:36")
+  expect tab.texts(css(".question dd"))[1] == "in about 12 min"
+  cook_only(tab, [], "15:48")
+  expect tab.texts(css("#outlook-wait")) == ["Ask again at 15:51"]
+  cook_only(tab, [], "15:51")
+  expect tab.texts(css("#outlook-wait")) == ["Cook no more pies today"]
 }
