@@ -86,7 +86,9 @@ pub fn Station.serve(edit self, orders: Size) {
   }
 
   // Nobody is turned away while there's food on the shelf, and nothing is sold unasked.
-  claim @sales[minute].sold == min(orders, before.sum(tray => tray.held(minute)))
+  spec on_shelf = before.sum(tray => unsold_if(:held, old @dish, tray, minute))
+  claim @sales[minute].sold == min(orders, on_shelf)
+  claim @sales[minute].is_sold_out == (orders >= on_shelf)
 
   now = @now()
   held = @trays.sum(tray => tray.held(now))
@@ -108,7 +110,30 @@ fn sell_oldest_first(edit trays: List<Tray>, now: Size, orders: Size) -> Size {
 
 pub data Stock { cooking: Int, held: Int, sold: Int, discarded: Int }
 
+type Place = cooking | held | discarded
+
+// A tray's unsold portions if they belong in this place, and otherwise 0. It goes by the menu and
+// the tray's age, and not by Tray's methods, so that a slip in one of those can't excuse itself.
+spec fn unsold_if(place: Place, dish: Dish, tray: Tray, now: Int) -> Int {
+  age = now - tray.started
+  belongs = if age < dish.cook_minutes {
+    Place.cooking
+  } else if age < dish.cook_minutes + dish.hold_minutes and now < closing {
+    Place.held
+  } else {
+    Place.discarded
+  }
+
+  if belongs == place { tray.portions - tray.sold } else { 0 }
+}
+
 pub fn Station.stock(self) -> Stock {
+  // Each portion is in the right count.
+  claim result.cooking == @trays.sum(tray => unsold_if(:cooking, @dish, tray, @now()))
+  claim result.held == @trays.sum(tray => unsold_if(:held, @dish, tray, @now()))
+  claim result.discarded == @trays.sum(tray => unsold_if(:discarded, @dish, tray, @now()))
+  claim result.sold == @sales.sum(minute => minute.sold)
+
   // Every portion is cooking, held, sold or discarded.
   claim result.cooking + result.held + result.sold + result.discarded
     == @trays.sum(tray => tray.portions)
@@ -119,7 +144,10 @@ pub fn Station.stock(self) -> Stock {
 
   now = @now()
   var stock = Stock { cooking: 0, held: 0, sold: 0, discarded: 0 }
-  for tray in @trays {
+  for i, tray in @trays {
+    invariant stock.cooking == @trays[..i].sum(done => unsold_if(:cooking, @dish, done, now))
+    invariant stock.sold == @trays[..i].sum(done => done.sold)
+
     stock.cooking += tray.cooking(now)
     stock.held += tray.held(now)
     stock.sold += tray.sold
@@ -131,6 +159,13 @@ pub fn Station.stock(self) -> Stock {
 
 // Food that's still cooking or held counts for nothing yet, either way.
 pub fn Station.profit(self) -> Int {
+  // At closing, it's what the till took less the cost of all that was cooked.
+  claim if @now() == closing {
+    result
+      == @sales.sum(minute => minute.sold) * @dish.price
+        - @trays.sum(tray => tray.portions) * @dish.cost
+  }
+
   stock = @stock()
   stock.sold * @dish.margin() - stock.discarded * @dish.cost
 }
