@@ -58,6 +58,13 @@ pub fn Kitchen.answer(edit self, answer: Answer) {
     }
   }
 
+  // The report is made from `calls`, so they have to be what was asked and answered.
+  claim if old @calling() is some(asked) {
+    @calls == old @calls + [Call { dish: asked, minute: @now, answer }]
+  } else {
+    @calls == old @calls
+  }
+
   dish = @calling() else return
   if answer != :wait { @stations[Int(dish)].cook(dish.portions(answer)) }
   @next_calls[Int(dish)] = asks_again(dish, @now, answer)
@@ -66,7 +73,7 @@ pub fn Kitchen.answer(edit self, answer: Answer) {
 
 pub fn Kitchen.serve(edit self, orders: Orders) {
   require @now < closing
-  claim @now == old @now + 1
+  claim @now == old @now + 1 and @calls == old @calls
 
   for edit station in @stations { station.serve(orders.of_dish(station.dish)) }
   @now += 1
@@ -89,6 +96,19 @@ pub fn replay(orders: [Orders], answers: [Answer]) -> Kitchen {
   require orders.size <= closing
   claim result.now <= orders.size
   claim result.now == orders.size or result.calling() is not none
+
+  // The calls get the cook's answers, in order, and none is left waiting while there's one to give.
+  claim result.calls.size <= answers.size
+  claim every i, call in result.calls { call.answer == answers[i] }
+  claim if result.calling() is not none { result.calls.size == answers.size }
+
+  // In each minute, a station sells what was ordered of its dish, or else less and runs out.
+  claim every station in result.stations {
+    every minute, sales in station.sales {
+      spec ordered = orders[minute].of_dish(station.dish)
+      sales.sold == ordered or (sales.sold < ordered and sales.is_sold_out)
+    }
+  }
 
   latest = orders.last() else return Kitchen().with_answers(answers)
   var kitchen = replay(orders[..orders.size - 1], answers)
