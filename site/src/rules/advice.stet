@@ -1,11 +1,12 @@
 // Proposes an answer to a call, by weighing empty shelves against full bins.
 import ./forecast { possibilities }
-import ./kitchen { Kitchen, replay, the_future_is_hidden }
+import ./kitchen { Kitchen, replay }
 import ./matchday { Fixture, Matchday }
 import ./menu { Answer }
+import ./past { alike_days_have_one_kitchen, look_alike }
 import ./planner { Outcome, outcomes }
 import ./station { Station }
-import ./timetable { AddedTime, added_time_shown }
+import ./timetable { AddedTime, closing }
 
 // `outlooks` has each answer's average outcome, over the ways that the day might go.
 pub data Advice { answer: Answer, outlooks: List<Outcome> }
@@ -46,22 +47,18 @@ pub fn advice_for(kitchen: Kitchen, fixture: Fixture) -> Advice? {
   advise(kitchen.station(try kitchen.calling()), fixture.announced_time(kitchen.now))
 }
 
-// Advice can't see the future. Two matches that have had the same orders so far, and the same added
-// time if that has been shown, get the same advice however differently they go on.
-pub proof fn advice_uses_only_the_past(day: Matchday, other: Matchday, answers: [Answer]) {
-  spec kitchen = replay(day.orders, answers)
+// Advice uses only the sales that have already happened. Two matches that look alike so far get the
+// same advice, however many people each has turned away and however differently they go on.
+pub proof fn advice_uses_only_past_sales(day: Matchday, other: Matchday, answers: [Answer]) {
+  require look_alike(day, other, closing, answers)
 
-  require kitchen.calling() is not none
-  require other.orders[..kitchen.now] == day.orders[..kitchen.now]
-  require kitchen.now < added_time_shown or other.fixture.timetable == day.fixture.timetable
-
-  claim if advice_for(kitchen, day.fixture) returns advice {
+  claim if advice_for(replay(day.orders, answers), day.fixture) returns advice {
     if advice_for(replay(other.orders, answers), other.fixture) returns other_advice {
       advice == other_advice
     }
   }
 
-  the_future_is_hidden(day.orders, other.orders, answers)
+  alike_days_have_one_kitchen(day, other, closing, answers)
 }
 
 // The kitchen at closing, if the cook takes the advice at every call.

@@ -31,9 +31,13 @@ test "the people who were turned away make no difference to the advice" {
       mobbed.answer(advice.answer)
     }
 
-    runs_out = kitchen.station(:chips).stock().held <= orders.chips
+    mob = Dish.all.map(dish => {
+      runs_out = kitchen.station(dish).stock().held <= orders.of_dish(dish)
+      if runs_out { Size(500) } else { orders.of_dish(dish) }
+    })
+
     kitchen.serve(orders)
-    mobbed.serve(if runs_out { Orders { ..orders, chips: 500 } } else { orders })
+    mobbed.serve(Orders { pies: mob[0], wings: mob[1], chips: mob[2] })
   }
 }
 

@@ -2,7 +2,7 @@
 import ./calls { Call, asks_again }
 import ./matchday { Orders }
 import ./menu { Answer, Dish }
-import ./station { Station, batch }
+import ./station { Station, batch, the_unserved_leave_no_trace }
 import ./timetable { closing }
 
 // `stations` and `next_calls` have an entry for each dish. `calls` are those answered so far.
@@ -73,7 +73,11 @@ pub fn Kitchen.answer(edit self, answer: Answer) {
 
 pub fn Kitchen.serve(edit self, orders: Orders) {
   require @now < closing
-  claim @now == old @now + 1 and @calls == old @calls
+  claim @now == old @now + 1 and @calls == old @calls and @next_calls == old @next_calls
+  claim every i, station in old @stations {
+    station.after_serving(orders.of_dish(station.dish)) returns _
+      and @stations[i] == station.after_serving(orders.of_dish(station.dish))
+  }
 
   for edit station in @stations { station.serve(orders.of_dish(station.dish)) }
   @now += 1
@@ -111,16 +115,23 @@ pub fn replay(orders: [Orders], answers: [Answer]) -> Kitchen {
   }
 
   latest = orders.last() else return Kitchen().with_answers(answers)
-  var kitchen = replay(orders[..orders.size - 1], answers)
+  kitchen = replay(orders[..orders.size - 1], answers)
   if kitchen.calling() is not none { return kitchen }
-  kitchen.serve(latest)
-  kitchen.with_answers(answers)
+  kitchen.after_serving(latest).with_answers(answers)
+}
+
+fn Kitchen.after_serving(take self, orders: Orders) -> Kitchen {
+  require @now < closing
+
+  @serve(orders)
+  self
 }
 
 // Gives each call that's waiting the next of the answers that hasn't been used. No dish calls twice
 // in one minute.
 fn Kitchen.with_answers(take self, answers: [Answer]) -> Kitchen {
   claim result.now == old @now
+  claim every i, station in old @stations { result.stations[i].sales == station.sales }
 
   for _ in Dish.all {
     if answers.get(@calls.size) is some(answer) { @answer(answer) }
@@ -146,5 +157,57 @@ pub proof fn the_future_is_hidden(orders: [Orders], others: [Orders], answers: [
     the_future_is_hidden(orders[..orders.size - 1], others, answers)
   } else if kitchen.now < others.size {
     the_future_is_hidden(orders, others[..others.size - 1], answers)
+  }
+}
+
+// Whether two kitchens' tills have rung up the same number of each dish, in each minute so far.
+pub spec fn have_same_sales(kitchen: Kitchen, other: Kitchen) -> Bool {
+  kitchen.now == other.now and every i, station in kitchen.stations {
+    every minute, sales in station.sales { sales.sold == other.stations[i].sales[minute].sold }
+  }
+}
+
+// A kitchen keeps no trace of the people that it turned away. Crowds that bought the same leave it
+// just the same, however many of them found a shelf empty.
+pub proof fn only_sales_are_seen(orders: [Orders], others: [Orders], answers: [Answer]) {
+  require orders.size == others.size <= closing
+  require have_same_sales(replay(orders, answers), replay(others, answers))
+
+  claim replay(orders, answers) == replay(others, answers)
+
+  if orders.size > 0 {
+    spec last = orders.size - 1
+    spec before = replay(orders[..last], answers)
+    sales_are_kept(orders, answers)
+    sales_are_kept(others, answers)
+    only_sales_are_seen(orders[..last], others[..last], answers)
+    if before.calling() is none {
+      a_minute_shows_only_sales(before, orders[last], others[last])
+    }
+  }
+}
+
+proof fn a_minute_shows_only_sales(kitchen: Kitchen, orders: Orders, others: Orders) {
+  require kitchen.now < closing
+  require have_same_sales(kitchen.after_serving(orders), kitchen.after_serving(others))
+
+  claim kitchen.after_serving(orders) == kitchen.after_serving(others)
+
+  prove every i, station in kitchen.stations {
+    kitchen.after_serving(orders).stations[i] == kitchen.after_serving(others).stations[i]
+  } by {
+    the_unserved_leave_no_trace(station, orders.of_dish(station.dish), others.of_dish(station.dish))
+  }
+}
+
+proof fn sales_are_kept(orders: [Orders], answers: [Answer]) {
+  require 0 < orders.size <= closing
+
+  spec before = replay(orders[..orders.size - 1], answers)
+  spec after = replay(orders, answers)
+
+  claim before.now == min(after.now, orders.size - 1)
+  claim every i, station in before.stations {
+    every minute, sales in station.sales { after.stations[i].sales[minute] == sales }
   }
 }

@@ -92,8 +92,26 @@ pub fn Station.serve(edit self, orders: Size) {
 
   now = @now()
   held = @trays.sum(tray => tray.held(now))
-  sold = sell_oldest_first(edit @trays, now, orders)
+  sold = sell_oldest_first(edit @trays, now, min(orders, held))
   @sales.push(Sales { sold, is_sold_out: sold == held })
+}
+
+pub fn Station.after_serving(take self, orders: Size) -> Station {
+  require @now() < closing
+
+  @serve(orders)
+  self
+}
+
+// If two crowds buy the same, it makes no difference to a station how many more wanted to.
+pub proof fn the_unserved_leave_no_trace(station: Station, orders: Size, others: Size) {
+  require station.now() < closing
+
+  claim if station.after_serving(orders) returns served {
+    if station.after_serving(others) returns other {
+      if served.sales[station.now()].sold == other.sales[station.now()].sold { served == other }
+    }
+  }
 }
 
 // Returns how many portions were sold.
