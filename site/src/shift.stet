@@ -1,9 +1,11 @@
 // The page's state. Everything in the kitchen follows from a match, the answers and the clock.
 import json { Json }
 import storage
+import ./rules/advice { forecast_for }
+import ./rules/forecast { Forecast }
 import ./rules/kitchen { replay }
 import ./rules/matchday { MatchNumber, Matchday }
-import ./rules/menu { Answer }
+import ./rules/menu { Answer, Dish }
 import ./rules/ticket { next_ticket }
 import ./rules/timetable { Timetable, closing }
 
@@ -33,6 +35,8 @@ pub live is_closed = @now == closing
 pub live added_time = @day.fixture.announced_time(@now)
 pub live timetable = Timetable.expected(@added_time)
 pub live is_rush = @timetable.next_rush(@now) is some(rush) and rush.start <= @now
+
+pub fn forecast(dish: Dish) -> Forecast { forecast_for(@kitchen, @day.fixture, dish) }
 
 // The last ticket stays up, stamped with its answer, until there's another call to ask.
 pub live is_asking = @kitchen.calling() is not none and not answer.running

@@ -1,8 +1,8 @@
 // Proposes an answer to a call, by weighing empty shelves against full bins.
-import ./forecast { possibilities }
+import ./forecast { Forecast, possibilities }
 import ./kitchen { Kitchen, replay }
 import ./matchday { Fixture, Matchday }
-import ./menu { Answer }
+import ./menu { Answer, Dish }
 import ./past { alike_days_have_one_kitchen, look_alike }
 import ./planner { Outcome, outcomes }
 import ./station { Station }
@@ -59,6 +59,36 @@ pub proof fn advice_uses_only_past_sales(day: Matchday, other: Matchday, answers
   }
 
   alike_days_have_one_kitchen(day, other, closing, answers)
+}
+
+// The adviser's best guess at a dish's orders, which the ticket and the chart both show.
+pub fn forecast_for(kitchen: Kitchen, fixture: Fixture, dish: Dish) -> Forecast {
+  claim result.dish == dish
+
+  Forecast(kitchen.station(dish), fixture.announced_time(kitchen.now))
+}
+
+// The chart is drawn between calls too, so this holds wherever the clock stands.
+pub proof fn forecasts_use_only_past_sales(
+  day: Matchday,
+  other: Matchday,
+  clock: Size,
+  answers: [Answer],
+  dish: Dish,
+) {
+  require look_alike(day, other, clock, answers)
+
+  claim if forecast_for(replay(day.orders[..clock], answers), day.fixture, dish) returns forecast {
+    if forecast_for(
+      replay(other.orders[..clock], answers),
+      other.fixture,
+      dish,
+    ) returns other_forecast {
+      identical(forecast, other_forecast)
+    }
+  }
+
+  alike_days_have_one_kitchen(day, other, clock, answers)
 }
 
 // The kitchen at closing, if the cook takes the advice at every call.

@@ -1,10 +1,11 @@
 // All that the cook is told about one call.
-import ./advice { Advice, advice_for }
-import ./forecast { Forecast }
+import ./advice { Advice, advice_for, forecast_for }
 import ./kitchen { replay }
 import ./matchday { Matchday }
 import ./menu { Answer, Dish }
+import ./past { alike_days_have_one_kitchen, look_alike }
 import ./station { Stock, batch }
+import ./timetable { closing }
 import ./tray { Tray }
 import ./wording { Countdown, countdown }
 
@@ -21,16 +22,28 @@ pub data Ticket {
 
 // The ticket for the call that follows these answers, unless they were the day's last.
 pub fn next_ticket(day: Matchday, answers: [Answer]) -> Ticket? {
+  claim (result is none) == (replay(day.orders, answers).calling() is none)
+
   kitchen = replay(day.orders, answers)
   dish = try kitchen.calling()
-  added = day.fixture.announced_time(kitchen.now)
   Ticket {
     number: answers.size + 1,
     dish,
     tray: batch(dish, kitchen.now, dish.full_batch),
     stock: kitchen.station(dish).stock(),
-    appetite: Forecast(kitchen.station(dish), added).appetite,
-    countdown: countdown(added, kitchen.now),
+    appetite: forecast_for(kitchen, day.fixture, dish).appetite,
+    countdown: countdown(day.fixture.announced_time(kitchen.now), kitchen.now),
     advice: try advice_for(kitchen, day.fixture),
   }
+}
+
+// Nothing on a ticket, including a field that's added later, can give away what's still to come.
+pub proof fn tickets_use_only_past_sales(day: Matchday, other: Matchday, answers: [Answer]) {
+  require look_alike(day, other, closing, answers)
+
+  claim if next_ticket(day, answers) returns ticket {
+    if next_ticket(other, answers) returns other_ticket { identical(ticket, other_ticket) }
+  }
+
+  alike_days_have_one_kitchen(day, other, closing, answers)
 }

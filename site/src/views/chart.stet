@@ -1,5 +1,4 @@
 // One dish's afternoon on a time line: its sales and shortages above, and its trays below.
-import ../rules/forecast { Forecast }
 import ../rules/kitchen { turned_away }
 import ../rules/station { Station }
 import ../rules/timetable { Timetable, clock_time, closing }
@@ -56,7 +55,7 @@ view Backdrop(timetable: Timetable) {
 
 view Bars(station: Station) {
   missed = turned_away(station, shift.day.orders)
-  forecast = Forecast(station, shift.added_time)
+  forecast = shift.forecast(station.dish)
   orders = List.filled_by(closing, minute => {
     if minute < station.now() {
       F64(station.sales[minute].sold + missed[minute])
