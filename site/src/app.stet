@@ -26,8 +26,8 @@ view Page() {
   >
     <Masthead/>
     <Scoreboard/>
-    if shift.is_closed {
-      <main><Report/></main>
+    if shift.finished_day is some(day) {
+      <main><Report day={day}/></main>
     } else {
       <main class="service">
         <div class="pass"><Rail/><Radio/></div>

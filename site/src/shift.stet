@@ -3,9 +3,10 @@ import json { Json }
 import storage
 import ./rules/advice { forecast_for }
 import ./rules/forecast { Forecast }
-import ./rules/kitchen { replay }
+import ./rules/kitchen { replay, turned_away }
 import ./rules/matchday { MatchNumber, Matchday }
 import ./rules/menu { Answer, Dish }
+import ./rules/news { news_so_far }
 import ./rules/ticket { next_ticket }
 import ./rules/timetable { Timetable, closing }
 
@@ -26,16 +27,24 @@ live progress = storage.slot("progress", Progress {}, on.outside_change: @clock 
 live answers = @progress.value.answers
 pub live number = @progress.value.number
 
-pub live day = Matchday(@number)
+// The match has all that's still to come, so the views aren't given it until the kitchen has
+// closed.
+live day = Matchday(@number)
+pub live finished_day: Matchday? = if @is_closed { @day } else { none }
+
 pub live kitchen = replay(@day.orders[..@clock], @answers)
 pub live now = @kitchen.now
 pub live has_begun = not @kitchen.calls.is_empty()
 pub live is_closed = @now == closing
 
+pub live visitors = @day.fixture.visitors
+pub live score = @day.fixture.score(@now)
+pub live news = news_so_far(@day.fixture, @now)
 pub live added_time = @day.fixture.announced_time(@now)
 pub live timetable = Timetable.expected(@added_time)
 pub live is_rush = @timetable.next_rush(@now) is some(rush) and rush.start <= @now
 
+pub fn missed(dish: Dish) -> List<Size> { turned_away(@kitchen.station(dish), @day.orders) }
 pub fn forecast(dish: Dish) -> Forecast { forecast_for(@kitchen, @day.fixture, dish) }
 
 // The last ticket stays up, stamped with its answer, until there's another call to ask.

@@ -16,6 +16,8 @@ const visiting_teams: List<Text> = [
   "Barley Vale", "Crumbleton", "Leekley United", "Pepperhill",
 ]
 
+pub fn visitors_at(number: MatchNumber) -> Text { visiting_teams[number % visiting_teams.size] }
+
 // Something that happens early in the first half, and changes what people buy from then on. Each
 // dish's column is a percentage of what it would have sold otherwise.
 pub table Twist | pies: Int | wings: Int | chips: Int | news: Str {
@@ -75,7 +77,7 @@ pub fn Matchday.new(number: MatchNumber) -> Matchday {
   timetable = Timetable { added: AddedTime(rng.between(1, 5)) }
   fixture = Fixture {
     number,
-    visitors: visiting_teams[number % visiting_teams.size],
+    visitors: visitors_at(number),
     timetable,
     goals: make_goals(edit rng, timetable),
     twist: Twist.all[rng.below(Twist.all.size)],

@@ -1,5 +1,4 @@
 // One dish's afternoon on a time line: its sales and shortages above, and its trays below.
-import ../rules/kitchen { turned_away }
 import ../rules/station { Station }
 import ../rules/timetable { Timetable, clock_time, closing }
 import ../rules/tray { Tray }
@@ -54,7 +53,7 @@ view Backdrop(timetable: Timetable) {
 }
 
 view Bars(station: Station) {
-  missed = turned_away(station, shift.day.orders)
+  missed = shift.missed(station.dish)
   forecast = shift.forecast(station.dish)
   orders = List.filled_by(closing, minute => {
     if minute < station.now() {

@@ -4,6 +4,8 @@ import ../helpers { cook_only }
 
 with test_tabs
 
+const halftime = ".counter.dish-pies .chart rect:nth-of-type(2)"
+
 // Reads back the minute at which a shape starts, and how many minutes it covers.
 fn span(tab: BrowserTab, selector: Str) -> List<F64> {
   ["x", "width"].map(name => (number(tab, selector, name) * 1.2).round())
@@ -40,8 +42,22 @@ test "the chart has bars for the past, a forecast for the rest, and a line for e
 test "the chart doesn't give away the added time before it's announced" {
   set_time_limit(120s)
   tab = open_tab("/")
-  halftime = ".counter.dish-pies .chart rect:nth-of-type(2)"
   expect span(tab, halftime) == [88.0, 15.0]
-  cook_only(tab, [], "15:45")
+
+  // Match 1 has four added minutes where three are usual. So 15:50 turns out to be halftime's
+  // second minute and not its third, when a usual crowd orders 10.5 pies and not 12.18.
+  always(
+    () => {
+      expected = if tab.texts(css("#time"))[0] < "15:45" {
+        (88.0, "12.18")
+      } else {
+        (89.0, "10.50")
+      }
+
+      pies = number(tab, `.counter.dish-pies rect.forecast[x="75%"]`, "height") / 3.2
+      (span(tab, halftime)[0], pies.to_fixed(2)) == expected
+    },
+    () => cook_only(tab, [], "15:45"),
+  )
   expect span(tab, halftime) == [89.0, 15.0]
 }

@@ -1,5 +1,4 @@
 // One dish's part of the kitchen, drawn in the order that its food moves: appliance, shelf, crowd.
-import ../rules/kitchen { turned_away }
 import ../rules/menu { Dish }
 import ../rules/station { Station }
 import ../rules/timetable { gates_open }
@@ -20,7 +19,7 @@ pub view Counters() {
 
 view Counter(dish: Dish) {
   live station = shift.kitchen.station(dish)
-  live missed = turned_away(@station, shift.day.orders)
+  live missed = shift.missed(dish)
   live is_calling = shift.is_asking and shift.kitchen.calling() == dish
 
   <section class="counter dish-{dish.name}" class.calling={@is_calling} aria-label={dish.title}>

@@ -1,5 +1,5 @@
 import widgets/dialog
-import ../rules/matchday { MatchNumber, Matchday, home_team, next_match }
+import ../rules/matchday { MatchNumber, home_team, next_match, visitors_at }
 import ../shift
 
 pub view MatchPicker(on.close) {
@@ -20,7 +20,7 @@ pub view MatchPicker(on.close) {
       </label>
       <p id="picked-match">
         if @number is some(number) {
-          "{home_team} v {Matchday(number).fixture.visitors}"
+          "{home_team} v {visitors_at(number)}"
         } else {
           "Matches go from 1 to 9999."
         }

@@ -1,7 +1,6 @@
 // The closing report.
 import ../rules/advice { follow_advice }
-import ../rules/kitchen { turned_away }
-import ../rules/matchday { next_match }
+import ../rules/matchday { Matchday, next_match }
 import ../rules/review { Verdict, costliest, perfect_profit, review }
 import ../rules/timetable { clock_time }
 import ../rules/wording { consequence, headline, pounds }
@@ -9,12 +8,12 @@ import ../shift
 import ./call_table { CallTable }
 import ./counter { Counters }
 
-pub view Report() {
-  live verdicts = review(shift.day, shift.kitchen)
+pub view Report(day: Matchday) {
+  live verdicts = review(day, shift.kitchen)
   live worst = costliest(@verdicts, 3)
 
   <div class="report">
-    <Result verdicts={@verdicts}/>
+    <Result day={day} verdicts={@verdicts}/>
     <section>
       <h2>"Your costliest calls"</h2>
       if @worst.is_empty() {
@@ -37,10 +36,10 @@ pub view Report() {
   </div>
 }
 
-view Result(verdicts: [Verdict]) {
+view Result(day: Matchday, verdicts: [Verdict]) {
   live yours = shift.kitchen.profit()
-  live advisers = follow_advice(shift.day).profit()
-  live perfect = perfect_profit(shift.day)
+  live advisers = follow_advice(day).profit()
+  live perfect = perfect_profit(day)
 
   <section class="result">
     <div>
@@ -66,7 +65,7 @@ view Totals(verdicts: [Verdict]) {
   stations = shift.kitchen.stations
   sold = stations.sum(station => station.stock().sold)
   binned = stations.sum(station => station.stock().discarded)
-  missed = stations.sum(station => turned_away(station, shift.day.orders).sum())
+  missed = stations.sum(station => shift.missed(station.dish).sum())
   unblamed = missed - verdicts.sum(verdict => verdict.missed)
   followed = verdicts.count(verdict => verdict.answer == verdict.advised)
 

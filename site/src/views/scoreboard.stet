@@ -5,7 +5,6 @@ import ../rules/wording { countdown, pounds }
 import ../shift
 
 pub view Scoreboard() {
-  live score = shift.day.fixture.score(shift.now)
   live rush = countdown(shift.added_time, shift.now)
 
   <section class="scoreboard" aria-label="Scoreboard">
@@ -15,8 +14,8 @@ pub view Scoreboard() {
     </dl>
     <div class="fixture">
       <span class="team home">{home_team}</span>
-      <b id="score">"{@score.home}–{@score.away}"</b>
-      <span class="team">{shift.day.fixture.visitors}</span>
+      <b id="score">"{shift.score.home}–{shift.score.away}"</b>
+      <span class="team">{shift.visitors}</span>
       <small id="match-clock">{shift.timetable.match_clock(shift.now)}</small>
     </div>
     <dl class="takings">
