@@ -37,6 +37,7 @@ These are only tested:
 
 - Each dish has its own appliance. People who find its shelf empty leave, and don't queue or switch dishes.
 - Besides sales, the adviser knows its own trays, the timetable and how a usual crowd buys. It leaves out minutes in which the shelf was empty, since those understate demand. It tries each answer against quieter and busier crowds and earlier and later whistles, and picks the best on average.
+- A ticket's "Sales so far" is the number of its dish that have sold. Its "Forecast" is the adviser's guess at the crowd, which the chart draws too. That counts 20 portions at the usual pace besides the real ones, so that a few customers can't swing it: 4 sold where 2.1 are usual gives 24 to 22.1, or 9% above usual.
 - A wait lasts 3 minutes near a rush and up to 15 in a lull.
 - The kitchen closes at 16:20, during the second half. It offers no batch that couldn't be sold by then, and bins what's left.
 - A shortage is put down to the latest half or wait whose missing portions would have been on sale. A wait also answers for the whole delay that it caused, and only for that if another batch went in before its own would have come out. If a full tray wouldn't have been enough, no call is blamed.

@@ -38,7 +38,7 @@ test "every portion and every customer is counted and drawn" {
   expect tab.texts(css(".rushing dd")) == ["12 min left"]
 
   // A usual crowd would have bought 16.17 pies by now.
-  expect tab.texts(css(".question dd")) == ["15:02–15:28", "12 min left", "104", "as usual"]
+  expect tab.texts(css(".question dd")) == ["15:02–15:28", "12 min left", "104", "16", "as usual"]
 }
 
 test "a tray shows how much of its holding time is left, and is marked for its last three minutes" {

@@ -51,9 +51,10 @@ view Question(ticket: Ticket) {
       <div>
         <dt>"Sales so far"</dt>
         <dd>
-          if ticket.stock.sold == 0 { "none yet" } else { {appetite_in_words(ticket.appetite)} }
+          if ticket.stock.sold == 0 { "none yet" } else { "{ticket.stock.sold}" }
         </dd>
       </div>
+      <div><dt>"Forecast"</dt><dd>{appetite_in_words(ticket.appetite)}</dd></div>
     </dl>
     <p class="advice">
       <b>"Advice: {proposal(ticket.advice.answer)}"</b>" {reason(ticket.dish, ticket.advice)}"

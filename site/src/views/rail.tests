@@ -6,7 +6,7 @@ with test_tabs
 test "the first ticket has the facts, the advice and what each answer should bring" {
   tab = open_tab("/")
   expect tab.texts(css(".question h2")) == ["Oven is free. Cook pies?"]
-  expect tab.texts(css(".question dd")) == ["14:34–15:00", "in 25 min", "0", "none yet"]
+  expect tab.texts(css(".question dd")) == ["14:34–15:00", "in 25 min", "0", "none yet", "as usual"]
   expect tab.texts(css(".advice b")) == ["Advice: Cook half a tray."]
 
   // A usual crowd orders 54 pies before kickoff, a quiet one 40, and a busy one more than the 60.
@@ -25,7 +25,8 @@ test "the clock stands still at a call, and runs to the next once they're all an
   expect tab.texts(css(".scoreboard dd")) == ["14:26", "in 19 min", "£0"]
   expect tab.texts(css(".serial span")) == ["Call 4", "14:26"]
   expect tab.texts(css(".question h2")) == ["Chip fryer is free. Cook chips?"]
-  expect tab.texts(css(".question dd")) == ["14:32–14:42", "in 19 min", "60", "none yet"]
+  expect tab.texts(css(".question dd"))
+    == ["14:32–14:42", "in 19 min", "60", "none yet", "as usual"]
   expect tab.texts(css(".queue li")) == ["Wings 14:29", "Pies 14:34"]
 }
 
@@ -56,4 +57,20 @@ test "a ticket only guesses at halftime, and says when a wait would be the last"
   expect tab.texts(css("#outlook-wait")) == ["Ask again at 15:51"]
   cook_only(tab, [], "15:51")
   expect tab.texts(css("#outlook-wait")) == ["Cook no more pies today"]
+}
+
+test "a ticket gives its dish's sales as they are, and the forecast that's drawn from them" {
+  tab = open_tab("/")
+  tab.store(:local, "progress", `{"number":2,"answers":[]}`)
+  answer_calls(tab, ["Half", "Wait", "Wait", "Wait", "Half", "Wait", "Wait", "Wait", "Wait"])
+  expect tab.texts(css(".question dt"))[3..] == ["Sales so far", "Forecast"]
+
+  // A usual crowd would have bought 2.1 pies. The forecast adds 20 to both, which makes 24 to 22.1.
+  expect tab.texts(css(".serial span, mark")) == ["Call 10", "14:37", "Cook pies?"]
+  expect tab.texts(css(".question dd"))[2..] == ["26", "4", "9% above usual"]
+
+  // Wings have been out for three minutes, in which a usual crowd buys 2.4. That's 21 to 22.4.
+  answer_calls(tab, ["Half"])
+  expect tab.texts(css(".serial span, mark")) == ["Call 11", "14:39", "Cook wings?"]
+  expect tab.texts(css(".question dd"))[2..] == ["21", "1", "6% below usual"]
 }
