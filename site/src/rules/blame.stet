@@ -17,8 +17,11 @@ pub fn shortages(calls: [Call], missed: [Size]) -> List<Size> {
 
   gaps = List.filled_by(calls.size, i => gap_left_by(calls[i], calls[i + 1..]))
   var blamed = List.filled(calls.size, Size(0))
-  for minute, people in missed {
-    invariant blamed.sum() <= missed[..minute].sum()
+
+  // This works back from closing. Going forward would spend a late call's portions on people that
+  // an earlier call could have served, and leave no call to answer for those who came after them.
+  for minute, people in reverse missed {
+    invariant blamed.sum() <= missed[minute..].sum()
 
     blame_latest(edit blamed, gaps, minute, people)
   }

@@ -25,6 +25,11 @@ test "the latest call is blamed first, and an earlier one for the rest" {
   expect blame_for_chips([(0, :half), (6, :half)], [(13, 40)]) == [10, 30]
 }
 
+test "the later of two halves answers for those that only it could have served" {
+  // Both halves would have been on sale at minute 13, and only the second at minute 18.
+  expect blame_for_chips([(0, :half), (6, :half)], [(13, 30), (18, 30)]) == [30, 30]
+}
+
 test "a wait that only delayed a batch is only blamed for the delay" {
   expect blame_for_chips([(0, :wait), (3, :full)], [(8, 2), (9, 5)]) == [2, 0]
   expect blame_for_chips([(0, :wait), (6, :full)], [(8, 2), (14, 5)]) == [7, 0]

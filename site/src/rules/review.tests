@@ -1,6 +1,7 @@
 import ./advice { follow_advice }
 import ./kitchen { replay }
 import ./matchday { MatchNumber }
+import ./station { Station }
 
 type Pattern = List<Answer> where it.size >= 1
 
@@ -39,6 +40,29 @@ test "a half that's blamed for a shortage would really have served that many mor
     answers[i] = :full
     expect total_missed(day, replay(day.orders, answers)) <= total_missed(day, kitchen) - blamed
   }
+}
+
+// The report says of the rest that even a full tray wasn't enough.
+test "halves are blamed for everyone that their other halves could have served" (
+  number: MatchNumber,
+  pattern: Pattern,
+  dish: Dish,
+) {
+  day = Matchday(number)
+  kitchen = play(day, pattern.map(answer => if answer == :wait { Answer.half } else { answer }))
+  calls = kitchen.calls.filter(call => call.dish == dish)
+
+  // A second station cooks just the missing halves, for just the people who were turned away.
+  var second = Station(dish)
+  for minute, people in turned_away(kitchen.station(dish), day.orders) {
+    if calls.any(call => call.minute == minute and call.answer == :half) {
+      second.cook(dish.portions(:half))
+    }
+
+    second.serve(people)
+  }
+
+  expect calls.sum(call => shortage(day, kitchen, call)) == second.stock().sold
 }
 
 test "a cook who never cooks is blamed for everyone" {
