@@ -14,6 +14,8 @@ pub data Call { dish: Dish, minute: Size, answer: Answer }
 
 // The minute at which an appliance asks again, after this answer.
 pub fn asks_again(dish: Dish, minute: Size, answer: Answer) -> Size {
+  require minute < closing
+  claim never panics
   claim result > minute
 
   minute + if answer == :wait { wait_minutes(dish, minute) } else { dish.cook_minutes }
