@@ -2,6 +2,7 @@ import ./advice { follow_advice }
 import ./kitchen { replay }
 import ./matchday { MatchNumber }
 import ./station { Station }
+import ./timetable { closing }
 
 type Pattern = List<Answer> where it.size >= 1
 
@@ -39,6 +40,45 @@ test "a half that's blamed for a shortage would really have served that many mor
     var answers = kitchen.calls.map(each_call => each_call.answer)
     answers[i] = :full
     expect total_missed(day, replay(day.orders, answers)) <= total_missed(day, kitchen) - blamed
+  }
+}
+
+// Runs a dish's shift again, with full trays keeping the shelf stocked in place of a wait that
+// lasted until `next_call`. Returns how many more it serves in each minute. The other batches go in
+// as they did, and if one finds the appliance busy, this stops when that batch would have been
+// ready.
+fn gains_without(day: Matchday, kitchen: Kitchen, wait: Call, next_call: Int) -> List<Int> {
+  real = kitchen.station(wait.dish)
+  var station = Station(wait.dish), end = closing
+  for minute, orders in day.orders_of(wait.dish) {
+    is_due = (minute - wait.minute) % wait.dish.hold_minutes == 0
+    if wait.minute <= minute < next_call and is_due { station.cook(wait.dish.full_batch) }
+    if real.trays.first_where(tray => tray.started == minute) is some(tray) {
+      if station.can_cook() { station.cook(tray.portions) } else { end = min(end, tray.ready) }
+    }
+
+    station.serve(orders)
+  }
+
+  List.filled_by(end, minute => Int(station.sales[minute].sold) - real.sales[minute].sold)
+}
+
+test "a wait is blamed for all whom it kept from being served, and for no more than cooking would serve" (
+  number: MatchNumber,
+  pattern: Pattern,
+  dish: Dish,
+) {
+  day = Matchday(number)
+  kitchen = play(day, pattern)
+  calls = kitchen.calls.filter(call => call.dish == dish)
+  for i, call in calls {
+    if call.answer != :wait { continue }
+    next_call = calls.get(i + 1)?.minute else closing - dish.cook_minutes
+    gains = gains_without(day, kitchen, call, next_call)
+
+    // Until the next call's batch could be ready, no later call can take the blame.
+    delayed = gains[..next_call + dish.cook_minutes].sum()
+    expect min(delayed, dish.full_batch) <= shortage(day, kitchen, call) <= gains.sum()
   }
 }
 
