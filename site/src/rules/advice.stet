@@ -19,6 +19,9 @@ pub fn Advice.regret(self, answer: Answer) -> Int {
 }
 
 fn advise(station: Station, added: AddedTime?) -> Advice {
+  // No answer is expected to make more than the advised one.
+  claim every outlook in result.outlooks { outlook.profit <= result.outlook(result.answer).profit }
+
   futures = possibilities(station, added).map(future => outcomes(station, future.whole_orders()))
   outlooks = Answer.all.map(answer => average(futures.map(future => future[Int(answer)])))
 

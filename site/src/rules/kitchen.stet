@@ -14,6 +14,16 @@ pub type Kitchen {
 }
   claim @stations.size == Dish.all.size and @next_calls.size == Dish.all.size
   claim every i, station in @stations { station.dish == Dish.all[i] and station.now() == @now }
+  // When a tray comes out, its appliance has a call: either its next, or one that's been answered.
+  claim every i, station in @stations {
+    every tray in station.trays {
+      tray.ready == @next_calls[i]
+        or (tray.ready < @next_calls[i]
+          and any call in @calls { call.dish == station.dish and call.minute == tray.ready })
+    }
+  }
+  // The clock never passes a call, unless it's too late to finish a batch.
+  claim every i, due in @next_calls { @now <= due or due + Dish.all[i].cook_minutes >= closing }
 
 pub fn Kitchen.new() -> Kitchen {
   Kitchen {
@@ -72,7 +82,7 @@ pub fn Kitchen.answer(edit self, answer: Answer) {
 }
 
 pub fn Kitchen.serve(edit self, orders: Orders) {
-  require @now < closing
+  require @now < closing and @calling() is none
   claim @now == old @now + 1 and @calls == old @calls and @next_calls == old @next_calls
   claim every i, station in old @stations {
     station.after_serving(orders.of_dish(station.dish)) returns _
@@ -121,7 +131,7 @@ pub fn replay(orders: [Orders], answers: [Answer]) -> Kitchen {
 }
 
 fn Kitchen.after_serving(take self, orders: Orders) -> Kitchen {
-  require @now < closing
+  require @now < closing and @calling() is none
 
   @serve(orders)
   self
@@ -132,8 +142,13 @@ fn Kitchen.after_serving(take self, orders: Orders) -> Kitchen {
 fn Kitchen.with_answers(take self, answers: [Answer]) -> Kitchen {
   claim result.now == old @now
   claim every i, station in old @stations { result.stations[i].sales == station.sales }
+  claim result.calling() is none or result.calls.size >= answers.size
 
-  for _ in Dish.all {
+  for round in 0..Dish.all.size {
+    invariant @calls.size >= answers.size
+      or @calling() is none
+      or @next_calls.count(due => due <= @now) <= Dish.all.size - round
+
     if answers.get(@calls.size) is some(answer) { @answer(answer) }
   }
 
@@ -188,7 +203,7 @@ pub proof fn only_sales_are_seen(orders: [Orders], others: [Orders], answers: [A
 }
 
 proof fn a_minute_shows_only_sales(kitchen: Kitchen, orders: Orders, others: Orders) {
-  require kitchen.now < closing
+  require kitchen.now < closing and kitchen.calling() is none
   require have_same_sales(kitchen.after_serving(orders), kitchen.after_serving(others))
 
   claim kitchen.after_serving(orders) == kitchen.after_serving(others)
