@@ -82,7 +82,8 @@ pub fn Kitchen.answer(edit self, answer: Answer) {
 }
 
 pub fn Kitchen.serve(edit self, orders: Orders) {
-  require @now < closing and @calling() is none
+  require @now < closing
+  proved require @calling() is none
   claim @now == old @now + 1 and @calls == old @calls and @next_calls == old @next_calls
   claim every i, station in old @stations {
     station.after_serving(orders.of_dish(station.dish)) returns _
@@ -131,7 +132,8 @@ pub fn replay(orders: [Orders], answers: [Answer]) -> Kitchen {
 }
 
 fn Kitchen.after_serving(take self, orders: Orders) -> Kitchen {
-  require @now < closing and @calling() is none
+  require @now < closing
+  proved require @calling() is none
 
   @serve(orders)
   self
