@@ -32,3 +32,24 @@ test "once the added time is announced, every possibility has it" {
   expect possibilities(station, 2).map(future => future.appetite) == [0.75, 1.0, 1.25]
   expect possibilities(station, none).size == 9
 }
+
+test "an early whistle isn't mistaken for a hungry crowd" {
+  var station = Station(:pies)
+  for minute in 0..90 {
+    if minute == 70 { station.cook(60) }
+    station.serve(7)
+  }
+
+  // 42 pies have sold in six minutes. With one added minute, four of those were in halftime, and a
+  // usual crowd would have bought 45.36. With five, none were, and it would have bought 6.3.
+  expect is_near(Forecast(station, 1).appetite, 62.0 / 65.36)
+  expect is_near(Forecast(station, 5).appetite, 62.0 / 26.3)
+}
+
+test "there's less doubt about the crowd once a minute of halftime has been seen" {
+  var station = Station(:wings)
+  for _ in 0..87 { station.serve(0) }
+  expect possibilities(station, 2).map(future => future.appetite) == [0.75, 1.0, 1.25]
+  station.serve(0)
+  expect possibilities(station, 2).map(future => future.appetite) == [0.85, 1.0, 1.15]
+}

@@ -25,6 +25,16 @@ test "the verdicts account for all the waste and all the lost profit" (
     == kitchen.stations.sum(station => station.stock().discarded)
   expect verdicts.sum(verdict => verdict.loss) == perfect_profit(day) - kitchen.profit()
   expect verdicts.all(verdict => (verdict.loss == 0) == (verdict.best == verdict.answer))
+
+  // A dish's batches are its trays, in order, and each call has its own tray's waste.
+  for station in kitchen.stations {
+    batches = verdicts.filter(verdict => verdict.dish == station.dish and verdict.answer != :wait)
+    expect batches.map(verdict => verdict.binned)
+      == station.trays.map(tray => Int(tray.portions - tray.sold))
+  }
+
+  expect verdicts.map(verdict => verdict.missed)
+    == kitchen.calls.map(call => shortage(day, kitchen, call))
 }
 
 test "a half that's blamed for a shortage would really have served that many more as a full" (
@@ -116,4 +126,30 @@ test "the review remembers the advice as it was given at the time" {
   verdicts = review(day, follow_advice(day))
   expect verdicts.all(verdict => verdict.answer == verdict.advised)
   expect verdicts.any(verdict => verdict.best != verdict.advised)
+}
+
+fn verdict_with(number: Int, loss: Int, binned: Int = 0, missed: Int = 0) -> Verdict {
+  Verdict {
+    number,
+    minute: 0,
+    dish: :pies,
+    answer: :half,
+    advised: :half,
+    best: :full,
+    loss,
+    binned,
+    missed,
+  }
+}
+
+test "the costliest calls are the worst few of those that lost money" {
+  verdicts = [verdict_with(1, 5), verdict_with(2, 0, binned: 9), verdict_with(3, 40)]
+  expect costliest(verdicts, 3).map(verdict => verdict.number) == [3, 1]
+  expect costliest(verdicts, 1).map(verdict => verdict.number) == [3]
+}
+
+test "the report doesn't hide a call that did any of the three kinds of harm" {
+  expect verdict_with(1, 0).is_harmless()
+  harmful = each(verdict_with(1, 1), verdict_with(1, 0, binned: 1), verdict_with(1, 0, missed: 1))
+  expect not harmful.is_harmless()
 }

@@ -74,3 +74,15 @@ test "a ticket gives its dish's sales as they are, and the forecast that's drawn
   expect tab.texts(css(".serial span, mark")) == ["Call 11", "14:39", "Cook wings?"]
   expect tab.texts(css(".question dd"))[2..] == ["21", "1", "6% below usual"]
 }
+
+test "when half a tray and waiting tie, only waiting is advised" {
+  tab = open_tab("/")
+  for _ in 0..8 {
+    tab.press("a")
+    wait(5s)
+  }
+
+  // The other 30 chips of a full tray would all be binned, at £2 each.
+  expect tab.texts(css(".serial span, mark")) == ["Call 9", "14:36", "Cook chips?"]
+  expect tab.texts(css(".regret")) == ["£60 worse", "As good", "Advised"]
+}
