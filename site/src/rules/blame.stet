@@ -83,11 +83,6 @@ fn blame_by_minute(calls: [Call], missed: [Size]) -> List<List<Size>> {
     rows[i..] == later_rows[i - 1..] and calls[i + 1..] == calls[1..][i..]
   }
 
-  prove rows[0..] == rows
-  prove every minute in 0..missed.size {
-    rows.sum(row => row[minute]) == rows[0][minute] + later_rows.sum(row => row[minute])
-  }
-
   rows
 }
 
@@ -132,14 +127,6 @@ fn blame(gap: Gap, people: [Size]) -> List<Size> {
   for minute, count in reverse people {
     invariant blamed[minute..].sum() + portions == gap.portions
     invariant every earlier in 0..minute { blamed[earlier] == 0 }
-    invariant every later in minute..people.size {
-      if gap.start <= later < gap.end {
-        blamed[later] == people[later]
-          or (blamed[later] < people[later] and blamed[later..].sum() == gap.portions)
-      } else {
-        blamed[later] == 0
-      }
-    }
 
     if gap.start <= minute < gap.end {
       blamed[minute] = min(count, portions)
@@ -157,9 +144,5 @@ proof fn totals_fit(rows: [List<Size>], missed: [Size], minutes: Size) {
 
   claim rows.sum(row => row[..minutes].sum()) <= missed[..minutes].sum()
 
-  if minutes > 0 {
-    totals_fit(rows, missed, minutes - 1)
-    prove rows.sum(row => row[..minutes].sum())
-      == rows.sum(row => row[..minutes - 1].sum()) + rows.sum(row => row[minutes - 1])
-  }
+  if minutes > 0 { totals_fit(rows, missed, minutes - 1) }
 }

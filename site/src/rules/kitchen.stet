@@ -204,12 +204,14 @@ pub proof fn only_sales_are_seen(orders: [Orders], others: [Orders], answers: [A
   }
 }
 
+// The same holds of a single minute.
 proof fn a_minute_shows_only_sales(kitchen: Kitchen, orders: Orders, others: Orders) {
   require kitchen.now < closing and kitchen.calling() is none
   require have_same_sales(kitchen.after_serving(orders), kitchen.after_serving(others))
 
   claim kitchen.after_serving(orders) == kitchen.after_serving(others)
 
+  // Each station is left the same, and serving changes nothing else but the clock.
   prove every i, station in kitchen.stations {
     kitchen.after_serving(orders).stations[i] == kitchen.after_serving(others).stations[i]
   } by {
@@ -217,6 +219,7 @@ proof fn a_minute_shows_only_sales(kitchen: Kitchen, orders: Orders, others: Ord
   }
 }
 
+// A later minute doesn't change the sales that came before it.
 proof fn sales_are_kept(orders: [Orders], answers: [Answer]) {
   require 0 < orders.size <= closing
 

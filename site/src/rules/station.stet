@@ -96,6 +96,7 @@ pub fn Station.serve(edit self, orders: Size) {
   @sales.push(Sales { sold, is_sold_out: sold == held })
 }
 
+// `serve` in a form that a claim can call.
 pub fn Station.after_serving(take self, orders: Size) -> Station {
   require @now() < closing
 
