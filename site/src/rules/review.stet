@@ -26,6 +26,7 @@ pub data Verdict {
 pub Verdict is fields.Fields
 
 pub fn review(day: Matchday, finished: Kitchen) -> List<Verdict> {
+  blamed = Dish.all.map(dish => shortages_of(day, finished, dish))
   var kitchen = Kitchen(), verdicts = List<Verdict>()
   for i, call in finished.calls {
     _ = kitchen.run_to_call(day.orders)
@@ -40,7 +41,7 @@ pub fn review(day: Matchday, finished: Kitchen) -> List<Verdict> {
       best,
       loss,
       binned: waste(finished, call),
-      missed: shortage(day, finished, call),
+      missed: blamed[Int(call.dish)][verdicts.count(earlier => earlier.dish == call.dish)],
     })
 
     kitchen.answer(call.answer)
@@ -66,10 +67,10 @@ fn waste(finished: Kitchen, call: Call) -> Int {
   cooked.sum(tray => tray.discarded(finished.now))
 }
 
-fn shortage(day: Matchday, finished: Kitchen, call: Call) -> Int {
-  calls = finished.calls.filter(other => other.dish == call.dish)
-  blamed = shortages(calls, turned_away(finished.station(call.dish), day.orders))
-  blamed[calls.count(other => other.minute < call.minute)]
+// How many people each of a dish's calls turned away.
+fn shortages_of(day: Matchday, finished: Kitchen, dish: Dish) -> List<Size> {
+  calls = finished.calls.filter(call => call.dish == dish)
+  shortages(calls, turned_away(finished.station(dish), day.orders))
 }
 
 // The most that any cook could have made of this match.

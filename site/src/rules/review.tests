@@ -14,6 +14,11 @@ fn total_missed(day: Matchday, kitchen: Kitchen) -> Int {
   kitchen.stations.sum(station => turned_away(station, day.orders).sum())
 }
 
+fn shortage(day: Matchday, kitchen: Kitchen, call: Call) -> Int {
+  earlier = kitchen.calls.count(other => other.dish == call.dish and other.minute < call.minute)
+  shortages_of(day, kitchen, call.dish)[earlier]
+}
+
 test "the verdicts account for all the waste and all the lost profit" (
   number: MatchNumber,
   pattern: Pattern,
