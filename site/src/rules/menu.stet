@@ -26,5 +26,9 @@ pub fn Dish.portions(self, answer: Answer) -> Size {
 }
 
 claim every dish: Dish {
+  dish.portions(:full) == dish.full_batch and dish.portions(:wait) == 0
+}
+
+claim every dish: Dish {
   dish.portions(:half) * 2 == dish.portions(:full) and dish.margin() > 0
 }
