@@ -13,25 +13,34 @@ The page has no server. It's written in Stet, whose pages are experimental, and 
     stet prove          # proves the claims
     stet release        # writes the site to site/dist
 
+## An open question
+
+Should a half be blamed for a shortage that comes after its own tray has expired? If it had been full, the next tray would have lasted longer. Today it isn't: that knock-on counts in its "Profit lost", and the people are reported as turned away "when even a full tray wasn't enough". With halves throughout match 3, that's 9 of the 100 turned away, though full trays throughout serve them all.
+
 ## The rules that it keeps
 
-These are proved for any orders and any answers. A proof covers calls that return, so that the page never panics is only tested.
+These are proved for any orders and any answers. A proof covers calls that return, so that the page never panics is only tested. No proof covers site/src/shift.stet or the views, so that the page shows these figures is only tested too.
 
 - **Food is never sold before it's ready, or after its holding time.**
 - **The oldest goes first.** A tray is only sold from once each older one is empty or has expired.
-- **Every portion is cooking, held, sold or discarded.** Those four counts add up to what was cooked, the till agrees with the trays, and nothing is cooking or held at closing.
-- **Advice can't see the future.** Two matches with the same orders and answers so far, and the same added time if that has been shown, get the same advice.
-- Nobody is turned away while their dish is on the shelf.
-- An appliance cooks one tray at a time, and an answer cooks just the batch that it names.
-- No call is blamed for turning away more people than it left portions uncooked, and a dish's calls aren't blamed for more people than were turned away.
+- **Every portion is cooking, held, sold or discarded,** and is in the count that its age and the menu's times call for. Those four counts add up to what was cooked, the till agrees with the trays, and nothing is cooking or held at closing.
+- **Advice uses only the sales that have already happened.** Take two matches with the same answers and the same sales so far, and the same added time if the 45 minutes are up. They get the same advice, the same ticket and the same forecast on the chart, whoever was turned away and whatever is still to come. So do two with the same orders so far. This doesn't say that the advice is good.
+- Each minute a dish sells what was ordered or all that's on its shelf, whichever is less.
+- An appliance cooks one tray at a time, and asks again in the minute that the tray comes out, unless it's too late for another. The calls get your answers in order, and an answer cooks just the batch that it names.
+- Given a dish's calls and the people turned away in each minute, each shortage is put down to the call that the rule below names, and to no call only when that rule says so. Nobody is counted twice, and no call is blamed for more people than it left portions uncooked. The proof takes a wait's length from the code. Counting those people, and putting each figure in its call's row, are only tested.
+- A dish's closing profit is its takings less the cost of all that was cooked.
+- No answer has a better expected profit than the advised one. Working out those expectations is only tested.
+
+The compiler also keeps the views from reading ahead. They aren't given the match until closing, and package.stet doesn't let them make it from its number.
 
 These are only tested:
 
-- Advice ignores the people who were turned away, and following it makes at least two thirds of the best possible profit on ten matches.
-- Which of the four counts a portion is in, against a model that tracks each portion.
+- Following the advice makes at least two thirds of the best possible profit on ten matches.
+- The news and the score don't depend on what's to come, and the chart doesn't show the added time at any minute before it's announced.
+- The rule for blame is fair, by running generated shifts again with a full tray in place of a half or a wait, and by serving those who were turned away from the missing halves.
 - The hindsight plan, against a search of every plan for halftime. The calls' losses add up to the gap between your profit and the best.
-- Which call each shortage and each binned portion is put down to.
-- The order of the queue, the money, all that the page draws and says, saving, and the controls.
+- Which call each binned portion is put down to.
+- The forecast's figures, a wait's length, the order of the queue, the profit before closing, all that the page draws and says, saving, and the controls.
 
 ## What was decided where the brief is silent
 
@@ -40,11 +49,11 @@ These are only tested:
 - A ticket's "Sales so far" is the number of its dish that have sold. Its "Forecast" is the adviser's guess at the crowd, which the chart draws too. That counts 20 portions at the usual pace besides the real ones, so that a few customers can't swing it: 4 sold where 2.1 are usual gives 24 to 22.1, or 9% above usual.
 - A wait lasts 3 minutes near a rush and up to 15 in a lull.
 - The kitchen closes at 16:20, during the second half. It offers no batch that couldn't be sold by then, and bins what's left.
-- A shortage is put down to the latest half or wait whose missing portions would have been on sale. A wait also answers for the whole delay that it caused, and only for that if another batch went in before its own would have come out. If a full tray wouldn't have been enough, no call is blamed.
+- A shortage is put down to the latest half or wait whose missing portions would have been on sale. A wait also answers for the whole delay that it caused, and only for that if another batch went in before its own would have come out. If a call has too few missing portions for them all, it answers for the last to come, and earlier calls for the rest. If a full tray wouldn't have been enough, no call is blamed.
 - Undo and retaking are free, though you'll have seen what comes next.
 
 ## The code
 
-site/src/rules/ has the rules, with no vars or views. Begin at station.stet, and then read kitchen.stet and advice.stet. site/src/shift.stet has the page's state, and site/src/views/ draws it.
+site/src/rules/ has the rules, with no vars or views. Begin at station.stet, and then read kitchen.stet and advice.stet. past.stet says when two matches look alike so far. site/src/shift.stet has the page's state, and site/src/views/ draws it.
 
 The page uses Stet's look, data table, dialogs, shortcuts, tooltips and icons. The charts and pictures are its own SVG, since Stet has no part for those. The news is a log and not toasts, because a tip has to stay readable for many calls. The report has no tabs, so that its charts and its table can be read together.
