@@ -15,7 +15,7 @@ The page has no server. It's written in Stet, whose pages are experimental, and 
 
 ## An open question
 
-Should a half be blamed for a shortage that comes after its own tray has expired? If it had been full, the next tray would have lasted longer. Today it isn't: that knock-on counts in its "Profit lost", and the people are reported as turned away "when even a full tray wasn't enough". With halves throughout match 3, that's 9 of the 100 turned away, though full trays throughout serve them all.
+Should a half be blamed for a shortage that comes after its own tray has expired? If it had been full, the next tray would have lasted longer. Today it isn't: that knock-on only shows under "Profit lost", and the people are reported as turned away "when even a full tray wasn't enough". With halves throughout match 3, that's 9 of the 100 turned away, though full trays throughout serve them all.
 
 ## The rules that it keeps
 
@@ -37,7 +37,7 @@ These are only tested:
 
 - Following the advice makes at least two thirds of the best possible profit on ten matches.
 - The news and the score don't depend on what's to come, and the chart doesn't show the added time at any minute before it's announced.
-- The rule for blame is fair, by running generated shifts again with a full tray in place of a half or a wait, and by serving those who were turned away from the missing halves.
+- The blame agrees with running generated shifts again, with a full tray in place of a half or a wait. In shifts with no waits, the halves are blamed for as many as their missing halves could have served.
 - The hindsight plan, against a search of every plan for halftime. The calls' losses add up to the gap between your profit and the best.
 - Which call each binned portion is put down to.
 - The forecast's figures, a wait's length, the order of the queue, the profit before closing, all that the page draws and says, saving, and the controls.
