@@ -27,6 +27,21 @@ test "two tabs work the same shift, and can take turns at it" {
   }
 }
 
+// A tab that's frozen in the background isn't told of what the others save.
+const newer_shift = `{"number":7,"answers":["wait","wait","wait","full","full","half"]}`
+
+test "undo in a tab that has fallen behind catches up, and erases nothing" {
+  tab = open_tab("/")
+  answer_calls(tab, ["Full", "Half"])
+  tab.store(:local, "progress", newer_shift, is_heard: false)
+  tab.click("Undo")
+  expect tab.texts(css(".badge, .serial span")) == ["Match 7", "Call 7", "14:33"]
+  expect tab.stored(:local, "progress") == newer_shift
+
+  tab.click("Undo")
+  expect tab.texts(css(".badge, .serial span")) == ["Match 7", "Call 6", "14:29"]
+}
+
 test "a save that can't be read starts a fresh shift" {
   tab = open_tab("/")
   answer_calls(tab, ["Full"])
