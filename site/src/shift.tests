@@ -1,4 +1,5 @@
 import test_tabs { css, open_tab, wait }
+import ./commands { commands }
 import ./helpers { answer_calls, play_to_closing }
 
 with test_tabs
@@ -40,6 +41,24 @@ test "undo in a tab that has fallen behind catches up, and erases nothing" {
 
   tab.click("Undo")
   expect tab.texts(css(".badge, .serial span")) == ["Match 7", "Call 6", "14:29"]
+}
+
+// This walks through the controls with Tab, so it finds any that's added. The first 20 reach the
+// report's table, whose rows are all alike.
+test "no control or key saves over a shift that its tab hasn't shown" {
+  set_time_limit(120s)
+  shown = json.encode(Progress { answers: List.filled(each(2, 40), Answer.half) })
+  tab = open_tab("/")
+  walks = List.filled_by(20, tabs => List<Text>.filled(tabs, "tab") + ["enter"])
+  for keys in walks + commands.map(command => [Text(command.keys)]) {
+    tab.store(:local, "progress", shown)
+    tab.store(:local, "progress", newer_shift, is_heard: false)
+    tab.focus("Undo")
+    for key in keys { tab.press(key) }
+    if tab.count(css("dialog")) == 1 { tab.click(css("dialog .primary")) }
+    expect tab.stored(:local, "progress") == newer_shift
+    tab.reload()
+  }
 }
 
 test "a save that can't be read starts a fresh shift" {
