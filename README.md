@@ -51,6 +51,7 @@ These are only tested:
 - The kitchen closes at 16:20, during the second half. It offers no batch that couldn't be sold by then, and bins what's left.
 - A shortage is put down to the latest half or wait whose missing portions would have been on sale. A wait also answers for the whole delay that it caused, and only for that if another batch went in before its own would have come out. If a call has too few missing portions for them all, it answers for the last to come, and earlier calls for the rest. If a full tray wouldn't have been enough, no call is blamed.
 - Undo and retaking are free, though you'll have seen what comes next.
+- Tabs share one shift. If a tab has missed another's save, its next answer, undo, retake or new match only brings it up to date.
 
 ## The code
 

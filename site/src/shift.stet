@@ -59,10 +59,7 @@ pub action answer(choice: Answer) {
 
   if @kitchen.calling() is none { return }
   @clock = @now
-
-  // If another tab has just answered this call, this answer mustn't go to the next one.
-  seen = @progress.value
-  @progress.change(it => if it == seen { it.answers.push(choice) })
+  save(Progress { number: @number, answers: @answers + [choice] })
   await sleep(stamping_time)
 }
 
@@ -84,7 +81,14 @@ pub fn undo() {
 fn go_to(next: Progress) {
   answer.stop()
   @clock = closing
-  @progress.set(next)
+  save(next)
+}
+
+// The cook acted on the shift that this tab shows. If another tab has saved since, this one just
+// catches up, or else it would erase that work or answer a call that the cook hasn't seen.
+fn save(next: Progress) {
+  seen = @progress.value
+  @progress.change(it => if it == seen { it = next })
 }
 
 task run_clock {

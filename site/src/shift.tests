@@ -40,7 +40,7 @@ test "undo in a tab that has fallen behind catches up, and erases nothing" {
   expect tab.stored(:local, "progress") == newer_shift
 
   tab.click("Undo")
-  expect tab.texts(css(".badge, .serial span")) == ["Match 7", "Call 6", "14:29"]
+  expect tab.texts(css(".badge, .serial span")) == ["Match 7", "Call 6", "14:33"]
 }
 
 // This walks through the controls with Tab, so it finds any that's added. The first 20 reach the
@@ -74,6 +74,24 @@ test "the shift goes on when the browser has no room to save it" {
   tab.set_storage_full(true)
   answer_calls(tab, ["Full", "Half", "Full"])
   expect tab.texts(css(".serial span")) == ["Call 4", "14:26"]
+}
+
+test "an older save that couldn't be replaced isn't taken for another tab's work" {
+  tab = open_tab("/")
+  answer_calls(tab, ["Full"])
+  tab.set_storage_full(true)
+  answer_calls(tab, ["Half", "Full"])
+  tab.click("Undo")
+  expect tab.texts(css(".serial span")) == ["Call 3", "14:20"]
+}
+
+test "a new match replaces a save that can't be read" {
+  tab = open_tab("/")
+  tab.store(:local, "progress", "nonsense")
+  tab.click("New match")
+  tab.click("Open the kitchen")
+  tab.reload()
+  expect tab.is_visible("Match 2")
 }
 
 test "undo takes back one answer at a time, and stops the clock that it started" {
