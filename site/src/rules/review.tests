@@ -120,6 +120,21 @@ test "halves are blamed for everyone that their other halves could have served" 
   expect calls.sum(call => shortage(day, kitchen, call)) == second.stock().sold
 }
 
+test "a half is blamed when it makes the next tray run out early" {
+  // These chips sold out early in halftime, and their time was up before anyone was turned away.
+  // But the other 30 would have made the next tray last for 30 more people.
+  day = Matchday(20)
+  verdict = review(day, follow_advice(day))[28]
+  expect (verdict.dish, verdict.minute, verdict.answer) == (:chips, 76, :half)
+  expect verdict.missed == 30
+}
+
+test "nobody goes unblamed whom full trays would have served" {
+  day = Matchday(3)
+  expect total_missed(day, play(day, [:full])) == 0
+  expect review(day, play(day, [:half])).sum(verdict => verdict.missed) == 100
+}
+
 test "a cook who never cooks is blamed for everyone" {
   day = Matchday(1)
   kitchen = play(day, [:wait])
