@@ -97,6 +97,47 @@ test "a wait is blamed for all whom it kept from being served, and for no more t
   }
 }
 
+// How many more people a shift would serve with full trays at these calls, none of which is a wait.
+fn gain_from_filling(day: Matchday, kitchen: Kitchen, filled: [Call]) -> Int {
+  answers = kitchen.calls.map(call => if filled.has(call) { Answer.full } else { call.answer })
+  total_missed(day, kitchen) - total_missed(day, replay(day.orders, answers))
+}
+
+// The report says of the rest that even a full tray wasn't enough.
+test "whoever a full tray would have served is put down to that call or to a later one" (
+  number: MatchNumber,
+  pattern: Pattern,
+  dish: Dish,
+) {
+  day = Matchday(number)
+  kitchen = play(day, pattern)
+  calls = kitchen.calls.filter(call => call.dish == dish)
+  blamed = shortages_of(day, kitchen, dish)
+  for i, call in calls {
+    if call.answer == :wait {
+      // As if the wait had lasted a minute, so that just one tray takes its place.
+      expect blamed[i..].sum() >= gains_without(day, kitchen, call, call.minute + 1).sum()
+    } else {
+      halves = calls[i..].filter(later => later.answer == :half)
+      expect blamed[i..].sum() >= gain_from_filling(day, kitchen, halves)
+    }
+  }
+}
+
+test "with no waits, each half is blamed for just what filling it adds to filling the later ones" (
+  number: MatchNumber,
+  pattern: Pattern,
+  dish: Dish,
+) {
+  day = Matchday(number)
+  kitchen = play(day, pattern.map(answer => if answer == :wait { Answer.half } else { answer }))
+  calls = kitchen.calls.filter(call => call.dish == dish)
+  blamed = shortages_of(day, kitchen, dish)
+  for i in 0..calls.size {
+    expect blamed[i..].sum() == gain_from_filling(day, kitchen, calls[i..])
+  }
+}
+
 // The report says of the rest that even a full tray wasn't enough.
 test "halves are blamed for everyone that their other halves could have served" (
   number: MatchNumber,
