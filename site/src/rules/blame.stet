@@ -1,31 +1,89 @@
-// Traces each person who was turned away back to the call that could have fed them.
+// Traces the people who were turned away back to the calls that could have fed them.
+//
+// As in planner.stet, the day's people stand in one line, and each tray serves an unbroken run of
+// it. A fuller tray reaches further along the line, so the later trays start further along too, and
+// may still be serving people long after it has expired.
 import ./calls { Call, asks_again }
 import ./station { batch }
 import ./timetable { closing }
 
-// The portions that a call left uncooked, and the minutes in which they'd have been on sale.
-data Gap { portions: Size, start: Int, end: Int }
+// Returns how many people each of one dish's calls turned away. `orders` has a count for each
+// minute. The latest call is blamed first, since it was the cook's last chance.
+pub fn shortages(calls: [Call], orders: [Size]) -> List<Size> {
+  claim result.size == calls.size
 
-// Returns how many people each of one dish's calls turned away. `missed` has a count for each
-// minute. Those who came when no call had left a gap aren't blamed on any.
-pub fn shortages(calls: [Call], missed: [Size]) -> List<Size> {
-  claim result.size == calls.size and result.sum() <= missed.sum()
-
-  // A call is never blamed for more than it left uncooked, so a full batch is never blamed at all.
-  claim every i, call in calls {
-    result[i] <= call.dish.full_batch - call.dish.portions(call.answer)
+  // A call is blamed for those that its full tray would serve, besides the later calls' full trays.
+  claim every i, blamed in result {
+    blamed == served(calls, orders, full_from: i) - served(calls, orders, full_from: i + 1)
   }
 
-  claim every i, row in blame_by_minute(calls, missed) { result[i] == row.sum() }
+  // Together, they're blamed for no more than the day's own trays left unserved.
+  claim result.sum() <= orders.sum() - served(calls, orders, full_from: calls.size)
 
-  rows = blame_by_minute(calls, missed)
-  proof totals_fit(rows, missed, missed.size)
-  rows.map(row => Size(row.sum()))
+  // A call is never blamed for more than it left uncooked, so a full batch is never blamed at all.
+  claim every i, call in calls { result[i] <= uncooked(call) }
+
+  var blamed = List<Size>()
+  for i in 0..calls.size {
+    invariant blamed.sum()
+      == served(calls, orders, full_from: 0) - served(calls, orders, full_from: i)
+
+    proof a_fuller_tray_serves_more(calls, orders, i, 0)
+    blamed.push(Size(served(calls, orders, full_from: i) - served(calls, orders, full_from: i + 1)))
+  }
+
+  blamed
 }
 
 spec fn uncooked(call: Call) -> Int { call.dish.full_batch - call.dish.portions(call.answer) }
 
-// Whether a call answers for an empty shelf in this minute, as README.md words the rule.
+// How many people these calls would serve if, from the one at `full_from` on, each had cooked a
+// full tray. Older trays reach this far along the line.
+fn served(calls: [Call], orders: [Size], full_from: Size = 0, reached: Int = 0) -> Int {
+  claim 0 <= result <= max(0, orders.sum() - reached)
+
+  call = calls.first() else return 0
+  run = run_served(call, calls[1..], orders, full_from == 0, reached)
+  served_later = served(calls[1..], orders, full_from: max(0, full_from - 1), reached: run.end)
+  run.end - run.start + served_later
+}
+
+// Minutes, or places in the line, from `start` up to but not including `end`.
+data Span { start: Int, end: Int }
+
+// The places in the line that a call's tray serves, if older trays reach this far along it.
+fn run_served(
+  call: Call,
+  later_calls: [Call],
+  orders: [Size],
+  is_full: Bool,
+  reached: Int,
+) -> Span {
+  spec size = if is_full { call.dish.full_batch } else { call.dish.portions(call.answer) }
+  claim reached <= result.start <= result.end <= result.start + size
+
+  // It serves people only in the minutes that the call answers for, and in those it turns nobody
+  // away until it's empty.
+  claim every minute in 0..orders.size {
+    every place in max(reached, orders[..minute].sum())..orders[..minute + 1].sum() {
+      (result.start <= place < result.end)
+        == (answers_for(call, later_calls, minute) and place < result.start + size)
+    }
+  }
+
+  portions = if is_full { call.dish.full_batch } else { call.dish.portions(call.answer) }
+  minutes = on_sale(call, later_calls)
+  start = max(reached, ordered_before(orders, minutes.start))
+  Span { start, end: max(start, min(start + portions, ordered_before(orders, minutes.end))) }
+}
+
+fn ordered_before(orders: [Size], minute: Int) -> Int {
+  claim 0 <= result <= orders.sum()
+
+  orders[..min(minute, orders.size)].sum()
+}
+
+// Whether a call answers for having food on sale in this minute, as README.md words the rule.
 spec fn answers_for(call: Call, later_calls: [Call], minute: Int) -> Bool {
   cook_minutes = call.dish.cook_minutes
   is_ready = minute >= call.minute + cook_minutes
@@ -40,59 +98,13 @@ spec fn answers_for(call: Call, later_calls: [Call], minute: Int) -> Bool {
   is_ready and (is_fresh or is_delayed) and not is_replaced
 }
 
-// Has a row for each call, with how many of each minute's people are put down to it. Just one table
-// meets these claims.
-fn blame_by_minute(calls: [Call], missed: [Size]) -> List<List<Size>> {
-  claim result.size == calls.size and every row in result { row.size == missed.size }
-
-  // Nobody is counted twice, and a call isn't blamed for more than it left uncooked.
-  claim every minute, people in missed { result.sum(row => row[minute]) <= people }
-  claim every i, call in calls { result[i].sum() <= uncooked(call) }
-
-  // A call is only blamed for the minutes that it answers for.
-  claim every i, call in calls {
-    every minute, blamed in result[i] { blamed == 0 or answers_for(call, calls[i + 1..], minute) }
-  }
-
-  // Everyone who was turned away in one of those is put down to it or to a later call, unless all
-  // its missing portions are needed from then on.
-  claim every i, call in calls {
-    every minute, people in missed {
-      if answers_for(call, calls[i + 1..], minute) {
-        result[i..].sum(row => row[minute]) == people or result[i][minute..].sum() == uncooked(call)
-      }
-    }
-  }
-
-  // The latest call is blamed first, since it was the cook's last chance.
-  first = calls.first() else return []
-  var rows = blame_by_minute(calls[1..], missed)
-  spec later_rows = rows
-  var unexplained = List<Size>()
-  for minute, people in missed {
-    invariant unexplained.size == minute
-    invariant every done in 0..minute {
-      unexplained[done] == missed[done] - rows.sum(row => row[done])
-    }
-
-    unexplained.push(people - rows.sum(row => row[minute]))
-  }
-
-  rows.insert(0, blame(gap_left_by(first, calls[1..]), unexplained))
-  prove every i in 1..calls.size {
-    rows[i..] == later_rows[i - 1..] and calls[i + 1..] == calls[1..][i..]
-  }
-
-  rows
-}
-
-fn gap_left_by(call: Call, later_calls: [Call]) -> Gap {
-  claim result.portions == uncooked(call)
+// The minutes in which a call's food was on sale, or would have been but for a wait.
+fn on_sale(call: Call, later_calls: [Call]) -> Span {
   claim every minute: Int {
     (result.start <= minute < result.end) == answers_for(call, later_calls, minute)
   }
 
-  tray = batch(call.dish, call.minute, call.dish.full_batch - call.dish.portions(call.answer))
+  tray = batch(call.dish, call.minute, call.dish.full_batch)
 
   // A long wait can outlast the tray, and nothing could be ready before the next call's batch.
   cook_minutes = call.dish.cook_minutes
@@ -106,43 +118,41 @@ fn gap_left_by(call: Call, later_calls: [Call]) -> Gap {
     }
   }
 
-  Gap { portions: tray.portions, start: tray.ready, end }
+  Span { start: tray.ready, end }
 }
 
-// Returns how many of each minute's people a gap explains. It works back from closing. Going
-// forward would spend its portions on people that an earlier call could have served, and leave no
-// call to answer for those who came after them.
-fn blame(gap: Gap, people: [Size]) -> List<Size> {
-  claim result.size == people.size and result.sum() <= gap.portions
-  claim every minute, blamed in result {
-    if gap.start <= minute < gap.end {
-      blamed == people[minute]
-        or (blamed < people[minute] and result[minute..].sum() == gap.portions)
-    } else {
-      blamed == 0
-    }
+// Filling one more tray never turns anyone away, and serves no more people than it adds portions.
+proof fn a_fuller_tray_serves_more(calls: [Call], orders: [Size], i: Size, reached: Int) {
+  require i < calls.size
+
+  claim 0
+    <= served(calls, orders, full_from: i, reached: reached)
+      - served(calls, orders, full_from: i + 1, reached: reached)
+    <= uncooked(calls[i])
+
+  spec real = run_served(calls[0], calls[1..], orders, false, reached)
+  if i > 0 {
+    a_fuller_tray_serves_more(calls[1..], orders, i - 1, real.end)
+  } else {
+    spec full = run_served(calls[0], calls[1..], orders, true, reached)
+    starting_later_serves_fewer(calls[1..], orders, real.end, full.end)
   }
-
-  var blamed = List.filled(people.size, Size(0)), portions = gap.portions
-  for minute, count in reverse people {
-    invariant blamed[minute..].sum() + portions == gap.portions
-    invariant every earlier in 0..minute { blamed[earlier] == 0 }
-
-    if gap.start <= minute < gap.end {
-      blamed[minute] = min(count, portions)
-      portions -= blamed[minute]
-    }
-  }
-
-  blamed
 }
 
-// If no minute's people are counted twice, then nor are those of the first `minutes` together.
-proof fn totals_fit(rows: [List<Size>], missed: [Size], minutes: Size) {
-  require minutes <= missed.size and every row in rows { row.size == missed.size }
-  require every minute, people in missed { rows.sum(row => row[minute]) <= people }
+// Full trays that start further along the line serve fewer, but by no more than the places skipped.
+proof fn starting_later_serves_fewer(calls: [Call], orders: [Size], near: Int, far: Int) {
+  require near <= far
 
-  claim rows.sum(row => row[..minutes].sum()) <= missed[..minutes].sum()
+  claim 0
+    <= served(calls, orders, reached: near) - served(calls, orders, reached: far)
+    <= far - near
 
-  if minutes > 0 { totals_fit(rows, missed, minutes - 1) }
+  if calls.size > 0 {
+    starting_later_serves_fewer(
+      calls[1..],
+      orders,
+      run_served(calls[0], calls[1..], orders, true, near).end,
+      run_served(calls[0], calls[1..], orders, true, far).end,
+    )
+  }
 }

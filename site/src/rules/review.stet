@@ -3,7 +3,7 @@ import fields
 import ./advice { advice_for }
 import ./blame { shortages }
 import ./calls { Call }
-import ./kitchen { Kitchen, turned_away }
+import ./kitchen { Kitchen }
 import ./matchday { Matchday }
 import ./menu { Answer, Dish }
 import ./planner { best_possible, outcomes }
@@ -70,7 +70,7 @@ fn waste(finished: Kitchen, call: Call) -> Int {
 // How many people each of a dish's calls turned away.
 fn shortages_of(day: Matchday, finished: Kitchen, dish: Dish) -> List<Size> {
   calls = finished.calls.filter(call => call.dish == dish)
-  shortages(calls, turned_away(finished.station(dish), day.orders))
+  shortages(calls, day.orders_of(dish))
 }
 
 // The most that any cook could have made of this match.

@@ -1,5 +1,5 @@
 import ./advice { follow_advice }
-import ./kitchen { replay }
+import ./kitchen { replay, turned_away }
 import ./matchday { MatchNumber }
 import ./station { Station }
 import ./timetable { closing }
@@ -136,29 +136,6 @@ test "with no waits, each half is blamed for just what filling it adds to fillin
   for i in 0..calls.size {
     expect blamed[i..].sum() == gain_from_filling(day, kitchen, calls[i..])
   }
-}
-
-// The report says of the rest that even a full tray wasn't enough.
-test "halves are blamed for everyone that their other halves could have served" (
-  number: MatchNumber,
-  pattern: Pattern,
-  dish: Dish,
-) {
-  day = Matchday(number)
-  kitchen = play(day, pattern.map(answer => if answer == :wait { Answer.half } else { answer }))
-  calls = kitchen.calls.filter(call => call.dish == dish)
-
-  // A second station cooks just the missing halves, for just the people who were turned away.
-  var second = Station(dish)
-  for minute, people in turned_away(kitchen.station(dish), day.orders) {
-    if calls.any(call => call.minute == minute and call.answer == :half) {
-      second.cook(dish.portions(:half))
-    }
-
-    second.serve(people)
-  }
-
-  expect calls.sum(call => shortage(day, kitchen, call)) == second.stock().sold
 }
 
 test "a half is blamed when it makes the next tray run out early" {

@@ -26,8 +26,9 @@ pub view CallTable(verdicts: [Verdict]) {
 
   <div class="stack">
     <p class="muted">
-      "A shortage is put down to the last call that could have had food ready. Some waste and some "
-      "shortage are worth it, so a call only loses profit if another answer would have made more."
+      "A shortage is put down to the last call at which a full tray would have prevented it, even by "
+      "making a later tray last longer. Some waste and some shortage are worth it, so a call only "
+      "loses profit if another answer would have made more."
     </p>
     <div class="row">
       <data_table.Filter table={@table} field="dish"/>
