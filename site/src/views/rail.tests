@@ -85,4 +85,11 @@ test "when half a tray and waiting tie, only waiting is advised" {
   // The other 30 chips of a full tray would all be binned, at £2 each.
   expect tab.texts(css(".serial span, mark")) == ["Call 9", "14:36", "Cook chips?"]
   expect tab.texts(css(".regret")) == ["£60 worse", "As good", "Advised"]
+  expect tab.texts(css(".advice"))
+    == ["Advice: Wait. A tray would pay now, but a later one should do as well."]
+}
+
+test "the first ticket doesn't say that waiting would lose sales, when it would only bin more" {
+  expect open_tab("/").texts(css(".advice"))
+    == ["Advice: Cook half a tray. A full one would bin about 9, and waiting would make less."]
 }
