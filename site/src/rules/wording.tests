@@ -1,4 +1,9 @@
+import ./advice { advice_for }
+import ./calls { asks_again }
+import ./kitchen { Kitchen }
+import ./matchday { MatchNumber, Matchday }
 import ./planner { Outcome }
+import ./timetable { closing }
 
 test pounds {
   0    => "£0"
@@ -34,6 +39,48 @@ test reason_for_pies {
   :half, 35, 29 => "A full one would bin about 25, and waiting would lose sales."
   :wait, 16, 16 => "A tray would pay now, but a later one should do better."
   :wait, 15, 15 => "Even half a tray would bin about 15."
+}
+
+// All that a reason may say about this call, each with the figures that would bear it out. The
+// advice doesn't count a whole day's sales, so nothing here compares them.
+fn true_remarks(dish: Dish, now: Size, advice: Advice) -> List<Text> {
+  full_waste = dish.portions(:full) - advice.outlook(:full).sold
+  half_waste = dish.portions(:half) - advice.outlook(:half).sold
+  half_pays = advice.outlook(:half).sold * dish.price > dish.portions(:half) * dish.cost
+  [full, half, wait] = advice.outlooks.map(outlook => outlook.profit) else panic("three answers")
+  can_cook_later = asks_again(dish, now, :wait) + dish.cook_minutes < closing
+  remarks: List<(Text, Bool)> = [
+    ("All of it should sell", advice.answer == :full and full_waste == 0),
+    ("About {full_waste} may be binned", advice.answer == :full and full_waste > 0),
+    ("A full one should sell too", full_waste == 0),
+    ("A full one would bin about {full_waste}", full_waste > 0),
+    ("Even half a tray would bin about {half_waste}", half_waste > 0),
+    ("A tray would pay now", half_pays),
+    ("cooking less would make less", max(half, wait) < full),
+    ("waiting would make less", wait < half),
+    ("it wouldn't make any more", full <= half),
+    ("a later one should do better", can_cook_later and wait > max(full, half)),
+    ("a later one should do as well", can_cook_later and wait == max(full, half)),
+  ]
+
+  remarks.filter(remark => remark.1).map(remark => remark.0)
+}
+
+test "every part of every reason is borne out by the adviser's figures" (
+  number: MatchNumber,
+  answers: List<Answer>,
+) {
+  day = Matchday(number)
+  var kitchen = Kitchen()
+  while kitchen.run_to_call(day.orders) is some(dish) {
+    advice = advice_for(kitchen, day.fixture) else panic("a call has advice")
+    sentence = reason(dish, advice).replace(".", "").replace(", but ", ", and ")
+    for remark in sentence.split_text(", and ") {
+      expect true_remarks(dish, kitchen.now, advice).has(remark)
+    }
+
+    kitchen.answer(answers.get(kitchen.calls.size) else advice.answer)
+  }
 }
 
 test headline {
