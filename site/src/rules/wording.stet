@@ -34,15 +34,19 @@ pub table proposal(answer: Answer) -> Str {
   :wait => "Wait."
 }
 
+// The advice only has each answer's own sales and the day's profit, so a reason can't say that
+// another answer would sell fewer.
 pub fn reason(dish: Dish, advice: Advice) -> Text {
   full_waste = dish.portions(:full) - advice.outlook(:full).sold
   half_waste = dish.portions(:half) - advice.outlook(:half).sold
   half_pays = advice.outlook(:half).sold * dish.margin() > half_waste * dish.cost
+  is_tied = advice.regret(:full) == 0 or advice.regret(:half) == 0
   match advice.answer {
-    :full if full_waste == 0 => "All of it should sell, so less would turn people away."
-    :full => "About {full_waste} may be binned, but running out would cost more."
-    :half if full_waste == 0 => "That should last until a fresher tray can follow it."
-    :half => "A full one would bin about {full_waste}, and waiting would lose sales."
+    :full if full_waste == 0 => "All of it should sell, and cooking less would make less."
+    :full => "About {full_waste} may be binned, but cooking less would make less."
+    :half if full_waste == 0 => "A full one should sell too, but it wouldn't make any more."
+    :half => "A full one would bin about {full_waste}, and waiting would make less."
+    :wait if half_pays and is_tied => "A tray would pay now, but a later one should do as well."
     :wait if half_pays => "A tray would pay now, but a later one should do better."
     :wait => "Even half a tray would bin about {half_waste}."
   }

@@ -27,18 +27,24 @@ test "the countdown to halftime is a guess until the added time is announced" {
   expect countdown(5, 105).time == "none today"
 }
 
-fn reason_for_pies(answer: Answer, full_sold: Int, half_sold: Int) -> Text {
-  outlooks = [full_sold, half_sold, 0].map(sold => Outcome { sold, profit: 0 })
+// The advised answer makes `lead` pounds more than the others.
+fn reason_for_pies(answer: Answer, full_sold: Int, half_sold: Int, lead: Int) -> Text {
+  outlooks = Answer.all.map(other => Outcome {
+    sold: [full_sold, half_sold, 0][Int(other)],
+    profit: if other == answer { lead } else { 0 },
+  })
+
   reason(:pies, Advice { answer, outlooks })
 }
 
 test reason_for_pies {
-  :full, 60, 30 => "All of it should sell, so less would turn people away."
-  :full, 52, 30 => "About 8 may be binned, but running out would cost more."
-  :half, 60, 30 => "That should last until a fresher tray can follow it."
-  :half, 35, 29 => "A full one would bin about 25, and waiting would lose sales."
-  :wait, 16, 16 => "A tray would pay now, but a later one should do better."
-  :wait, 15, 15 => "Even half a tray would bin about 15."
+  :full, 60, 30, 5 => "All of it should sell, and cooking less would make less."
+  :full, 52, 30, 5 => "About 8 may be binned, but cooking less would make less."
+  :half, 60, 30, 5 => "A full one should sell too, but it wouldn't make any more."
+  :half, 35, 29, 5 => "A full one would bin about 25, and waiting would make less."
+  :wait, 16, 16, 5 => "A tray would pay now, but a later one should do better."
+  :wait, 16, 16, 0 => "A tray would pay now, but a later one should do as well."
+  :wait, 15, 15, 5 => "Even half a tray would bin about 15."
 }
 
 // All that a reason may say about this call, each with the figures that would bear it out. The
