@@ -18,9 +18,14 @@ pub fn Advice.regret(self, answer: Answer) -> Int {
   @outlook(@answer).profit - @outlook(answer).profit
 }
 
+// Every answer has an outlook, and none is expected to make more than the advised one.
+pub spec fn is_best(advice: Advice) -> Bool {
+  advice.outlooks.size == Answer.all.size
+    and every outlook in advice.outlooks { outlook.profit <= advice.outlook(advice.answer).profit }
+}
+
 fn advise(station: Station, added: AddedTime?) -> Advice {
-  // No answer is expected to make more than the advised one.
-  claim every outlook in result.outlooks { outlook.profit <= result.outlook(result.answer).profit }
+  claim is_best(result)
 
   futures = possibilities(station, added).map(future => outcomes(station, future.whole_orders()))
   outlooks = Answer.all.map(answer => average(futures.map(future => future[Int(answer)])))
@@ -47,6 +52,9 @@ fn rounded_mean(numbers: [Int]) -> Int {
 
 // The advice for the call that's waiting, if there is one.
 pub fn advice_for(kitchen: Kitchen, fixture: Fixture) -> Advice? {
+  claim (result is none) == (kitchen.calling() is none)
+  claim if result is some(advice) { is_best(advice) }
+
   advise(kitchen.station(try kitchen.calling()), fixture.announced_time(kitchen.now))
 }
 

@@ -2,7 +2,7 @@
 import ./calls { Call, asks_again }
 import ./matchday { Orders }
 import ./menu { Answer, Dish }
-import ./station { Station, batch, the_unserved_leave_no_trace }
+import ./station { Sales, Station, batch, the_unserved_leave_no_trace }
 import ./timetable { closing }
 
 // `stations` and `next_calls` have an entry for each dish. `calls` are those answered so far.
@@ -94,8 +94,23 @@ pub fn Kitchen.serve(edit self, orders: Orders) {
   @now += 1
 }
 
+// In each minute, a station sells what was ordered of its dish, or else less and runs out.
+spec fn sells_what_it_can(sales: Sales, ordered: Int) -> Bool {
+  sales.sold == ordered or (sales.sold < ordered and sales.is_sold_out)
+}
+
 // Runs the clock to the next call, and returns its dish. Returns none once the kitchen has closed.
 pub fn Kitchen.run_to_call(edit self, orders: [Orders]) -> Dish? {
+  claim result == @calling() and (result is not none or @now == closing)
+  claim @calls == old @calls and @now >= old @now
+
+  // The report's reruns of the day meet the same crowd as `replay` does.
+  claim every station in @stations {
+    every minute in old @now..@now {
+      sells_what_it_can(station.sales[minute], orders[minute].of_dish(station.dish))
+    }
+  }
+
   while @calling() is none and @now < closing { @serve(orders[@now]) }
   @calling()
 }
@@ -117,11 +132,9 @@ pub fn replay(orders: [Orders], answers: [Answer]) -> Kitchen {
   claim every i, call in result.calls { call.answer == answers[i] }
   claim if result.calling() is not none { result.calls.size == answers.size }
 
-  // In each minute, a station sells what was ordered of its dish, or else less and runs out.
   claim every station in result.stations {
     every minute, sales in station.sales {
-      spec ordered = orders[minute].of_dish(station.dish)
-      sales.sold == ordered or (sales.sold < ordered and sales.is_sold_out)
+      sells_what_it_can(sales, orders[minute].of_dish(station.dish))
     }
   }
 

@@ -41,6 +41,7 @@ pub fn Station.can_cook(self) -> Bool {
 // The tray that a batch of this dish would be, if it went in at `started`.
 pub fn batch(dish: Dish, started: Size, portions: Size) -> Tray {
   require started + dish.cook_minutes < closing
+  claim result.started == started and result.portions == portions and result.sold == 0
 
   ready = started + dish.cook_minutes
   Tray { started, ready, expires: min(ready + dish.hold_minutes, closing), portions }

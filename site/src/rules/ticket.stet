@@ -1,5 +1,5 @@
 // All that the cook is told about one call.
-import ./advice { Advice, advice_for, forecast_for }
+import ./advice { Advice, advice_for, forecast_for, is_best }
 import ./kitchen { replay }
 import ./matchday { Matchday }
 import ./menu { Answer, Dish }
@@ -23,6 +23,9 @@ pub data Ticket {
 // The ticket for the call that follows these answers, unless they were the day's last.
 pub fn next_ticket(day: Matchday, answers: [Answer]) -> Ticket? {
   claim (result is none) == (replay(day.orders, answers).calling() is none)
+  claim if result is some(ticket) {
+    ticket.dish == replay(day.orders, answers).calling() and is_best(ticket.advice)
+  }
 
   kitchen = replay(day.orders, answers)
   dish = try kitchen.calling()
