@@ -28,6 +28,11 @@ pub type Station {
   }
   // The till agrees with the trays.
   claim @sales.sum(minute => minute.sold) == @trays.sum(tray => tray.sold)
+  // What's been sold from the trays that expired by any minute was rung up before that minute.
+  claim every minute in 0..=@sales.size {
+    @trays.sum(tray => if tray.expires <= minute { tray.sold } else { 0 })
+      <= @sales[..minute].sum(sales => sales.sold)
+  }
 
 pub fn Station.new(dish: Dish) -> Station { Station { dish } }
 
