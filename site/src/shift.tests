@@ -47,18 +47,16 @@ test "undo in a tab that has fallen behind catches up, and erases nothing" {
 // report's table, whose rows are all alike.
 test "no control or key saves over a shift that its tab hasn't shown" {
   set_time_limit(120s)
-  shown = json.encode(Progress { answers: List.filled(each(2, 40), Answer.half) })
-  tab = open_tab("/")
   walks = List.filled_by(20, tabs => List<Text>.filled(tabs, "tab") + ["enter"])
-  for keys in walks + commands.map(command => [Text(command.keys)]) {
-    tab.store(:local, "progress", shown)
-    tab.store(:local, "progress", newer_shift, is_heard: false)
-    tab.focus("Undo")
-    for key in keys { tab.press(key) }
-    if tab.count(css("dialog")) == 1 { tab.click(css("dialog .primary")) }
-    expect tab.stored(:local, "progress") == newer_shift
-    tab.reload()
-  }
+  presses = walks + commands.map(command => [Text(command.keys)])
+  shown = Progress { answers: List.filled(each(2, 40), Answer.half) }
+  tab = open_tab("/")
+  tab.store(:local, "progress", json.encode(shown))
+  tab.store(:local, "progress", newer_shift, is_heard: false)
+  tab.focus("Undo")
+  for key in presses[each(0..presses.size)] { tab.press(key) }
+  if tab.count(css("dialog")) == 1 { tab.click(css("dialog .primary")) }
+  expect tab.stored(:local, "progress") == newer_shift
 }
 
 test "a save that can't be read starts a fresh shift" {
