@@ -2,7 +2,7 @@ import ./advice { follow_advice }
 import ./kitchen { replay, turned_away }
 import ./matchday { MatchNumber }
 import ./station { Station }
-import ./timetable { closing }
+import ./timetable { clock_time, closing }
 
 type Pattern = List<Answer> where it.size >= 1
 
@@ -17,6 +17,12 @@ fn total_missed(day: Matchday, kitchen: Kitchen) -> Int {
 fn shortage(day: Matchday, kitchen: Kitchen, call: Call) -> Int {
   earlier = kitchen.calls.count(other => other.dish == call.dish and other.minute < call.minute)
   shortages_of(day, kitchen, call.dish)[earlier]
+}
+
+// Which call has this number, and how many people it's blamed for.
+fn blame(verdicts: [Verdict], number: Int) -> (Text, Int) {
+  verdict = verdicts[number - 1]
+  ("{verdict.answer.name} on {verdict.dish.name}, {clock_time(verdict.minute)}", verdict.missed)
 }
 
 test "the verdicts account for all the waste and all the lost profit" (
@@ -147,16 +153,35 @@ test "a half is blamed when it makes the next tray run out early" {
   expect verdict.missed == 30
 }
 
-test "nobody goes unblamed whom full trays would have served" {
+test "nobody goes unblamed whom the cook could have served" {
   day = Matchday(3)
   expect total_missed(day, play(day, [:full])) == 0
   expect review(day, play(day, [:half])).sum(verdict => verdict.missed) == 100
+
+  verdicts = review(day, follow_advice(day))
+  expect verdicts.sum(verdict => verdict.missed) == 101
+  expect blame(verdicts, 29) == ("wait on chips, 15:36", 11)
+  expect blame(verdicts, 34) == ("wait on chips, 15:45", 24)
 }
 
-test "a cook who never cooks is blamed for everyone" {
+test "a cook who never cooks isn't blamed for the 17 whom nobody could serve" {
   day = Matchday(1)
   kitchen = play(day, [:wait])
-  expect review(day, kitchen).sum(verdict => verdict.missed) == total_missed(day, kitchen)
+  verdicts = review(day, kitchen)
+  expect total_missed(day, kitchen) == 672
+  expect verdicts.sum(verdict => verdict.missed) == 655
+  expect blame(verdicts, 41) == ("wait on pies, 15:27", 22)
+  expect blame(verdicts, 47) == ("wait on pies, 15:36", 1)
+}
+
+test "a full tray is blamed if it ties up the appliance at the wrong time" {
+  day = Matchday(1)
+  kitchen = play(day, [:full])
+  verdicts = review(day, kitchen)
+  expect total_missed(day, kitchen) == 28
+  expect blame(verdicts, 28) == ("full on chips, 15:32", 11)
+  expect verdicts[27].binned == 54 and verdicts[27].loss == 145
+  expect verdicts.count(verdict => verdict.missed != 0) == 1
 }
 
 test "the review remembers the advice as it was given at the time" {
