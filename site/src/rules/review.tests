@@ -1,4 +1,5 @@
 import ./advice { follow_advice }
+import ./calls { asks_again }
 import ./kitchen { replay, turned_away }
 import ./matchday { MatchNumber }
 import ./station { Station }
@@ -46,6 +47,69 @@ test "the verdicts account for all the waste and all the lost profit" (
 
   expect verdicts.map(verdict => verdict.missed)
     == kitchen.calls.map(call => shortage(day, kitchen, call))
+}
+
+// A slow model of one dish, which sells from its trays a minute at a time and tries every answer.
+data ModelTray { ready: Int, left: Int }
+data ModelDish { now: Size = 0, trays: List<ModelTray> = [] }
+type Model { dish: Dish, orders: List<Size>, known: Map<ModelDish, Int> = Map() }
+
+// Answers a call, and returns how many are served before the next one, or by closing.
+fn Model.answer(self, edit state: ModelDish, answer: Answer) -> Int {
+  dish = @dish
+  state.trays.push(ModelTray { ready: state.now + dish.cook_minutes, left: dish.portions(answer) })
+  next_call = asks_again(dish, state.now, answer)
+  end = if next_call + dish.cook_minutes < closing { next_call } else { closing }
+  var served = 0
+  for minute in state.now..end {
+    var hungry = Int(@orders[minute])
+    for edit tray in state.trays {
+      taken = if tray.ready <= minute { min(hungry, tray.left) } else { 0 }
+      tray.left -= taken
+      hungry -= taken
+      served += taken
+    }
+
+    state.trays.retain(tray => tray.left > 0 and minute + 1 < tray.ready + dish.hold_minutes)
+  }
+
+  state.now = end
+  served
+}
+
+fn Model.most_served(edit self, state: ModelDish) -> Int {
+  if state.now == closing { return 0 }
+  if @known.get(state) is some(most) { return most }
+  var most = 0
+  for answer in Answer.all {
+    var next = copy state
+    served = @answer(edit next, answer)
+    most = max(most, served + @most_served(next))
+  }
+
+  @known[state] = most
+  most
+}
+
+test "each call is blamed for how far it lowered the most people who could still be served" (
+  number: MatchNumber,
+  pattern: Pattern,
+) {
+  day = Matchday(number)
+  kitchen = play(day, pattern)
+  verdicts = review(day, kitchen)
+  var unservable = 0
+  for dish in Dish.all {
+    var model = Model { dish, orders: day.orders_of(dish) }, state = ModelDish {}
+    unservable += model.orders.sum() - model.most_served(state)
+    for verdict in verdicts.filter(verdict => verdict.dish == dish) {
+      before = model.most_served(state)
+      served = model.answer(edit state, verdict.answer)
+      expect verdict.missed == before - (served + model.most_served(state))
+    }
+  }
+
+  expect verdicts.sum(verdict => verdict.missed) + unservable == total_missed(day, kitchen)
 }
 
 test "a half that's blamed for a shortage would really have served that many more as a full" (
