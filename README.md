@@ -15,13 +15,6 @@ The page has no server. It's written in Stet, whose pages are experimental, and 
 
 ## Open questions
 
-**Should blame look past one tray at a time?** A wait is judged by adding a full tray, while the other batches go in when they did. That errs both ways:
-
-- Two short waits can cost a whole tray between them, and neither answers for it. Taking the advice in match 3 leaves 11 of 101 people unblamed, "when even a full tray wasn't enough", though full trays throughout serve them all.
-- Waits in a row are each charged with a tray, though the appliance couldn't have cooked them all. Always waiting in match 1 is blamed for all 672 people, though full trays throughout turn away 28.
-
-The alternative is to blame each call for how far it lowered the most people that could still be served, as "Profit lost" does for money. That would be exact, but could blame a full tray for its timing.
-
 **Should Undo bring back a shift that was retaken or replaced?** Today "Retake", "Next match" and "Try this match again" drop answers at one press and for good. On a phone, "Next match" appears where "Full" was, so a stray tap at closing loses the report. The alternatives are to keep the last shift for Undo, or to ask first.
 
 ## The rules that it keeps
@@ -34,7 +27,6 @@ These are proved for any orders and any answers. A proof covers calls that retur
 - **Advice uses only the sales that have already happened.** Take two matches with the same answers and the same sales so far, and the same added time if the 45 minutes are up. They get the same advice, the same ticket and the same forecast on the chart, whoever was turned away and whatever is still to come. So do two with the same orders so far. This doesn't say that the advice is good.
 - Each minute a dish sells what was ordered or all that's on its shelf, whichever is less. Reading a dish's count from the minute's orders is only tested.
 - An appliance cooks one tray at a time, and asks again in the minute that the tray comes out, unless it's too late for another. The calls get your answers in order, and an answer cooks just the batch that it names.
-- No call is blamed for more people than it left portions uncooked, so a full tray is never blamed. Each call's figure is the difference between two counts of the people served, as the rule below has it. In those counts, a tray serves people only in the minutes that its call answers for, and turns nobody away in them until it's empty. The proof takes a wait's length from the code. Adding up the trays' counts, their agreeing with the real kitchen, and putting each figure in its call's row are only tested.
 - A dish's closing profit is its takings less the cost of all that was cooked. Adding up the three dishes is only tested.
 - No answer on a ticket has a better expected profit than the advised one. Working out those expectations is only tested.
 
@@ -44,7 +36,7 @@ These are only tested:
 
 - Following the advice makes at least two thirds of the best possible profit on ten matches. That doesn't hold of every match: it makes just under half in match 4346.
 - The news and the score don't depend on what's to come, and the chart doesn't show the added time at any minute before it's announced.
-- The blame agrees with running generated shifts again. Whoever a full tray would have served is put down to that call or a later one, and no call is blamed for more than cooking would have served. In shifts with no waits, each figure is checked exactly.
+- Each call's "Turned away" and the fewest possible, against a slow search of every answer in generated shifts. Together they add up to the people turned away.
 - The hindsight plan, against a search of every plan for halftime. The calls' losses add up to the gap between your profit and the best.
 - Which call each binned portion is put down to.
 - Each reason on a ticket is borne out by the adviser's figures.
@@ -58,7 +50,7 @@ These are only tested:
 - A ticket's "Sales so far" is the number of its dish that have sold. Its "Forecast" is the adviser's guess at the crowd, which the chart draws too. That counts 20 portions at the usual pace besides the real ones, so that a few customers can't swing it: 4 sold where 2.1 are usual gives 24 to 22.1, or 9% above usual.
 - A wait lasts 3 minutes if a batch would be on sale in a rush, and otherwise up to 15. So it can be long during a rush that would be over before the batch was ready.
 - The kitchen closes at 16:20, during the second half. It offers no batch that couldn't be sold by then, and bins what's left.
-- A shortage is put down to the latest half or wait at which a full tray would have prevented it. Going back from the last call, each in turn is given a full tray, and is blamed for the extra people who are then served. That includes those served by a later tray that lasts longer. A wait's tray is on sale for at least the whole delay that it caused, and only for that if another batch went in before its own would have come out. Whoever is still unserved isn't put down to any call.
+- A call's "Turned away" is how far its answer lowered the most people who could still be served that dish by closing, knowing every order, and with the later calls answered to serve the most. Cost and waste play no part. So any answer can be blamed, even a full tray that tied up the appliance at the wrong time. The totals give the fewest that any answers could turn away, unless that's 0.
 - Undo and retaking are free, though you'll have seen what comes next.
 - Tabs share one shift. If a tab has missed another's save, its next answer, undo, retake or new match only brings it up to date.
 

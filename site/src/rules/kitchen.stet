@@ -9,7 +9,7 @@ import ./timetable { closing }
 pub type Kitchen {
   pub readonly now: Size,
   pub readonly stations: List<Station>,
-  next_calls: List<Size>,
+  pub readonly next_calls: List<Size>,
   pub readonly calls: List<Call>,
 }
   claim @stations.size == Dish.all.size and @next_calls.size == Dish.all.size

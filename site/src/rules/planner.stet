@@ -2,7 +2,7 @@
 // known.
 //
 // The oldest tray sells first and also expires first, so each tray serves one unbroken run of the
-// line of people to come. All that a later call needs to know about the earlier ones is how far
+// day's line of people. All that a later call needs to know about the earlier ones is how far
 // along that line their trays reach. That leaves few enough states to try every plan.
 import ./calls { asks_again }
 import ./menu { Answer, Dish }
@@ -14,31 +14,62 @@ import ./tray { Tray }
 // ones make, if every later call gets its best answer.
 pub data Outcome { sold: Int, profit: Int }
 
-// `ordered_before` has the number of people still to come who will have ordered before each minute.
-// `best_profits` remembers the answers of `best_profit`.
-type Planner { dish: Dish, ordered_before: List<Int>, best_profits: Map<Int, Int> = Map() }
+// `price` and `cost` are for one portion. `ordered_before` has the number of people who order
+// before each minute. `best_profits` remembers the answers of `best_profit`.
+type Planner {
+  dish: Dish,
+  price: Size,
+  cost: Size,
+  ordered_before: List<Int>,
+  best_profits: Map<Int, Int> = Map(),
+}
 
-// Returns the outcome of each answer to the station's call, in the order of `Answer.all`. `orders`
-// has an entry for every minute of the day, and those that have passed are ignored.
-pub fn outcomes(station: Station, orders: [Size]) -> List<Outcome> {
+fn Planner.new(dish: Dish, orders: [Size], price: Size, cost: Size) -> Planner {
   var ordered_before = List.filled(closing + 1, 0)
-  for minute in station.now()..closing {
+  for minute in 0..closing {
     ordered_before[minute + 1] = ordered_before[minute] + orders[minute]
   }
 
-  var planner = Planner { dish: station.dish, ordered_before }, reached = 0
-  for tray in station.trays { reached = planner.run_served(tray, reached).end }
+  Planner { dish, price, cost, ordered_before }
+}
 
+// Returns the outcome of each answer to the station's call, in the order of `Answer.all`. `orders`
+// has an entry for every minute of the day, and those that have passed make no difference.
+pub fn outcomes(station: Station, orders: [Size]) -> List<Outcome> {
+  dish = station.dish
+  var planner = Planner(dish, orders, dish.price, dish.cost)
+  reached = planner.cover(station).reached
   Answer.all.map(answer => planner.outcome(station.now(), reached, answer))
 }
 
-// Places in the line of people to come, from `start` up to but not including `end`.
+// The most that a station could have sold by closing, if its next call is at this minute.
+pub fn most_sold(station: Station, next_call: Size, orders: [Size]) -> Int {
+  // If food were free to cook and sold for a pound, its profit would count the people served.
+  var planner = Planner(station.dish, orders, 1, 0)
+  cover = planner.cover(station)
+  station.stock().sold + cover.people + planner.best_profit(next_call, cover.reached)
+}
+
+// How many more people a station's trays will serve, and how far along the line they reach.
+data Cover { people: Int, reached: Int }
+
+fn Planner.cover(self, station: Station) -> Cover {
+  var cover = Cover { people: 0, reached: @ordered_before[station.now()] }
+  for tray in station.trays {
+    run = @run_served(tray, cover.reached)
+    cover = Cover { people: cover.people + run.end - run.start, reached: run.end }
+  }
+
+  cover
+}
+
+// Places in the line, from `start` up to but not including `end`.
 data Run { start: Int, end: Int }
 
 // Who a tray serves, if the older trays reach this far along the line.
 fn Planner.run_served(self, tray: Tray, reached: Int) -> Run {
   start = max(reached, @ordered_before[tray.ready])
-  Run { start, end: min(start + tray.unsold(), @ordered_before[tray.expires]) }
+  Run { start, end: max(start, min(start + tray.unsold(), @ordered_before[tray.expires])) }
 }
 
 fn Planner.outcome(edit self, minute: Size, reached: Int, answer: Answer) -> Outcome {
@@ -46,7 +77,7 @@ fn Planner.outcome(edit self, minute: Size, reached: Int, answer: Answer) -> Out
   portions = @dish.portions(answer)
   run = @run_served(batch(@dish, minute, portions), reached)
   sold = run.end - run.start
-  own_profit = sold * @dish.price - portions * @dish.cost
+  own_profit = sold * @price - portions * @cost
   Outcome { sold, profit: own_profit + @best_profit(next_call, run.end) }
 }
 

@@ -10,7 +10,7 @@ import ./planner { best_possible, outcomes }
 
 // What came of one call. `best` is the answer that hindsight would give, and `loss` is how far the
 // cook's answer lowered the most that could still be made. The losses therefore add up to the gap
-// between the cook's profit and the best possible.
+// between the cook's profit and the best possible. `missed` counts people in the same way.
 pub data Verdict {
   key number: Int,
   minute: Int,
@@ -26,7 +26,7 @@ pub data Verdict {
 pub Verdict is fields.Fields
 
 pub fn review(day: Matchday, finished: Kitchen) -> List<Verdict> {
-  blamed = Dish.all.map(dish => shortages_of(day, finished, dish))
+  blamed = shortages(day, finished.calls.map(call => call.answer))
   var kitchen = Kitchen(), verdicts = List<Verdict>()
   for i, call in finished.calls {
     _ = kitchen.run_to_call(day.orders)
@@ -41,7 +41,7 @@ pub fn review(day: Matchday, finished: Kitchen) -> List<Verdict> {
       best,
       loss,
       binned: waste(finished, call),
-      missed: blamed[Int(call.dish)][verdicts.count(earlier => earlier.dish == call.dish)],
+      missed: blamed[i],
     })
 
     kitchen.answer(call.answer)
@@ -65,12 +65,6 @@ fn hindsight(day: Matchday, kitchen: Kitchen, call: Call) -> (Answer, Int) {
 fn waste(finished: Kitchen, call: Call) -> Int {
   cooked = finished.station(call.dish).trays.filter(tray => tray.started == call.minute)
   cooked.sum(tray => tray.discarded(finished.now))
-}
-
-// How many people each of a dish's calls turned away.
-fn shortages_of(day: Matchday, finished: Kitchen, dish: Dish) -> List<Size> {
-  calls = finished.calls.filter(call => call.dish == dish)
-  shortages(calls, day.orders_of(dish))
 }
 
 // The most that any cook could have made of this match.

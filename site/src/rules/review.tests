@@ -1,8 +1,8 @@
 import ./advice { follow_advice }
+import ./blame { fewest_turned_away }
 import ./calls { asks_again }
 import ./kitchen { replay, turned_away }
 import ./matchday { MatchNumber }
-import ./station { Station }
 import ./timetable { clock_time, closing }
 
 type Pattern = List<Answer> where it.size >= 1
@@ -13,11 +13,6 @@ fn play(day: Matchday, pattern: Pattern) -> Kitchen {
 
 fn total_missed(day: Matchday, kitchen: Kitchen) -> Int {
   kitchen.stations.sum(station => turned_away(station, day.orders).sum())
-}
-
-fn shortage(day: Matchday, kitchen: Kitchen, call: Call) -> Int {
-  earlier = kitchen.calls.count(other => other.dish == call.dish and other.minute < call.minute)
-  shortages_of(day, kitchen, call.dish)[earlier]
 }
 
 // Which call has this number, and how many people it's blamed for.
@@ -44,9 +39,6 @@ test "the verdicts account for all the waste and all the lost profit" (
     expect batches.map(verdict => verdict.binned)
       == station.trays.map(tray => Int(tray.portions - tray.sold))
   }
-
-  expect verdicts.map(verdict => verdict.missed)
-    == kitchen.calls.map(call => shortage(day, kitchen, call))
 }
 
 // A slow model of one dish, which sells from its trays a minute at a time and tries every answer.
@@ -109,112 +101,22 @@ test "each call is blamed for how far it lowered the most people who could still
     }
   }
 
+  expect fewest_turned_away(day) == unservable
   expect verdicts.sum(verdict => verdict.missed) + unservable == total_missed(day, kitchen)
-}
-
-test "a half that's blamed for a shortage would really have served that many more as a full" (
-  number: MatchNumber,
-  pattern: Pattern,
-) {
-  day = Matchday(number)
-  kitchen = play(day, pattern)
-  for i, call in kitchen.calls {
-    if call.answer != :half { continue }
-    blamed = shortage(day, kitchen, call)
-    if blamed == 0 { continue }
-    var answers = kitchen.calls.map(each_call => each_call.answer)
-    answers[i] = :full
-    expect total_missed(day, replay(day.orders, answers)) <= total_missed(day, kitchen) - blamed
-  }
-}
-
-// Runs a dish's shift again, with full trays keeping the shelf stocked in place of a wait that
-// lasted until `next_call`. Returns how many more it serves in each minute. The other batches go in
-// as they did, and if one finds the appliance busy, this stops when that batch would have been
-// ready.
-fn gains_without(day: Matchday, kitchen: Kitchen, wait: Call, next_call: Int) -> List<Int> {
-  real = kitchen.station(wait.dish)
-  var station = Station(wait.dish), end = closing
-  for minute, orders in day.orders_of(wait.dish) {
-    is_due = (minute - wait.minute) % wait.dish.hold_minutes == 0
-    if wait.minute <= minute < next_call and is_due { station.cook(wait.dish.full_batch) }
-    if real.trays.first_where(tray => tray.started == minute) is some(tray) {
-      if station.can_cook() { station.cook(tray.portions) } else { end = min(end, tray.ready) }
-    }
-
-    station.serve(orders)
-  }
-
-  List.filled_by(end, minute => Int(station.sales[minute].sold) - real.sales[minute].sold)
-}
-
-test "a wait is blamed for all whom it kept from being served, and for no more than cooking would serve" (
-  number: MatchNumber,
-  pattern: Pattern,
-  dish: Dish,
-) {
-  day = Matchday(number)
-  kitchen = play(day, pattern)
-  calls = kitchen.calls.filter(call => call.dish == dish)
-  for i, call in calls {
-    if call.answer != :wait { continue }
-    next_call = calls.get(i + 1)?.minute else closing - dish.cook_minutes
-    gains = gains_without(day, kitchen, call, next_call)
-
-    // Until the next call's batch could be ready, no later call can take the blame.
-    delayed = gains[..next_call + dish.cook_minutes].sum()
-    expect min(delayed, dish.full_batch) <= shortage(day, kitchen, call) <= gains.sum()
-  }
-}
-
-// How many more people a shift would serve with full trays at these calls, none of which is a wait.
-fn gain_from_filling(day: Matchday, kitchen: Kitchen, filled: [Call]) -> Int {
-  answers = kitchen.calls.map(call => if filled.has(call) { Answer.full } else { call.answer })
-  total_missed(day, kitchen) - total_missed(day, replay(day.orders, answers))
-}
-
-// The report says of the rest that even a full tray wasn't enough.
-test "whoever a full tray would have served is put down to that call or to a later one" (
-  number: MatchNumber,
-  pattern: Pattern,
-  dish: Dish,
-) {
-  day = Matchday(number)
-  kitchen = play(day, pattern)
-  calls = kitchen.calls.filter(call => call.dish == dish)
-  blamed = shortages_of(day, kitchen, dish)
-  for i, call in calls {
-    if call.answer == :wait {
-      // As if the wait had lasted a minute, so that just one tray takes its place.
-      expect blamed[i..].sum() >= gains_without(day, kitchen, call, call.minute + 1).sum()
-    } else {
-      halves = calls[i..].filter(later => later.answer == :half)
-      expect blamed[i..].sum() >= gain_from_filling(day, kitchen, halves)
-    }
-  }
-}
-
-test "with no waits, each half is blamed for just what filling it adds to filling the later ones" (
-  number: MatchNumber,
-  pattern: Pattern,
-  dish: Dish,
-) {
-  day = Matchday(number)
-  kitchen = play(day, pattern.map(answer => if answer == :wait { Answer.half } else { answer }))
-  calls = kitchen.calls.filter(call => call.dish == dish)
-  blamed = shortages_of(day, kitchen, dish)
-  for i in 0..calls.size {
-    expect blamed[i..].sum() == gain_from_filling(day, kitchen, calls[i..])
-  }
 }
 
 test "a half is blamed when it makes the next tray run out early" {
   // These chips sold out early in halftime, and their time was up before anyone was turned away.
   // But the other 30 would have made the next tray last for 30 more people.
   day = Matchday(20)
-  verdict = review(day, follow_advice(day))[28]
-  expect (verdict.dish, verdict.minute, verdict.answer) == (:chips, 76, :half)
-  expect verdict.missed == 30
+  expect blame(review(day, follow_advice(day)), 29) == ("half on chips, 15:36", 30)
+}
+
+test "a wait isn't blamed for people whom the best answers wouldn't have served either" {
+  day = Matchday(20)
+  kitchen = follow_advice(day)
+  expect total_missed(day, kitchen) == 224 and fewest_turned_away(day) == 33
+  expect blame(review(day, kitchen), 19) == ("wait on pies, 15:06", 0)
 }
 
 test "nobody goes unblamed whom the cook could have served" {
@@ -232,7 +134,7 @@ test "a cook who never cooks isn't blamed for the 17 whom nobody could serve" {
   day = Matchday(1)
   kitchen = play(day, [:wait])
   verdicts = review(day, kitchen)
-  expect total_missed(day, kitchen) == 672
+  expect total_missed(day, kitchen) == 672 and fewest_turned_away(day) == 17
   expect verdicts.sum(verdict => verdict.missed) == 655
   expect blame(verdicts, 41) == ("wait on pies, 15:27", 22)
   expect blame(verdicts, 47) == ("wait on pies, 15:36", 1)

@@ -26,9 +26,11 @@ pub view CallTable(verdicts: [Verdict]) {
 
   <div class="stack">
     <p class="muted">
-      "A shortage is put down to the last call at which a full tray would have prevented it, even by "
-      "making a later tray last longer. Some waste and some shortage are worth it, so a call only "
-      "loses profit if another answer would have made more."
+      "“Turned away” is how far your answer lowered the most people who could still be served that "
+      "dish, knowing every order and answering the later calls to serve the most, whatever the cost "
+      "or waste. So even a full tray can turn people away, by tying up the oven or fryer when a "
+      "better-timed batch should have gone in. Some waste and some shortage are worth it, so a call "
+      "only loses profit if another answer would have made more."
     </p>
     <div class="row">
       <data_table.Filter table={@table} field="dish"/>

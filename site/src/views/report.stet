@@ -1,5 +1,6 @@
 // The closing report.
 import ../rules/advice { follow_advice }
+import ../rules/blame { fewest_turned_away }
 import ../rules/matchday { Matchday, next_match }
 import ../rules/review { Verdict, costliest, perfect_profit, review }
 import ../rules/timetable { clock_time }
@@ -40,12 +41,13 @@ view Result(day: Matchday, verdicts: [Verdict]) {
   live yours = shift.kitchen.profit()
   live advisers = follow_advice(day).profit()
   live perfect = perfect_profit(day)
+  live fewest = fewest_turned_away(day)
 
   <section class="result">
     <div>
       <p class="caption">"Closing report"</p>
       <h2 id="headline" tabindex="-1" autofocus>{headline(@yours, @advisers)}</h2>
-      <Totals verdicts={verdicts}/>
+      <Totals verdicts={verdicts} fewest={@fewest}/>
       <div class="row">
         <button class="primary" on.click={shift.start(next_match(shift.number))}>
           "Next match"
@@ -61,12 +63,11 @@ view Result(day: Matchday, verdicts: [Verdict]) {
   </section>
 }
 
-view Totals(verdicts: [Verdict]) {
+view Totals(verdicts: [Verdict], fewest: Int) {
   stations = shift.kitchen.stations
   sold = stations.sum(station => station.stock().sold)
   binned = stations.sum(station => station.stock().discarded)
   missed = stations.sum(station => shift.missed(station.dish).sum())
-  unblamed = missed - verdicts.sum(verdict => verdict.missed)
   followed = verdicts.count(verdict => verdict.answer == verdict.advised)
 
   <ul class="totals">
@@ -75,8 +76,8 @@ view Totals(verdicts: [Verdict]) {
       <b class="binned">"binned {binned}"</b>"."
     </li>
     <li>
-      "You " <b class="missed">"turned away {missed.with_noun("person", "people")}"</b>
-      if unblamed > 0 { ", {unblamed} of them when even a full tray wasn't enough." } else { "." }
+      "You " <b class="missed">"turned away {missed.with_noun("person", "people")}"</b>"."
+      if fewest > 0 { " The fewest possible was {fewest}." }
     </li>
     <li>"You took the advice on {followed} of {verdicts.size} calls."</li>
   </ul>

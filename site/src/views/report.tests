@@ -15,7 +15,7 @@ test "the report adds up, and names the calls behind the waste and the shortages
   expect tab.texts(css(".standings dd")) == ["£1,677", "£1,677", "£1,827"]
   expect tab.texts(css(".totals li")) == [
     "You cooked 626 portions, sold 568 and binned 58.",
-    "You turned away 104 people, 35 of them when even a full tray wasn't enough.",
+    "You turned away 104 people. The fewest possible was 17.",
     "You took the advice on 40 of 40 calls.",
   ]
 
@@ -23,7 +23,7 @@ test "the report adds up, and names the calls behind the waste and the shortages
     == ["Full on wings −£73", "Wait on chips −£60", "Wait on pies −£12"]
   expect tab.texts(css(".story"))[..2] == [
     "It put 35 in the bin. Hindsight says wait, and the advice was full.",
-    "It turned away 4 people. Hindsight says full, and the advice was wait.",
+    "It turned away 22 people. Hindsight says full, and the advice was wait.",
   ]
 
   expect tab.texts(css("tbody tr")).filter(row => row.contains("Pies")) == [
@@ -43,11 +43,28 @@ test "a cook who always waits makes nothing, and turns everyone away" {
   play_to_closing(tab, "Wait")
   expect tab.is_visible("The adviser beat you by £1,677.")
   expect tab.texts(css(".standings dd")) == ["£0", "£1,677", "£1,827"]
-  expect tab.texts(css(".totals li"))[..2]
-    == ["You cooked 0 portions, sold 0 and binned 0.", "You turned away 672 people."]
+  expect tab.texts(css(".totals li"))[..2] == [
+    "You cooked 0 portions, sold 0 and binned 0.",
+    "You turned away 672 people. The fewest possible was 17.",
+  ]
 
   // The first wait could have had pies out from 14:34, and the next from 14:37.
   expect tab.texts(css("tbody tr"))[0].starts_with("14:20 Pies Wait Half Half 0 1 ")
   bars = [1, 2, 3].map(n => tab.attribute(css(".standings div:nth-child({n}) i"), "style") else "")
   expect bars == ["width: 0%;", "width: 91%;", "width: 100%;"]
+}
+
+test "the totals leave out the fewest possible when everyone could have been served" {
+  set_time_limit(120s)
+  tab = open_tab("/")
+  tab.store(:local, "progress", `{"number":3,"answers":[]}`)
+  play_to_closing(tab, css(".advised"))
+  expect tab.texts(css(".totals li"))[1] == "You turned away 101 people."
+  expect tab.texts(css(".standings dd"))[0] == "£1,238"
+
+  first_page = tab.texts(css("tbody .missed"))
+  tab.click("Next page")
+  figures = first_page + tab.texts(css("tbody .missed"))
+  expect figures.filter_map(figure => figure.to_int()).sum() == 101
+  expect tab.has_text(css(".report"), "even a full tray can turn people away")
 }
