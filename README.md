@@ -27,6 +27,8 @@ These are proved for any orders and any answers. A proof covers calls that retur
 - **Advice uses only the sales that have already happened.** Take two matches with the same answers and the same sales so far, and the same added time if the 45 minutes are up. They get the same advice, the same ticket and the same forecast on the chart, whoever was turned away and whatever is still to come. So do two with the same orders so far. This doesn't say that the advice is good.
 - Each minute a dish sells what was ordered or all that's on its shelf, whichever is less. Reading a dish's count from the minute's orders is only tested.
 - An appliance cooks one tray at a time, and asks again in the minute that the tray comes out, unless it's too late for another. The calls get your answers in order, and an answer cooks just the batch that it names.
+- **The calls' "Turned away" figures are never negative, and with the fewest possible they add up to exactly the people turned away.** Each is how far its answer raised the fewest that the shift could still turn away, and is in its own call's row. The report gets them by playing the shift's answers again, and that this gives the kitchen on the page is only tested.
+- **No way of answering turns away fewer than the fewest possible, and some way turns away just that many.** That also holds from any call on, given the answers before it.
 - A dish's closing profit is its takings less the cost of all that was cooked. Adding up the three dishes is only tested.
 - No answer on a ticket has a better expected profit than the advised one. Working out those expectations is only tested.
 
@@ -36,7 +38,7 @@ These are only tested:
 
 - Following the advice makes at least two thirds of the best possible profit on ten matches. That doesn't hold of every match: it makes just under half in match 4346.
 - The news and the score don't depend on what's to come, and the chart doesn't show the added time at any minute before it's announced.
-- Each call's "Turned away" and the fewest possible, against a slow search of every answer in generated shifts. Together they add up to the people turned away.
+- A call's "Turned away" counts only its own dish. Each figure is checked against a slow search of every answer for that dish, in generated shifts.
 - The hindsight plan, against a search of every plan for halftime. The calls' losses add up to the gap between your profit and the best.
 - Which call each binned portion is put down to.
 - Each reason on a ticket is borne out by the adviser's figures.
@@ -56,6 +58,6 @@ These are only tested:
 
 ## The code
 
-site/src/rules/ has the rules, with no vars or views. Begin at station.stet, and then read kitchen.stet and advice.stet. past.stet says when two matches look alike so far. site/src/shift.stet has the page's state, and site/src/views/ draws it.
+site/src/rules/ has the rules, with no vars or views. Begin at station.stet, and then read kitchen.stet and advice.stet. past.stet says when two matches look alike so far, and line.stet proves that the planner counts people as a real station serves them. site/src/shift.stet has the page's state, and site/src/views/ draws it.
 
 The page uses Stet's look, data table, dialogs, shortcuts, tooltips and icons. The charts and pictures are its own SVG, since Stet has no part for those. The news is a log and not toasts, because a tip has to stay readable for many calls. The report has no tabs, so that its charts and its table can be read together.

@@ -24,6 +24,8 @@ pub type Kitchen {
   }
   // The clock never passes a call, unless it's too late to finish a batch.
   claim every i, due in @next_calls { @now <= due or due + Dish.all[i].cook_minutes >= closing }
+  // The calls are few, which is how the prover knows that `replay` can't run out of memory.
+  claim @calls.size <= @next_calls.sum() and every due in @next_calls { due <= 2 * closing }
 
 pub fn Kitchen.new() -> Kitchen {
   Kitchen {
@@ -117,6 +119,10 @@ pub fn Kitchen.run_to_call(edit self, orders: [Orders]) -> Dish? {
 
 // How many people found the shelf empty, in each minute so far.
 pub fn turned_away(station: Station, orders: [Orders]) -> List<Size> {
+  claim result.sum()
+    == orders[..station.now()].sum(minute => minute.of_dish(station.dish))
+      - station.sales.sum(minute => minute.sold)
+
   List.filled_by(station.now(), i => orders[i].of_dish(station.dish) - station.sales[i].sold)
 }
 
@@ -124,6 +130,8 @@ pub fn turned_away(station: Station, orders: [Orders]) -> List<Size> {
 // has no answer yet.
 pub fn replay(orders: [Orders], answers: [Answer]) -> Kitchen {
   require orders.size <= closing
+  claim never panics except ["deep recursion"]
+  claim terminates
   claim result.now <= orders.size
   claim result.now == orders.size or result.calling() is not none
 
@@ -144,7 +152,7 @@ pub fn replay(orders: [Orders], answers: [Answer]) -> Kitchen {
   kitchen.after_serving(latest).with_answers(answers)
 }
 
-fn Kitchen.after_serving(take self, orders: Orders) -> Kitchen {
+pub fn Kitchen.after_serving(take self, orders: Orders) -> Kitchen {
   require @now < closing
   proved require @calling() is none
 
@@ -152,22 +160,41 @@ fn Kitchen.after_serving(take self, orders: Orders) -> Kitchen {
   self
 }
 
-// Gives each call that's waiting the next of the answers that hasn't been used. No dish calls twice
-// in one minute.
-fn Kitchen.with_answers(take self, answers: [Answer]) -> Kitchen {
+pub fn Kitchen.after_answering(take self, answer: Answer) -> Kitchen {
+  @answer(answer)
+  self
+}
+
+// Gives each call that's waiting the next of the answers that hasn't been used.
+pub fn Kitchen.with_answers(take self, answers: [Answer]) -> Kitchen {
   claim result.now == old @now
   claim every i, station in old @stations { result.stations[i].sales == station.sales }
   claim result.calling() is none or result.calls.size >= answers.size
-
-  for round in 0..Dish.all.size {
-    invariant @calls.size >= answers.size
-      or @calling() is none
-      or @next_calls.count(due => due <= @now) <= Dish.all.size - round
-
-    if answers.get(@calls.size) is some(answer) { @answer(answer) }
+  claim result.calls.size <= max(old @calls.size, answers.size)
+  claim every i, call in result.calls {
+    if i < old @calls.size { call == (old @calls)[i] } else { call.answer == answers[i] }
   }
 
-  self
+  decreases max(0, answers.size - @calls.size)
+
+  if @calling() is none { return self }
+  answer = answers.get(@calls.size) else return self
+  @after_answering(answer).with_answers(answers)
+}
+
+// One more answer goes to the call that the others left waiting.
+pub proof fn one_more_answer(kitchen: Kitchen, answers: [Answer], more: [Answer]) {
+  require kitchen.calls.size <= answers.size
+  require more.size == answers.size + 1 and more[..answers.size] == answers
+
+  claim kitchen.with_answers(more)
+    == kitchen.with_answers(answers).after_answering(more[answers.size])
+
+  decreases answers.size - kitchen.calls.size
+
+  if kitchen.calling() is not none and kitchen.calls.size < answers.size {
+    one_more_answer(kitchen.after_answering(answers[kitchen.calls.size]), answers, more)
+  }
 }
 
 // When a call is put to the cook, the kitchen is just as it would be with any other orders to come.

@@ -5,6 +5,7 @@
 // day's line of people. All that a later call needs to know about the earlier ones is how far
 // along that line their trays reach. That leaves few enough states to try every plan.
 import ./calls { asks_again }
+import ./line { Reach, most_from, most_with, place_at, potential, reach_of }
 import ./menu { Answer, Dish }
 import ./station { Station, batch }
 import ./timetable { closing }
@@ -15,22 +16,35 @@ import ./tray { Tray }
 pub data Outcome { sold: Int, profit: Int }
 
 // `price` and `cost` are for one portion. `ordered_before` has the number of people who order
-// before each minute. `best_profits` remembers the answers of `best_profit`.
+// before each minute. `best_profits` remembers the answers of `best_profit`. Its plans are only
+// proved to be the best when it counts people, at a price of 1 and no cost.
 type Planner {
   dish: Dish,
   price: Size,
   cost: Size,
+  orders: [Size],
   ordered_before: List<Int>,
   best_profits: Map<Int, Int> = Map(),
 }
+  claim @orders.size >= closing and @ordered_before.size == closing + 1
+  claim every minute, people in @ordered_before { people == place_at(@orders, minute) }
+  claim if @price == 1 and @cost == 0 {
+    every state, best in @best_profits {
+      best == most_from(@dish, @orders, Size(state.floor_mod(closing)), state.floor_div(closing))
+    }
+  }
 
 fn Planner.new(dish: Dish, orders: [Size], price: Size, cost: Size) -> Planner {
+  require orders.size >= closing
+
   var ordered_before = List.filled(closing + 1, 0)
   for minute in 0..closing {
+    invariant every done in 0..=minute { ordered_before[done] == place_at(orders, done) }
+
     ordered_before[minute + 1] = ordered_before[minute] + orders[minute]
   }
 
-  Planner { dish, price, cost, ordered_before }
+  Planner { dish, price, cost, orders, ordered_before }
 }
 
 // Returns the outcome of each answer to the station's call, in the order of `Answer.all`. `orders`
@@ -44,6 +58,8 @@ pub fn outcomes(station: Station, orders: [Size]) -> List<Outcome> {
 
 // The most that a station could have sold by closing, if its next call is at this minute.
 pub fn most_sold(station: Station, next_call: Size, orders: [Size]) -> Int {
+  claim result == potential(station, next_call, orders)
+
   // If food were free to cook and sold for a pound, its profit would count the people served.
   var planner = Planner(station.dish, orders, 1, 0)
   cover = planner.cover(station)
@@ -54,8 +70,14 @@ pub fn most_sold(station: Station, next_call: Size, orders: [Size]) -> Int {
 data Cover { people: Int, reached: Int }
 
 fn Planner.cover(self, station: Station) -> Cover {
+  claim reach_of(station.trays, @orders, station.now())
+    == Reach { people: result.people, place: result.reached }
+
   var cover = Cover { people: 0, reached: @ordered_before[station.now()] }
-  for tray in station.trays {
+  for i, tray in station.trays {
+    invariant reach_of(station.trays[..i], @orders, station.now())
+      == Reach { people: cover.people, place: cover.reached }
+
     run = @run_served(tray, cover.reached)
     cover = Cover { people: cover.people + run.end - run.start, reached: run.end }
   }
@@ -73,6 +95,12 @@ fn Planner.run_served(self, tray: Tray, reached: Int) -> Run {
 }
 
 fn Planner.outcome(edit self, minute: Size, reached: Int, answer: Answer) -> Outcome {
+  require minute + @dish.cook_minutes < closing
+  claim identical(self, Planner { ..old self, best_profits: @best_profits })
+  claim if @price == 1 and @cost == 0 {
+    result.profit == most_with(@dish, @orders, minute, reached, answer)
+  }
+
   next_call = asks_again(@dish, minute, answer)
   portions = @dish.portions(answer)
   run = @run_served(batch(@dish, minute, portions), reached)
@@ -82,6 +110,9 @@ fn Planner.outcome(edit self, minute: Size, reached: Int, answer: Answer) -> Out
 }
 
 fn Planner.best_profit(edit self, minute: Size, reached: Int) -> Int {
+  claim identical(self, Planner { ..old self, best_profits: @best_profits })
+  claim if @price == 1 and @cost == 0 { result == most_from(@dish, @orders, minute, reached) }
+
   if minute + @dish.cook_minutes >= closing { return 0 }
   state = reached * closing + minute
   if @best_profits.get(state) is some(known) { return known }

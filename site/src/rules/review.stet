@@ -1,9 +1,9 @@
 // Goes back over a finished shift, with the hindsight that the cook and the adviser didn't have.
 import fields
 import ./advice { advice_for }
-import ./blame { shortages }
+import ./blame { fewest, reaches_closing, shortages, unserved }
 import ./calls { Call }
-import ./kitchen { Kitchen }
+import ./kitchen { Kitchen, replay }
 import ./matchday { Matchday }
 import ./menu { Answer, Dish }
 import ./planner { best_possible, outcomes }
@@ -26,6 +26,22 @@ pub data Verdict {
 pub Verdict is fields.Fields
 
 pub fn review(day: Matchday, finished: Kitchen) -> List<Verdict> {
+  spec answers = finished.calls.map(call => call.answer)
+
+  // Each call's row has its own shortage, and with the fewest possible they account for everyone.
+  claim result.size == answers.size
+  claim every i, verdict in result {
+    verdict.number == i + 1
+      and (verdict.dish, verdict.minute) == (finished.calls[i].dish, finished.calls[i].minute)
+      and verdict.missed == fewest(day, answers[..i + 1]) - fewest(day, answers[..i])
+      and verdict.missed >= 0
+  }
+
+  claim if reaches_closing(day, answers) {
+    result.sum(verdict => verdict.missed) + fewest(day, [])
+      == unserved(day, replay(day.orders, answers))
+  }
+
   blamed = shortages(day, finished.calls.map(call => call.answer))
   var kitchen = Kitchen(), verdicts = List<Verdict>()
   for i, call in finished.calls {

@@ -26,6 +26,8 @@ pub type Station {
   claim every later in 0..@trays.size {
     every earlier in 0..later { @trays[earlier].ready <= @trays[later].started }
   }
+  // There's at most one tray a minute, so the list can't outgrow the memory.
+  claim @trays.size <= closing and every i, tray in @trays { i <= tray.started }
   // The till agrees with the trays.
   claim @sales.sum(minute => minute.sold) == @trays.sum(tray => tray.sold)
   // What's been sold from the trays that expired by any minute was rung up before that minute.
@@ -89,6 +91,12 @@ pub fn Station.serve(edit self, orders: Size) {
         @trays[earlier].sold == @trays[earlier].portions or @trays[earlier].expires <= minute
       }
     }
+  }
+
+  // Each tray sells to all whom the older ones left unserved, for as long as it lasts.
+  claim every i, tray in before {
+    @trays[i].sold - tray.sold
+      == (orders - before[..i].sum(older => older.held(minute))).clamp(0, tray.held(minute))
   }
 
   // Nobody is turned away while there's food on the shelf, and nothing is sold unasked.
