@@ -39,8 +39,6 @@ fn Planner.new(dish: Dish, orders: [Size], price: Size, cost: Size) -> Planner {
 
   var ordered_before = List.filled(closing + 1, 0)
   for minute in 0..closing {
-    invariant every done in 0..=minute { ordered_before[done] == place_at(orders, done) }
-
     ordered_before[minute + 1] = ordered_before[minute] + orders[minute]
   }
 

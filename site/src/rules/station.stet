@@ -132,7 +132,11 @@ pub proof fn the_unserved_leave_no_trace(station: Station, orders: Size, others:
 // Returns how many portions were sold.
 fn sell_oldest_first(edit trays: List<Tray>, now: Size, orders: Size) -> Size {
   var sold: Size = 0
-  for edit tray in trays {
+  spec before = trays
+  for i, edit tray in trays {
+    // Without this, the proof of each tray's sales needs a long search.
+    invariant sold == min(orders, before[..i].sum(older => older.held(now)))
+
     taken = min(orders - sold, tray.held(now))
     tray.sold += taken
     sold += taken
