@@ -1,4 +1,4 @@
-import test_tabs { css, open_tab, wait }
+import test_tabs { BrowserTab, css, open_tab, wait }
 import ./commands { commands }
 import ./helpers { answer_calls, play_to_closing }
 
@@ -129,4 +129,57 @@ test "the report leads to the same match again, or to the next" {
   (button, badge) = each(("Try this match again", "Match 1"), ("Next match", "Match 2"))
   tab.click(button)
   expect tab.is_visible(badge) and tab.texts(css(".serial span")) == ["Call 1", "14:20"]
+}
+
+fn open_match(tab: BrowserTab, number: Int) {
+  tab.click("New match")
+  tab.type("Match number", "{number}")
+  tab.click("Open the kitchen")
+}
+
+// The match, and then either the call that's being asked or the report's profit.
+fn place(tab: BrowserTab) -> List<Text> {
+  tab.texts(css(".badge, .serial span:first-child, .standings div:first-child dd"))
+}
+
+test "after a stray tap at closing, undo takes back what followed and then brings back the report" {
+  set_time_limit(120s)
+  tab = open_tab("/")
+  play_to_closing(tab, css(".advised"))
+  tab.click("Next match")
+  answer_calls(tab, ["Full"])
+  tab.reload()
+  for (badge, shown) in [("Match 2", "Call 1"), ("Match 1", "£1,677"), ("Match 1", "Call 40")] {
+    tab.click("Undo")
+    expect place(tab) == [badge, shown]
+  }
+}
+
+test "undo brings back the report after a retake, and after a match in which nothing was answered" {
+  set_time_limit(120s)
+  tab = open_tab("/")
+  play_to_closing(tab, css(".advised"))
+  tab.click("Retake from call 35")
+  tab.click("Undo")
+  expect place(tab) == ["Match 1", "£1,677"]
+
+  tab.click("Next match")
+  open_match(tab, 7)
+  expect place(tab) == ["Match 7", "Call 1"]
+  tab.click("Undo")
+  expect place(tab) == ["Match 1", "£1,677"]
+}
+
+test "only the latest dropped shift is kept" {
+  tab = open_tab("/")
+  answer_calls(tab, ["Full", "Half"])
+  open_match(tab, 7)
+  answer_calls(tab, ["Wait"])
+  open_match(tab, 9)
+  for call in ["Call 2", "Call 1"] {
+    tab.click("Undo")
+    expect place(tab) == ["Match 7", call]
+  }
+
+  expect tab.is_disabled("Undo")
 }
