@@ -183,3 +183,20 @@ test "only the latest dropped shift is kept" {
 
   expect tab.is_disabled("Undo")
 }
+
+// This walks through the controls that follow Undo, as the test of stale tabs does.
+test "whatever a control or a key does to the shift, one undo puts it back" {
+  set_time_limit(120s)
+  walks = List.filled_by(19, tabs => List<Text>.filled(tabs + 1, "tab") + ["enter"])
+  others = commands.filter(command => command.id != :undo)
+  presses = walks + others.map(command => [Text(command.keys)])
+  shown = Progress { answers: List.filled(each(2, 40), Answer.half) }
+  tab = open_tab("/")
+  tab.store(:local, "progress", json.encode(shown))
+  before = place(tab)
+  tab.focus("Undo")
+  for key in presses[each(0..presses.size)] { tab.press(key) }
+  if tab.count(css("dialog")) == 1 { tab.click(css("dialog .primary")) }
+  if tab.stored(:local, "progress") != json.encode(shown) { tab.click("Undo") }
+  expect tab.stored(:local, "progress") == json.encode(shown) and place(tab) == before
+}
