@@ -13,10 +13,6 @@ The page has no server. It's written in Stet, whose pages are experimental, and 
     stet prove          # proves the claims
     stet release        # writes the site to site/dist
 
-## Open questions
-
-**Should Undo bring back a shift that was retaken or replaced?** Today "Retake", "Next match" and "Try this match again" drop answers at one press and for good. On a phone, "Next match" appears where "Full" was, so a stray tap at closing loses the report. The alternatives are to keep the last shift for Undo, or to ask first.
-
 ## The rules that it keeps
 
 These are proved for any orders and any answers. A proof covers calls that return, so that the page never panics is only tested. No proof covers site/src/shift.stet or the views, so that the page shows these figures is only tested too.
@@ -29,6 +25,7 @@ These are proved for any orders and any answers. A proof covers calls that retur
 - An appliance cooks one tray at a time, and asks again in the minute that the tray comes out, unless it's too late for another. The calls get your answers in order, and an answer cooks just the batch that it names.
 - **The calls' "Turned away" figures are never negative, and with the fewest possible they add up to exactly the people turned away.** Each is how far its answer raised the fewest that the shift could still turn away, and is in its own call's row. The report gets them by playing the shift's answers again, and that this gives the kitchen on the page is only tested.
 - **No way of answering turns away fewer than the fewest possible, and some way turns away just that many.** That also holds from any call on, given the answers before it.
+- **Straight after a retake or a new match that drops answers, one Undo brings them all back,** with their match. An Undo straight after an answer takes back just that answer, and no Undo loses any of the current shift's answers but the last. That the controls use these rules, and that the result is saved, is only tested.
 - A dish's closing profit is its takings less the cost of all that was cooked. Adding up the three dishes is only tested.
 - No answer on a ticket has a better expected profit than the advised one. Working out those expectations is only tested.
 
@@ -42,6 +39,7 @@ These are only tested:
 - The hindsight plan, against a search of every plan for halftime. The calls' losses add up to the gap between your profit and the best.
 - Which call each binned portion is put down to.
 - Each reason on a ticket is borne out by the adviser's figures.
+- One Undo puts back whatever any control or key did to the shift. Longer runs of answers, retakes, new matches and undos agree with a plain model.
 - No control or key saves over a shift that its tab hasn't shown.
 - The forecast's figures, a wait's length, the order of the queue, the profit before closing, all that the page draws and says, saving, and the controls.
 
@@ -54,10 +52,11 @@ These are only tested:
 - The kitchen closes at 16:20, during the second half. It offers no batch that couldn't be sold by then, and bins what's left.
 - A call's "Turned away" is how far its answer lowered the most people who could still be served that dish by closing, knowing every order, and with the later calls answered to serve the most. Cost and waste play no part. So any answer can be blamed, even a full tray that tied up the appliance at the wrong time. The totals give the fewest that any answers could turn away, unless that's 0.
 - Undo and retaking are free, though you'll have seen what comes next.
-- Tabs share one shift. If a tab has missed another's save, its next answer, undo, retake or new match only brings it up to date.
+- Retaking a call or starting a match keeps the shift that it drops. Undo first takes back any answers given since, and then brings that shift back, at its next call or its report. None is kept after that. Only the latest is kept, and dropping a shift with no answers leaves it as it is.
+- Tabs share one shift and the kept one, and both survive a reload. If a tab has missed another's save, its next answer, undo, retake or new match only brings it up to date.
 
 ## The code
 
-site/src/rules/ has the rules, with no vars or views. Begin at station.stet, and then read kitchen.stet and advice.stet. past.stet says when two matches look alike so far, and line.stet proves that the planner counts people as a real station serves them. site/src/shift.stet has the page's state, and site/src/views/ draws it.
+site/src/rules/ has the rules, with no vars or views. Begin at station.stet, and then read kitchen.stet and advice.stet. past.stet says when two matches look alike so far, and line.stet proves that the planner counts people as a real station serves them. progress.stet has what's saved, and Undo. site/src/shift.stet has the page's state, and site/src/views/ draws it.
 
 The page uses Stet's look, data table, dialogs, shortcuts, tooltips and icons. The charts and pictures are its own SVG, since Stet has no part for those. The news is a log and not toasts, because a tip has to stay readable for many calls. The report has no tabs, so that its charts and its table can be read together.

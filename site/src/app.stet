@@ -54,7 +54,7 @@ view Masthead() {
     <p>"Too soon and it's binned. Too late and halftime walks away. Can you beat the adviser?"</p>
     <div class="tools">
       <span class="badge">"Match {shift.number}"</span>
-      <button class="ghost" disabled={not shift.has_begun} on.click={shift.undo()}>
+      <button class="ghost" disabled={not shift.can_undo} on.click={shift.undo()}>
         <Icon name={icons.undo_2}/><span>"Undo"</span>
       </button>
       <button class="ghost" on.click={@popup = :match_picker}>

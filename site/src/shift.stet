@@ -1,5 +1,4 @@
 // The page's state. Everything in the kitchen follows from a match, the answers and the clock.
-import json { Json }
 import storage
 import ./rules/advice { forecast_for }
 import ./rules/forecast { Forecast }
@@ -7,6 +6,7 @@ import ./rules/kitchen { replay, turned_away }
 import ./rules/matchday { MatchNumber, Matchday }
 import ./rules/menu { Answer, Dish }
 import ./rules/news { news_so_far }
+import ./rules/progress { Progress }
 import ./rules/ticket { next_ticket }
 import ./rules/timetable { Timetable, closing }
 
@@ -16,14 +16,11 @@ const rush_minute = 450ms
 // An answered ticket stays up for this long, so that a double click can't answer the next one too.
 const stamping_time = 400ms
 
-data Progress { number: MatchNumber = 1, answers: List<Answer> = [] }
-Progress is Json
-
 // The kitchen stops at the first call that has no answer, so a clock that's set to closing goes
 // straight there. That's how a reload or another tab catches up.
 var clock: Size = closing
 
-live progress = storage.slot("progress", Progress {}, on.outside_change: @clock = closing)
+live progress = storage.slot("progress", Progress(), on.outside_change: @clock = closing)
 live answers = @progress.value.answers
 pub live number = @progress.value.number
 
@@ -35,6 +32,7 @@ pub live finished_day: Matchday? = if @is_closed { @day } else { none }
 pub live kitchen = replay(@day.orders[..@clock], @answers)
 pub live now = @kitchen.now
 pub live has_begun = not @kitchen.calls.is_empty()
+pub live can_undo = @has_begun or @progress.value.kept is not none
 pub live is_closed = @now == closing
 
 pub live visitors = @day.fixture.visitors
@@ -59,7 +57,7 @@ pub action answer(choice: Answer) {
 
   if @kitchen.calling() is none { return }
   @clock = @now
-  save(Progress { number: @number, answers: @answers + [choice] })
+  save(@progress.value.answered(choice))
   await sleep(stamping_time)
 }
 
@@ -67,15 +65,12 @@ pub fn take_advice() {
   if @is_asking and @ticket is some(ticket) { answer(ticket.advice.answer) }
 }
 
-pub fn start(chosen: MatchNumber) { go_to(Progress { number: chosen }) }
+pub fn start(chosen: MatchNumber) { go_to(@progress.value.started(chosen)) }
 
-// Goes back to a call, forgetting its answer and all the later ones. Calls count from 1.
-pub fn retake(call: Int) {
-  go_to(Progress { number: @number, answers: @answers[..call - 1] })
-}
+pub fn retake(call: Int) { go_to(@progress.value.retaken(call)) }
 
 pub fn undo() {
-  if @has_begun { retake(@kitchen.calls.size) }
+  if @can_undo { go_to(@progress.value.undone(@kitchen.calls.size)) }
 }
 
 fn go_to(next: Progress) {

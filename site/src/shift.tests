@@ -1,3 +1,4 @@
+import json
 import test_tabs { BrowserTab, css, open_tab, wait }
 import ./commands { commands }
 import ./helpers { answer_calls, play_to_closing }
@@ -43,13 +44,20 @@ test "undo in a tab that has fallen behind catches up, and erases nothing" {
   expect tab.texts(css(".badge, .serial span")) == ["Match 7", "Call 6", "14:33"]
 }
 
+fn halves(count: Int) -> Progress {
+  var saved = Progress()
+  for _ in 0..count { saved = saved.answered(:half) }
+
+  saved
+}
+
 // This walks through the controls with Tab, so it finds any that's added. The first 20 reach the
 // report's table, whose rows are all alike.
 test "no control or key saves over a shift that its tab hasn't shown" {
   set_time_limit(120s)
   walks = List.filled_by(20, tabs => List<Text>.filled(tabs, "tab") + ["enter"])
   presses = walks + commands.map(command => [Text(command.keys)])
-  shown = Progress { answers: List.filled(each(2, 40), Answer.half) }
+  shown = halves(each(2, 40))
   tab = open_tab("/")
   tab.store(:local, "progress", json.encode(shown))
   tab.store(:local, "progress", newer_shift, is_heard: false)
@@ -187,16 +195,73 @@ test "only the latest dropped shift is kept" {
 // This walks through the controls that follow Undo, as the test of stale tabs does.
 test "whatever a control or a key does to the shift, one undo puts it back" {
   set_time_limit(120s)
-  walks = List.filled_by(19, tabs => List<Text>.filled(tabs + 1, "tab") + ["enter"])
+  walks = List.filled_by(19, tabs => List<Text>.filled(tabs, "tab") + ["enter"])
   others = commands.filter(command => command.id != :undo)
   presses = walks + others.map(command => [Text(command.keys)])
-  shown = Progress { answers: List.filled(each(2, 40), Answer.half) }
+  shown = halves(each(2, 40))
   tab = open_tab("/")
   tab.store(:local, "progress", json.encode(shown))
   before = place(tab)
-  tab.focus("Undo")
-  for key in presses[each(0..presses.size)] { tab.press(key) }
+  tab.focus("New match")
+  for key in presses[each(0..presses.size)] {
+    // In mid-shift there are few controls, so a long walk comes round to Undo itself.
+    if key == "enter" and tab.is_focused("Undo") { return }
+    tab.press(key)
+  }
+
   if tab.count(css("dialog")) == 1 { tab.click(css("dialog .primary")) }
   if tab.stored(:local, "progress") != json.encode(shown) { tab.click("Undo") }
   expect tab.stored(:local, "progress") == json.encode(shown) and place(tab) == before
+}
+
+test "tabs share the kept shift" {
+  (first, second) = (open_tab("/"), open_tab("/"))
+  answer_calls(first, ["Full", "Half"])
+  open_match(first, 7)
+  second.press("u")
+  expect place(first) == ["Match 1", "Call 3"] and place(second) == ["Match 1", "Call 3"]
+  first.click("Undo")
+  expect place(second) == ["Match 1", "Call 2"]
+}
+
+test "a tab only catches up, even if all that it missed was which shift is kept" {
+  tab = open_tab("/")
+  answer_calls(tab, ["Full"])
+  open_match(tab, 7)
+  newer = json.encode(halves(2).started(7))
+  tab.store(:local, "progress", newer, is_heard: false)
+  tab.click("Undo")
+  expect place(tab) == ["Match 7", "Call 1"] and tab.stored(:local, "progress") == newer
+  tab.click("Undo")
+  expect place(tab) == ["Match 1", "Call 3"]
+}
+
+test "an undo just after a tab has caught up by answering takes back only one answer" {
+  tab = open_tab("/")
+  tab.store(:local, "progress", newer_shift, is_heard: false)
+  tab.click("Full")
+  tab.click("Undo")
+  expect place(tab) == ["Match 7", "Call 6"]
+}
+
+test "a save that doesn't mention a kept shift opens with none" {
+  tab = open_tab("/")
+  tab.store(:local, "progress", `{"number":7,"answers":["wait"]}`)
+  tab.reload()
+  expect place(tab) == ["Match 7", "Call 2"]
+  tab.click("Undo")
+  expect place(tab) == ["Match 7", "Call 1"] and tab.is_disabled("Undo")
+}
+
+test "undo reopens the last call of a save that has answers to spare" {
+  tab = open_tab("/")
+  tab.store(:local, "progress", json.encode(halves(45)))
+  tab.click("Undo")
+  expect place(tab) == ["Match 1", "Call 40"]
+}
+
+test "the help says that undo brings back a dropped shift" {
+  tab = open_tab("/")
+  tab.click("How to play")
+  expect tab.has_text(css("dialog"), "the next Undo brings it back")
 }

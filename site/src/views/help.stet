@@ -20,6 +20,11 @@ pub view Help(on.close) {
         " It knows the timetable, how a usual crowd buys, and today's sales so far. It can't hear "
         "the score or the tips from around the ground, and you can."
       </p>
+      <p>
+        "Undo takes back your answers one at a time. If you retake a call or start another match, the "
+        "shift that you dropped is kept. Once any answers given since are taken back, the next Undo "
+        "brings it back. Only the latest one is kept."
+      </p>
       <shortcuts.Sheet commands={commands}/>
       <button class="primary" on.click={on.close()}>"Back to the kitchen"</button>
     </div>
