@@ -1,6 +1,6 @@
 // The orders that these tests rely on are listed in counter.tests.
-import test_tabs { BrowserTab, css, open_tab }
-import ../helpers { cook_only }
+import test_tabs { BoundingBox, BrowserTab, css, open_tab, wait }
+import ../helpers { cook_only, is_asking, is_closed }
 
 with test_tabs
 
@@ -68,4 +68,40 @@ test "the line for now doesn't strike through the halftime label at 15:45" {
   cook_only(tab, [], "15:45")
   label = tab.bounding_box(css(".counter.dish-pies text", text: "Halftime rush"))
   expect not label.overlaps(tab.bounding_box(css(".counter.dish-pies rect.now")))
+}
+
+fn is_inside(inner: BoundingBox, outer: BoundingBox) -> Bool {
+  outer.x <= inner.x
+    and inner.x + inner.width <= outer.x + outer.width
+    and outer.y <= inner.y
+    and inner.y + inner.height <= outer.y + outer.height
+}
+
+fn expect_clear_rush_labels(tab: BrowserTab) {
+  charts = tab.bounding_boxes(css(".chart"))
+  shapes = tab.bounding_boxes(css(".chart :not(g)"))
+  for name in ["Pre-match rush", "Halftime rush"] {
+    labels = tab.bounding_boxes(css(".chart text", text: name))
+    expect labels.size == charts.size
+    for i, label in labels {
+      expect is_inside(label, charts[i])
+      expect shapes.filter(shape => shape.overlaps(label)) == [label]
+    }
+  }
+}
+
+test "at every minute, both rush labels are inside each chart and nothing is drawn over them" {
+  set_time_limit(240s)
+  tab = open_tab("/")
+  (width, height) = each((1280, 800), (320, 640))
+  tab.resize(width, height)
+  var minutes = Set<Text>()
+  loop {
+    is_new_minute = minutes.add(tab.texts(css("#time"))[0])
+    if is_new_minute or is_asking(tab) { expect_clear_rush_labels(tab) }
+    if is_closed(tab) { break }
+    if is_asking(tab) { tab.press("a") } else { wait(150ms) }
+  }
+
+  expect minutes.size == closing + 1
 }
