@@ -41,6 +41,7 @@ These are only tested:
 - Each reason on a ticket is borne out by the adviser's figures.
 - One Undo puts back whatever any control or key did to the shift. Longer runs of answers, retakes, new matches and undos agree with a plain model.
 - No control or key saves over a shift that its tab hasn't shown.
+- Both rush labels are whole, with nothing drawn over them, at every minute of a shift on a desktop and on a phone.
 - The forecast's figures, a wait's length, the order of the queue, the profit before closing, all that the page draws and says, saving, and the controls.
 
 ## What was decided where the brief is silent

@@ -5,6 +5,7 @@ import ../rules/tray { Tray }
 import ../shift
 
 // Heights are in pixels and widths are percentages, so the chart stretches and its text doesn't.
+const label_room = 12
 const baseline = 52
 const bar_room = 48.0
 const lane_height = 6
@@ -22,17 +23,25 @@ pub view Chart(station: Station, proposed: Tray? = none) {
 
   <svg
     class="chart"
-    height={axis + 14}
+    height={label_room + axis + 14}
     role="img"
     aria-label="{station.dish.title} sold and turned away, minute by minute"
   >
-    <Backdrop timetable={shift.timetable}/>
-    if proposed is some(tray) { <Proposal tray={tray}/> }
-    <Bars station={station}/>
-    for i, tray in station.trays key i { <TrayLine tray={tray} lane={i % lanes} now={now}/> }
-    if now < closing {
-      <rect class="now" x="{across(now)}%" width="1.5" height={axis}/>
+    // The rushes are named in a strip of their own, where nothing else is ever drawn.
+    for rush in shift.timetable.rushes() {
+      <text x="{across(rush.start + rush.end) / 2.0}%" y="9.5" text-anchor="middle">
+        {rush.name}
+      </text>
     }
+    <g transform="translate(0 {label_room})">
+      <Backdrop timetable={shift.timetable}/>
+      if proposed is some(tray) { <Proposal tray={tray}/> }
+      <Bars station={station}/>
+      for i, tray in station.trays key i { <TrayLine tray={tray} lane={i % lanes} now={now}/> }
+      if now < closing {
+        <rect class="now" x="{across(now)}%" width="1.5" height={axis}/>
+      }
+    </g>
   </svg>
 }
 
@@ -44,7 +53,6 @@ view Backdrop(timetable: Timetable) {
       width="{across(rush.end - rush.start)}%"
       height={axis}
     />
-    <text x="{across(rush.start)}%" dx="-5" y="11" text-anchor="end">{rush.name}</text>
   }
   <rect class="rule" y={baseline} width="100%" height="1"/>
   for minute in 10..closing by 30 {
