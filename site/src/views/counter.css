@@ -40,8 +40,9 @@ figcaption { line-height: 1.5; text-align: center; white-space: nowrap }
 .shelf { display: flex; flex-direction: row-reverse; align-items: end; gap: 0.5rem; padding: 0.3rem 0.6rem 0.05rem; border-top: 3px solid #394147; border-radius: 4px 4px 8px 8px; background: #14181b }
 .shelf.stocked { border-color: var(--lamp); background: linear-gradient(#ffb23d45, #0000 75%), #14181b }
 .shelf p { margin: auto }
-.shelf figure { width: calc(50% - 0.25rem) }
+.shelf figure { position: relative; width: calc(50% - 0.25rem) }
 .shelf figcaption { color: var(--foreground) }
+.selling { position: absolute; bottom: calc(100% - 2px); left: 50%; translate: -50%; padding: 0 0.4rem; border-radius: 4px; background: var(--lamp); color: #14181b; font-size: 0.68rem; line-height: 1.25; white-space: nowrap }
 .freshness { height: 3px; margin-top: 2px; border-radius: 2px; background: var(--dish); transition: width 0.2s linear }
 .going-off .freshness { background: var(--binned) }
 .going-off figcaption { color: var(--binned); font-weight: 700 }

@@ -79,9 +79,10 @@ view Shelf(station: Station) {
 
   <div class="shelf" class.stocked={not held.is_empty()}>
     if held.is_empty() { <p>"The hot shelf is empty"</p> }
-    for tray in held key tray.started {
+    for i, tray in held key tray.started {
       minutes_left = tray.expires - now
       <figure class.going-off={minutes_left <= warning_minutes}>
+        if i == 0 and held.size > 1 { <b class="selling">"Selling first"</b> }
         <TrayPicture dish={station.dish} portions={tray.held(now)}/>
         <div
           class="freshness"

@@ -50,3 +50,17 @@ test "a tray shows how much of its holding time is left, and is marked for its l
   cook_only(tab, [], "14:33")
   expect tab.texts(css(".going-off")) == ["60 left · 3 min"]
 }
+
+test "when a shelf holds more than one tray, the oldest with food left is marked as selling" {
+  tab = open_tab("/")
+  cook_only(tab, ["pies 14:20", "chips 14:20"], "14:26")
+  expect tab.texts(css(".dish-chips .shelf figure")) == ["60 left · 10 min"]
+  cook_only(tab, ["chips 14:26"], "14:32")
+  expect tab.texts(css(".dish-chips .shelf figure"))
+    == ["Selling first 60 left · 4 min", "60 left · 10 min"]
+
+  // The first tray has expired, so the mark has passed to the second. The pies have only one tray.
+  cook_only(tab, ["chips 14:32"], "14:38")
+  expect tab.texts(css(".shelf figure"))
+    == ["56 left · 22 min", "Selling first 57 left · 4 min", "60 left · 10 min"]
+}
