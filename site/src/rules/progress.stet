@@ -7,7 +7,7 @@ import ./menu { Answer }
 pub data Kept { number: MatchNumber, answers: List<Answer>, inherited: Size }
 Kept is Json
 
-// Only this file can change a Progress, so no control can drop a shift without keeping it.
+// Only this file can change a Progress, and each method that drops a shift claims to keep it.
 pub type Progress {
   pub readonly number: MatchNumber = 1,
   pub readonly answers: List<Answer> = [],

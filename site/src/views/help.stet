@@ -21,8 +21,8 @@ pub view Help(on.close) {
         "the score or the tips from around the ground, and you can."
       </p>
       <p>
-        "Undo takes back your answers one at a time. If you retake a call or start another match, the "
-        "shift that you dropped is kept. Once any answers given since are taken back, the next Undo "
+        "Undo takes back your answers one at a time. If you retake a call or start a match, the shift "
+        "that you dropped is kept. Once any answers given since are taken back, the next Undo "
         "brings it back. Only the latest one is kept."
       </p>
       <shortcuts.Sheet commands={commands}/>
