@@ -13,6 +13,27 @@ The page has no server. It's written in Stet, whose pages are experimental, and 
     stet prove          # proves the claims
     stet release        # writes the site to site/dist
 
+## Your own kitchen
+
+**Kitchen** opens a form with the shift's figures. Each dish has these:
+
+| Figure | Allowed | Standard pies, wings and chips |
+|-|-|-|
+| Cooking time | 3 to 30 whole minutes | 14, 9, 6 |
+| Holding time | 5 to 60 whole minutes | 26, 16, 10 |
+| Full tray | an even number from 10 to 120 | 60, 44, 60 |
+| Cost | £0.10 to £20.00 | £3, £3, £2 |
+| Price | above the cost, up to £20.00 | £6, £7, £5 |
+| Usual orders in a match | a whole number from 50 to 600 | 210, 160, 230 |
+
+A wrong entry says what's allowed and stops the save, and nothing is rounded to fit. **Standard kitchen** fills in the standard figures. **My kitchen** fills in the last ones saved from the form that weren't standard, and reloads, Undo and links leave those alone.
+
+Saving different figures starts this match again with them, and keeps the dropped shift for Undo, which brings it back in its own kitchen. Saving the same figures leaves the shift alone. Retakes and new matches stay in the current kitchen, and tabs share it. The header and the report say "Own kitchen" when it isn't the standard one.
+
+At every minute, a dish's orders so far are the standard kitchen's, times its usual orders, divided by the standard's, rounded down. The adviser expects a crowd of that size. Money is exact to the penny, but a ticket's expected profits are rounded to whole pounds.
+
+**Copy link**, in "New match" and in the report, copies an address with that match's number and the kitchen, but no answers. Opening it starts that match in that kitchen and keeps the dropped shift, or just carries on if the shift already has both. A reload never applies it again. A link with figures that are missing or not allowed changes nothing, and the page says so.
+
 ## The rules that it keeps
 
 These are proved for any orders and any answers. A proof covers calls that return, so that the page never panics is only tested. No proof covers site/src/shift.stet or the views, so that the page shows these figures is only tested too.
