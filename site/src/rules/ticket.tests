@@ -1,6 +1,10 @@
+import crc
+import random
 import ./advice { follow_advice }
-import ./matchday { Fixture, Orders }
+import ./matchday { Fixture, MatchNumber, Orders }
+import ./review { perfect_profit, review }
 import ./timetable { Timetable }
+import ./wording { pounds, reason }
 
 // The answers to the calls before this minute, from a cook who takes the advice.
 fn advised_before(day: Matchday, minute: Int) -> List<Answer> {
@@ -34,4 +38,36 @@ test "the added time counts as soon as it's shown" {
   answers = advised_before(day, 85)
   (late, early) = (next_ticket(day, answers), next_ticket(other, answers))
   expect late?.advice != early?.advice and late?.countdown != early?.countdown
+}
+
+// The advice at each call of a shift, and all that its report says of each call.
+fn transcript(day: Matchday, answers: [Answer]) -> Text {
+  kitchen = replay(day.orders, answers)
+  var text = "{pounds(kitchen.profit())} {pounds(perfect_profit(day))}"
+  for i, verdict in review(day, kitchen) {
+    ticket = next_ticket(day, answers[..i]) else panic("each verdict had a ticket")
+    text.add("\n{verdict.minute} {ticket.appetite} {reason(ticket.dish, ticket.advice)}")
+    for outlook in ticket.advice.outlooks { text.add(" {outlook.sold} {pounds(outlook.profit)}") }
+    text.add(" {verdict.advised.name} {verdict.best.name} {pounds(verdict.loss)}")
+    text.add(" {verdict.binned} {verdict.missed}")
+  }
+
+  text
+}
+
+// Each match gets its own run of random answers.
+fn checksum_of_matches(first: MatchNumber, last: MatchNumber) -> u32 {
+  var checksum: u32 = 0
+  for number in first..=last {
+    var rng = random.new(number)
+    answers = List.filled_by(100, _ => Answer.all[rng.below(3)])
+    checksum = crc.crc32(checksum, transcript(Matchday(MatchNumber(number)), answers))
+  }
+
+  checksum
+}
+
+// The checksum was taken before a cook could enter their own figures.
+test "in the standard kitchen, matches play as they always have" {
+  expect checksum_of_matches(1, 10) == 1943980852
 }
