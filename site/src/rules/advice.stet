@@ -2,19 +2,20 @@
 import ./forecast { Forecast, possibilities }
 import ./kitchen { Kitchen, replay }
 import ./matchday { Fixture, Matchday }
-import ./menu { Answer, Dish }
+import ./menu { Answer, Dish, Pounds }
 import ./past { alike_days_have_one_kitchen, look_alike }
 import ./planner { Outcome, outcomes }
 import ./station { Station }
 import ./timetable { AddedTime, closing }
 
-// `outlooks` has each answer's average outcome, over the ways that the day might go.
+// `outlooks` has each answer's average outcome, over the ways that the day might go. Its profit
+// is rounded to whole pounds.
 pub data Advice { answer: Answer, outlooks: List<Outcome> }
 
 pub fn Advice.outlook(self, answer: Answer) -> Outcome { @outlooks[Int(answer)] }
 
-// How many pounds an answer is expected to lose, compared with the advised one.
-pub fn Advice.regret(self, answer: Answer) -> Int {
+// How much an answer is expected to lose, compared with the advised one.
+pub fn Advice.regret(self, answer: Answer) -> Pounds {
   @outlook(@answer).profit - @outlook(answer).profit
 }
 
@@ -41,14 +42,12 @@ fn advise(station: Station, added: AddedTime?) -> Advice {
 
 fn average(all: [Outcome]) -> Outcome {
   Outcome {
-    sold: rounded_mean(all.map(outcome => outcome.sold)),
-    profit: rounded_mean(all.map(outcome => outcome.profit)),
+    sold: divide_rounded(all.sum(outcome => outcome.sold), all.size),
+    profit: Pounds(divide_rounded(all.sum(outcome => outcome.profit.units), 100 * all.size)),
   }
 }
 
-fn rounded_mean(numbers: [Int]) -> Int {
-  (numbers.sum() + numbers.size / 2).floor_div(numbers.size)
-}
+fn divide_rounded(total: Int, divisor: Int) -> Int { (total + divisor / 2).floor_div(divisor) }
 
 // The advice for the call that's waiting, if there is one.
 pub fn advice_for(kitchen: Kitchen, fixture: Fixture) -> Advice? {

@@ -44,5 +44,15 @@ test "the people who were turned away make no difference to the advice" {
 test "following the advice makes at least two thirds of what hindsight could" {
   day = Matchday(each(1..=10))
   best = Dish.all.sum(dish => best_possible(dish, day.orders_of(dish)))
-  expect best * 2 / 3 <= follow_advice(day).profit() <= best
+  expect best * 2 <= follow_advice(day).profit() * 3 <= best * 3
+}
+
+fn mean_profit(profits: [Pounds]) -> Pounds {
+  average(profits.map(profit => Outcome { sold: 0, profit })).profit
+}
+
+test mean_profit {
+  [1.49, 1.49, 1.51]    => 1
+  [1.49, 1.49, 1.52]    => 2
+  [-0.40, -0.40, -0.90] => -1
 }

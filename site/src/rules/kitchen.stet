@@ -1,7 +1,7 @@
 // The three stations, and the queue of calls that they put to the cook.
 import ./calls { Call, asks_again }
 import ./matchday { Orders }
-import ./menu { Answer, Dish }
+import ./menu { Answer, Dish, Pounds }
 import ./station { Sales, Station, batch, the_unserved_leave_no_trace }
 import ./timetable { closing }
 
@@ -38,7 +38,7 @@ pub fn Kitchen.new() -> Kitchen {
 
 pub fn Kitchen.station(self, dish: Dish) -> read Station { @stations[Int(dish)] }
 
-pub fn Kitchen.profit(self) -> Int { @stations.sum(station => station.profit()) }
+pub fn Kitchen.profit(self) -> Pounds { @stations.sum(station => station.profit()) }
 
 // A call that's waiting for its answer, or still to come.
 pub data Due { key dish: Dish, minute: Size }

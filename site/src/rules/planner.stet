@@ -6,18 +6,18 @@
 // along that line their trays reach. That leaves few enough states to try every plan.
 import ./calls { asks_again }
 import ./line { Reach, most_from, most_with, place_at, potential, reach_of }
-import ./menu { Answer, Dish }
+import ./menu { Answer, Dish, Pounds }
 import ./station { Station, batch }
 import ./timetable { closing }
 import ./tray { Tray }
 
 // `sold` is how much of an answer's own batch sells. `profit` is what that batch and all the later
 // ones make, if every later call gets its best answer.
-pub data Outcome { sold: Int, profit: Int }
+pub data Outcome { sold: Int, profit: Pounds }
 
-// `price` and `cost` are for one portion. `ordered_before` has the number of people who order
-// before each minute. `best_profits` remembers the answers of `best_profit`. Its plans are only
-// proved to be the best when it counts people, at a price of 1 and no cost.
+// `price` and `cost` are for one portion, in pence. `ordered_before` has the number of people who
+// order before each minute. `best_profits` remembers the answers of `best_profit`. Its plans are
+// only proved to be the best when it counts people, at a price of 1 and no cost.
 type Planner {
   dish: Dish,
   price: Size,
@@ -49,7 +49,7 @@ fn Planner.new(dish: Dish, orders: [Size], price: Size, cost: Size) -> Planner {
 // has an entry for every minute of the day, and those that have passed make no difference.
 pub fn outcomes(station: Station, orders: [Size]) -> List<Outcome> {
   dish = station.dish
-  var planner = Planner(dish, orders, dish.price, dish.cost)
+  var planner = Planner(dish, orders, Size(dish.price.units), Size(dish.cost.units))
   reached = planner.cover(station).reached
   Answer.all.map(answer => planner.outcome(station.now(), reached, answer))
 }
@@ -58,7 +58,7 @@ pub fn outcomes(station: Station, orders: [Size]) -> List<Outcome> {
 pub fn most_sold(station: Station, next_call: Size, orders: [Size]) -> Int {
   claim result == potential(station, next_call, orders)
 
-  // If food were free to cook and sold for a pound, its profit would count the people served.
+  // If food were free to cook and sold for a penny, its profit would count the people served.
   var planner = Planner(station.dish, orders, 1, 0)
   cover = planner.cover(station)
   station.stock().sold + cover.people + planner.best_profit(next_call, cover.reached)
@@ -96,7 +96,7 @@ fn Planner.outcome(edit self, minute: Size, reached: Int, answer: Answer) -> Out
   require minute + @dish.cook_minutes < closing
   claim identical(self, Planner { ..old self, best_profits: @best_profits })
   claim if @price == 1 and @cost == 0 {
-    result.profit == most_with(@dish, @orders, minute, reached, answer)
+    result.profit.units == most_with(@dish, @orders, minute, reached, answer)
   }
 
   next_call = asks_again(@dish, minute, answer)
@@ -104,7 +104,7 @@ fn Planner.outcome(edit self, minute: Size, reached: Int, answer: Answer) -> Out
   run = @run_served(batch(@dish, minute, portions), reached)
   sold = run.end - run.start
   own_profit = sold * @price - portions * @cost
-  Outcome { sold, profit: own_profit + @best_profit(next_call, run.end) }
+  Outcome { sold, profit: Pounds.units(own_profit + @best_profit(next_call, run.end)) }
 }
 
 fn Planner.best_profit(edit self, minute: Size, reached: Int) -> Int {
@@ -116,13 +116,15 @@ fn Planner.best_profit(edit self, minute: Size, reached: Int) -> Int {
   if @best_profits.get(state) is some(known) { return known }
 
   var best = 0
-  for answer in Answer.all { best = max(best, @outcome(minute, reached, answer).profit) }
+  for answer in Answer.all {
+    best = max(best, @outcome(minute, reached, answer).profit.units)
+  }
 
   @best_profits[state] = best
   best
 }
 
 // The most that any cook could have made from a dish, knowing every order in advance.
-pub fn best_possible(dish: Dish, orders: [Size]) -> Int {
+pub fn best_possible(dish: Dish, orders: [Size]) -> Pounds {
   outcomes(Station(dish), orders).map(outcome => outcome.profit).max() else 0
 }

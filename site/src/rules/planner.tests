@@ -37,7 +37,7 @@ test "a real kitchen that follows the plan makes just what was planned" {
 }
 
 // Tries every answer to every call that's left, on a real station.
-fn best_by_trying(take station: Station, next_call: Int, orders: [Size]) -> Int {
+fn best_by_trying(take station: Station, next_call: Int, orders: [Size]) -> Pounds {
   while station.now() < closing and (station.now() < next_call or not station.can_cook()) {
     station.serve(orders[station.now()])
   }

@@ -5,7 +5,7 @@ import ./blame { fewest, reaches_closing, shortages, unserved }
 import ./calls { Call }
 import ./kitchen { Kitchen, replay }
 import ./matchday { Matchday }
-import ./menu { Answer, Dish }
+import ./menu { Answer, Dish, Pounds }
 import ./planner { best_possible, outcomes }
 
 // What came of one call. `best` is the answer that hindsight would give, and `loss` is how far the
@@ -18,7 +18,7 @@ pub data Verdict {
   answer: Answer,
   advised: Answer,
   best: Answer,
-  loss: Int,
+  loss: Pounds,
   binned: Int,
   missed: Int,
 }
@@ -67,7 +67,7 @@ pub fn review(day: Matchday, finished: Kitchen) -> List<Verdict> {
 }
 
 // Returns the best answer to a call, which is the cook's own if that was as good, and the loss.
-fn hindsight(day: Matchday, kitchen: Kitchen, call: Call) -> (Answer, Int) {
+fn hindsight(day: Matchday, kitchen: Kitchen, call: Call) -> (Answer, Pounds) {
   profits =
     outcomes(kitchen.station(call.dish), day.orders_of(call.dish)).map(outcome => outcome.profit)
   var best = call.answer
@@ -84,7 +84,7 @@ fn waste(finished: Kitchen, call: Call) -> Int {
 }
 
 // The most that any cook could have made of this match.
-pub fn perfect_profit(day: Matchday) -> Int {
+pub fn perfect_profit(day: Matchday) -> Pounds {
   Dish.all.sum(dish => best_possible(dish, day.orders_of(dish)))
 }
 

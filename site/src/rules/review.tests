@@ -157,7 +157,7 @@ test "the review remembers the advice as it was given at the time" {
   expect verdicts.any(verdict => verdict.best != verdict.advised)
 }
 
-fn verdict_with(number: Int, loss: Int, binned: Int = 0, missed: Int = 0) -> Verdict {
+fn verdict_with(number: Int, loss: Pounds, binned: Int = 0, missed: Int = 0) -> Verdict {
   Verdict {
     number,
     minute: 0,

@@ -1,5 +1,5 @@
 // One dish's oven or fryer, its hot shelf and its till. The rules about food are all kept here.
-import ./menu { Dish }
+import ./menu { Dish, Pounds }
 import ./timetable { closing }
 import ./tray { Tray }
 
@@ -195,7 +195,7 @@ pub fn Station.stock(self) -> Stock {
 }
 
 // Food that's still cooking or held counts for nothing yet, either way.
-pub fn Station.profit(self) -> Int {
+pub fn Station.profit(self) -> Pounds {
   // At closing, it's what the till took less the cost of all that was cooked.
   claim if @now() == closing {
     result

@@ -1,11 +1,14 @@
 // Turns figures into the words that the page shows.
 import ./advice { Advice }
-import ./menu { Answer, Dish }
+import ./menu { Answer, Dish, Pounds }
 import ./review { Verdict }
 import ./timetable { AddedTime, Timetable, kickoff }
 
-pub fn pounds(amount: Int) -> Text {
-  "{if amount < 0 { "−" } else { "" }}£{amount.abs().with_commas()}"
+// Pence are only shown when there are some.
+pub fn pounds(amount: Pounds) -> Text {
+  pence = amount.units.abs()
+  whole = "{if amount < 0 { "−" } else { "" }}£{(pence / 100).with_commas()}"
+  if pence % 100 == 0 { whole } else { "{whole}.{(pence % 100).zero_pad(2)}" }
 }
 
 pub fn appetite_in_words(appetite: F64) -> Text {
@@ -52,7 +55,7 @@ pub fn reason(dish: Dish, advice: Advice) -> Text {
   }
 }
 
-pub fn headline(yours: Int, advisers: Int) -> Text {
+pub fn headline(yours: Pounds, advisers: Pounds) -> Text {
   if yours == advisers { return "You drew with the adviser." }
   gap = pounds((yours - advisers).abs())
   if yours > advisers { "You beat the adviser by {gap}." } else { "The adviser beat you by {gap}." }

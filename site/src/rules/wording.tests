@@ -6,9 +6,12 @@ import ./planner { Outcome }
 import ./timetable { closing }
 
 test pounds {
-  0    => "£0"
-  1234 => "£1,234"
-  -60  => "−£60"
+  0       => "£0"
+  1234    => "£1,234"
+  -60     => "−£60"
+  777.10  => "£777.10"
+  1067.05 => "£1,067.05"
+  -0.07   => "−£0.07"
 }
 
 test appetite_in_words {
@@ -28,7 +31,7 @@ test "the countdown to halftime is a guess until the added time is announced" {
 }
 
 // The advised answer makes `lead` pounds more than the others.
-fn reason_for_pies(answer: Answer, full_sold: Int, half_sold: Int, lead: Int) -> Text {
+fn reason_for_pies(answer: Answer, full_sold: Int, half_sold: Int, lead: Pounds) -> Text {
   outlooks = Answer.all.map(other => Outcome {
     sold: [full_sold, half_sold, 0][Int(other)],
     profit: if other == answer { lead } else { 0 },
@@ -90,7 +93,8 @@ test "every part of every reason is borne out by the adviser's figures" (
 }
 
 test headline {
-  120, 100 => "You beat the adviser by £20."
-  100, 100 => "You drew with the adviser."
-  -5, 100  => "The adviser beat you by £105."
+  120, 100  => "You beat the adviser by £20."
+  100, 100  => "You drew with the adviser."
+  -5, 100   => "The adviser beat you by £105."
+  0.5, 0.45 => "You beat the adviser by £0.05."
 }

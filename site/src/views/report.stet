@@ -2,6 +2,7 @@
 import ../rules/advice { follow_advice }
 import ../rules/blame { fewest_turned_away }
 import ../rules/matchday { Matchday, next_match }
+import ../rules/menu { Pounds }
 import ../rules/review { Verdict, costliest, perfect_profit, review }
 import ../rules/timetable { clock_time }
 import ../rules/wording { consequence, headline, pounds }
@@ -83,10 +84,12 @@ view Totals(verdicts: [Verdict], fewest: Int) {
   </ul>
 }
 
-view Standing(name: Str, profit: Int, most: Int) {
+view Standing(name: Str, profit: Pounds, most: Pounds) {
   <div>
     <dt>{name}</dt>
-    <dd>{pounds(profit)} <i style.width="{100 * max(profit, 0) / max(most, 1)}%"></i></dd>
+    <dd>
+      {pounds(profit)} <i style.width="{100 * max(profit.units, 0) / max(most.units, 1)}%"></i>
+    </dd>
   </div>
 }
 
