@@ -29,7 +29,7 @@ pub live number = @progress.value.number
 live day = Matchday(@number)
 pub live finished_day: Matchday? = if @is_closed { @day } else { none }
 
-pub live kitchen = replay(@day.orders[..@clock], @answers)
+pub live kitchen = replay(@day.menu, @day.orders[..@clock], @answers)
 pub live now = @kitchen.now
 pub live has_begun = not @kitchen.calls.is_empty()
 pub live can_undo = @has_begun or @progress.value.kept is not none

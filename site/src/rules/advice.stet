@@ -62,8 +62,8 @@ pub fn advice_for(kitchen: Kitchen, fixture: Fixture) -> Advice? {
 pub proof fn advice_uses_only_past_sales(day: Matchday, other: Matchday, answers: [Answer]) {
   require look_alike(day, other, closing, answers)
 
-  claim if advice_for(replay(day.orders, answers), day.fixture) returns advice {
-    if advice_for(replay(other.orders, answers), other.fixture) returns other_advice {
+  claim if advice_for(replay(day.menu, day.orders, answers), day.fixture) returns advice {
+    if advice_for(replay(other.menu, other.orders, answers), other.fixture) returns other_advice {
       advice == other_advice
     }
   }
@@ -88,9 +88,13 @@ pub proof fn forecasts_use_only_past_sales(
 ) {
   require look_alike(day, other, clock, answers)
 
-  claim if forecast_for(replay(day.orders[..clock], answers), day.fixture, dish) returns forecast {
+  claim if forecast_for(
+    replay(day.menu, day.orders[..clock], answers),
+    day.fixture,
+    dish,
+  ) returns forecast {
     if forecast_for(
-      replay(other.orders[..clock], answers),
+      replay(other.menu, other.orders[..clock], answers),
       other.fixture,
       dish,
     ) returns other_forecast {
@@ -103,7 +107,7 @@ pub proof fn forecasts_use_only_past_sales(
 
 // The kitchen at closing, if the cook takes the advice at every call.
 pub fn follow_advice(day: Matchday) -> Kitchen {
-  var kitchen = Kitchen()
+  var kitchen = Kitchen(day.menu)
   loop {
     _ = kitchen.run_to_call(day.orders)
     advice = advice_for(kitchen, day.fixture) else return kitchen

@@ -1,9 +1,9 @@
 import ./matchday { Orders }
-import ./menu { Dish }
+import ./menu { Dish, standard_menu }
 import ./planner { best_possible }
 
 fn idle_until(dish: Dish, minute: Int) -> Station {
-  var station = Station(dish)
+  var station = Station(dish, standard_menu.figures(dish))
   for _ in 0..minute { station.serve(0) }
   station
 }
@@ -16,14 +16,14 @@ test "the advice is to wait in the lull, fill the fryer for halftime, and stop a
 
 test "a batch that's sure to be wasted is regretted by what it costs" {
   // It would be on the shelf for just the first minute after the gates open, and sell about one.
-  advice = advise(Station(:chips), none)
+  advice = advise(Station(:chips, standard_menu.chips), none)
   expect advice.outlook(:full).sold == 1
   expect advice.regret(:wait) == 0 and advice.regret(:full) - advice.regret(:half) == 30 * 2
 }
 
 test "the people who were turned away make no difference to the advice" {
   day = Matchday(each(1..=3))
-  var kitchen = Kitchen(), mobbed = Kitchen()
+  var kitchen = Kitchen(day.menu), mobbed = Kitchen(day.menu)
   for orders in day.orders {
     while advice_for(kitchen, day.fixture) is some(advice) {
       expect advice_for(mobbed, day.fixture) == advice
@@ -43,7 +43,7 @@ test "the people who were turned away make no difference to the advice" {
 
 test "following the advice makes at least two thirds of what hindsight could" {
   day = Matchday(each(1..=10))
-  best = Dish.all.sum(dish => best_possible(dish, day.orders_of(dish)))
+  best = Dish.all.sum(dish => best_possible(dish, day.menu.figures(dish), day.orders_of(dish)))
   expect best * 2 <= follow_advice(day).profit() * 3 <= best * 3
 }
 

@@ -16,7 +16,7 @@ pub fn shortages(day: Matchday, answers: [Answer]) -> List<Int> {
 
   // With the fewest possible, they add up to exactly the people turned away.
   claim if reaches_closing(day, answers) {
-    result.sum() + fewest(day, []) == unserved(day, replay(day.orders, answers))
+    result.sum() + fewest(day, []) == unserved(day, replay(day.menu, day.orders, answers))
   }
 
   var blamed = List<Int>(), before = fewest_turned_away(day)
@@ -29,7 +29,7 @@ pub fn shortages(day: Matchday, answers: [Answer]) -> List<Int> {
     before = after
   }
 
-  proof at_closing_the_lost_are_the_unserved(day, replay(day.orders, answers))
+  proof at_closing_the_lost_are_the_unserved(day, replay(day.menu, day.orders, answers))
   blamed
 }
 
@@ -37,7 +37,7 @@ pub fn shortages(day: Matchday, answers: [Answer]) -> List<Int> {
 pub fn fewest_turned_away(day: Matchday, answers: [Answer] = []) -> Int {
   claim result == fewest(day, answers)
 
-  kitchen = replay(day.orders, answers)
+  kitchen = replay(day.menu, day.orders, answers)
   Dish.all.sum(dish => {
     orders = day.orders_of(dish)
     orders.sum() - most_sold(kitchen.station(dish), kitchen.next_calls[Int(dish)], orders)
@@ -48,7 +48,7 @@ pub fn fewest_turned_away(day: Matchday, answers: [Answer] = []) -> Int {
 pub proof fn no_way_turns_away_fewer(day: Matchday, answers: [Answer], whole: [Answer]) {
   require is_way_to_finish(day, answers, whole)
 
-  claim fewest(day, answers) <= unserved(day, replay(day.orders, whole))
+  claim fewest(day, answers) <= unserved(day, replay(day.menu, day.orders, whole))
 
   decreases whole.size - answers.size
 
@@ -56,7 +56,7 @@ pub proof fn no_way_turns_away_fewer(day: Matchday, answers: [Answer], whole: [A
     no_answer_wins_anyone_back(day, answers, whole[..answers.size + 1])
     no_way_turns_away_fewer(day, whole[..answers.size + 1], whole)
   } else {
-    at_closing_the_lost_are_the_unserved(day, replay(day.orders, whole))
+    at_closing_the_lost_are_the_unserved(day, replay(day.menu, day.orders, whole))
   }
 }
 
@@ -64,12 +64,12 @@ pub proof fn no_way_turns_away_fewer(day: Matchday, answers: [Answer], whole: [A
 pub proof fn some_way_turns_away_the_fewest(day: Matchday, answers: [Answer]) {
   claim any whole: List<Answer> {
     is_way_to_finish(day, answers, whole)
-      and fewest(day, answers) == unserved(day, replay(day.orders, whole))
+      and fewest(day, answers) == unserved(day, replay(day.menu, day.orders, whole))
   }
 
-  decreases replay(day.orders, answers).next_calls.sum(due => max(0, closing - due))
+  decreases replay(day.menu, day.orders, answers).next_calls.sum(due => max(0, closing - due))
 
-  spec kitchen = replay(day.orders, answers)
+  spec kitchen = replay(day.menu, day.orders, answers)
   if kitchen.calling() is some(dish) {
     spec best = line.best_answer(kitchen.station(dish), day.orders_of(dish))
     what_an_answer_loses(day, kitchen, dish, best)
@@ -81,7 +81,7 @@ pub proof fn some_way_turns_away_the_fewest(day: Matchday, answers: [Answer]) {
 }
 
 pub spec fn reaches_closing(day: Matchday, answers: [Answer]) -> Bool {
-  replay(day.orders, answers).now == closing
+  replay(day.menu, day.orders, answers).now == closing
 }
 
 spec fn is_way_to_finish(day: Matchday, answers: [Answer], whole: [Answer]) -> Bool {
@@ -96,7 +96,7 @@ pub spec fn unserved(day: Matchday, kitchen: Kitchen) -> Int {
 }
 
 pub spec fn fewest(day: Matchday, answers: [Answer]) -> Int {
-  lost(day, replay(day.orders, answers))
+  lost(day, replay(day.menu, day.orders, answers))
 }
 
 // How many people a kitchen has turned away, or will whatever its later answers are.
@@ -114,7 +114,7 @@ proof fn no_answer_wins_anyone_back(day: Matchday, answers: [Answer], more: [Ans
 
   claim fewest(day, answers) <= fewest(day, more)
 
-  spec kitchen = replay(day.orders, answers)
+  spec kitchen = replay(day.menu, day.orders, answers)
   only_answers_lose_people(day, closing, answers, more)
   if kitchen.calling() is some(dish) {
     what_an_answer_loses(day, kitchen, dish, more[answers.size])
@@ -126,8 +126,8 @@ proof fn only_answers_lose_people(day: Matchday, clock: Size, answers: [Answer],
   require clock <= closing
   require more.size == answers.size + 1 and more[..answers.size] == answers
 
-  spec before = replay(day.orders[..clock], answers)
-  spec after = replay(day.orders[..clock], more)
+  spec before = replay(day.menu, day.orders[..clock], answers)
+  spec after = replay(day.menu, day.orders[..clock], more)
   spec answered = before.after_answering(more[answers.size])
 
   claim if before.calling() is none { after == before }
@@ -135,13 +135,13 @@ proof fn only_answers_lose_people(day: Matchday, clock: Size, answers: [Answer],
   claim lost(day, after) == lost(day, answered)
 
   if clock == 0 {
-    one_more_answer(Kitchen(), answers, more)
+    one_more_answer(Kitchen(day.menu), answers, more)
   } else {
     only_answers_lose_people(day, clock - 1, answers, more)
-    spec earlier = replay(day.orders[..clock - 1], more)
+    spec earlier = replay(day.menu, day.orders[..clock - 1], more)
     if earlier.calling() is none {
       a_minute_loses_nobody(day, earlier)
-      if replay(day.orders[..clock - 1], answers).calling() is none {
+      if replay(day.menu, day.orders[..clock - 1], answers).calling() is none {
         one_more_answer(earlier.after_serving(day.orders[clock - 1]), answers, more)
       }
     }

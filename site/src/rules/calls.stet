@@ -1,5 +1,5 @@
 // A call is the question that a free oven or fryer asks: full, half or wait?
-import ./menu { Answer, Dish }
+import ./menu { Answer, Dish, Figures, standard_menu }
 import ./timetable { Timetable, closing }
 
 const short_wait = 3
@@ -10,31 +10,30 @@ const useful_overlap = 4
 
 // A call that has been answered.
 pub data Call { dish: Dish, minute: Size, answer: Answer }
-  where minute + dish.cook_minutes < closing
 
 // The minute at which an appliance asks again, after this answer.
-pub fn asks_again(dish: Dish, minute: Size, answer: Answer) -> Size {
+pub fn asks_again(figures: Figures, minute: Size, answer: Answer) -> Size {
   require minute < closing
   claim never panics
   claim result > minute
 
-  minute + if answer == :wait { wait_minutes(dish, minute) } else { dish.cook_minutes }
+  minute + if answer == :wait { wait_minutes(figures, minute) } else { figures.cook_minutes }
 }
 
 // A wait is short when timing matters. In a lull it's longer, to spare the cook from idle calls,
 // but it ends about when a batch could first be of use in the next rush.
-fn wait_minutes(dish: Dish, minute: Size) -> Size {
-  ready = minute + dish.cook_minutes
+fn wait_minutes(figures: Figures, minute: Size) -> Size {
+  ready = minute + figures.cook_minutes
   rush = Timetable {}.next_rush(ready) else return long_wait
-  Size((rush.start + useful_overlap - ready - dish.hold_minutes).clamp(short_wait, long_wait))
+  Size((rush.start + useful_overlap - ready - figures.hold_minutes).clamp(short_wait, long_wait))
 }
 
 test asks_again {
-  :pies, 50, :full  => 64
-  :pies, 50, :half  => 64
-  :pies, 50, :wait  => 53
-  :chips, 50, :wait => 65
-  :chips, 65, :wait => 76
-  :chips, 76, :wait => 79
-  :chips, 97, :wait => 112
+  standard_menu.pies, 50, :full  => 64
+  standard_menu.pies, 50, :half  => 64
+  standard_menu.pies, 50, :wait  => 53
+  standard_menu.chips, 50, :wait => 65
+  standard_menu.chips, 65, :wait => 76
+  standard_menu.chips, 76, :wait => 79
+  standard_menu.chips, 97, :wait => 112
 }

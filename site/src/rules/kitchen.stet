@@ -1,12 +1,13 @@
 // The three stations, and the queue of calls that they put to the cook.
 import ./calls { Call, asks_again }
 import ./matchday { Orders }
-import ./menu { Answer, Dish, Pounds }
+import ./menu { Answer, Dish, Menu, Pounds }
 import ./station { Sales, Station, batch, the_unserved_leave_no_trace }
 import ./timetable { closing }
 
 // `stations` and `next_calls` have an entry for each dish. `calls` are those answered so far.
 pub type Kitchen {
+  pub readonly menu: Menu,
   pub readonly now: Size,
   pub readonly stations: List<Station>,
   pub readonly next_calls: List<Size>,
@@ -14,6 +15,11 @@ pub type Kitchen {
 }
   claim @stations.size == Dish.all.size and @next_calls.size == Dish.all.size
   claim every i, station in @stations { station.dish == Dish.all[i] and station.now() == @now }
+  claim every station in @stations { station.figures == @menu.figures(station.dish) }
+  // No call was asked too late to finish a batch.
+  claim every call in @calls {
+    call.minute + @menu.figures(call.dish).cook_minutes < closing
+  }
   // When a tray comes out, its appliance has a call: either its next, or one that's been answered.
   claim every i, station in @stations {
     every tray in station.trays {
@@ -23,14 +29,17 @@ pub type Kitchen {
     }
   }
   // The clock never passes a call, unless it's too late to finish a batch.
-  claim every i, due in @next_calls { @now <= due or due + Dish.all[i].cook_minutes >= closing }
+  claim every i, due in @next_calls {
+    @now <= due or due + @stations[i].figures.cook_minutes >= closing
+  }
   // The calls are few, which is how the prover knows that `replay` can't run out of memory.
   claim @calls.size <= @next_calls.sum() and every due in @next_calls { due <= 2 * closing }
 
-pub fn Kitchen.new() -> Kitchen {
+pub fn Kitchen.new(menu: Menu) -> Kitchen {
   Kitchen {
+    menu,
     now: 0,
-    stations: Dish.all.map(dish => Station(dish)),
+    stations: Dish.all.map(dish => Station(dish, menu.figures(dish))),
     next_calls: List.filled(Dish.all.size, 0),
     calls: [],
   }
@@ -47,7 +56,7 @@ pub data Due { key dish: Dish, minute: Size }
 pub fn Kitchen.queue(self) -> List<Due> {
   Dish.all
     .map(dish => Due { dish, minute: @next_calls[Int(dish)] })
-    .filter(due => due.minute + due.dish.cook_minutes < closing)
+    .filter(due => due.minute + @menu.figures(due.dish).cook_minutes < closing)
     .sorted_by(due => due.minute)
 }
 
@@ -58,13 +67,14 @@ pub fn Kitchen.calling(self) -> Dish? {
 
 // Answers the call at the head of the queue. It does nothing if no call is waiting.
 pub fn Kitchen.answer(edit self, answer: Answer) {
-  claim @now == old @now
+  claim @now == old @now and @menu == old @menu
 
   // An answer cooks just what it says, and only in the appliance that asked.
   claim every i, station in @stations {
     if old @calling() == station.dish and answer != :wait {
       station.trays
-        == (old @stations)[i].trays + [batch(station.dish, @now, station.dish.portions(answer))]
+        == (old @stations)[i].trays
+          + [batch(station.figures, @now, station.figures.portions(answer))]
     } else {
       station == (old @stations)[i]
     }
@@ -78,8 +88,9 @@ pub fn Kitchen.answer(edit self, answer: Answer) {
   }
 
   dish = @calling() else return
-  if answer != :wait { @stations[Int(dish)].cook(dish.portions(answer)) }
-  @next_calls[Int(dish)] = asks_again(dish, @now, answer)
+  figures = @menu.figures(dish)
+  if answer != :wait { @stations[Int(dish)].cook(figures.portions(answer)) }
+  @next_calls[Int(dish)] = asks_again(figures, @now, answer)
   @calls.push(Call { dish, minute: @now, answer })
 }
 
@@ -87,6 +98,7 @@ pub fn Kitchen.serve(edit self, orders: Orders) {
   require @now < closing
   proved require @calling() is none
   claim @now == old @now + 1 and @calls == old @calls and @next_calls == old @next_calls
+  claim @menu == old @menu
   claim every i, station in old @stations {
     station.after_serving(orders.of_dish(station.dish)) returns _
       and @stations[i] == station.after_serving(orders.of_dish(station.dish))
@@ -104,7 +116,7 @@ spec fn sells_what_it_can(sales: Sales, ordered: Int) -> Bool {
 // Runs the clock to the next call, and returns its dish. Returns none once the kitchen has closed.
 pub fn Kitchen.run_to_call(edit self, orders: [Orders]) -> Dish? {
   claim result == @calling() and (result is not none or @now == closing)
-  claim @calls == old @calls and @now >= old @now
+  claim @calls == old @calls and @now >= old @now and @menu == old @menu
 
   // The report's reruns of the day meet the same crowd as `replay` does.
   claim every station in @stations {
@@ -128,11 +140,11 @@ pub fn turned_away(station: Station, orders: [Orders]) -> List<Size> {
 
 // The kitchen after these minutes' orders and these answers. The clock stops early at a call that
 // has no answer yet.
-pub fn replay(orders: [Orders], answers: [Answer]) -> Kitchen {
+pub fn replay(menu: Menu, orders: [Orders], answers: [Answer]) -> Kitchen {
   require orders.size <= closing
   claim never panics except ["deep recursion"]
   claim terminates
-  claim result.now <= orders.size
+  claim result.menu == menu and result.now <= orders.size
   claim result.now == orders.size or result.calling() is not none
 
   // The calls get the cook's answers, in order, and none is left waiting while there's one to give.
@@ -146,8 +158,8 @@ pub fn replay(orders: [Orders], answers: [Answer]) -> Kitchen {
     }
   }
 
-  latest = orders.last() else return Kitchen().with_answers(answers)
-  kitchen = replay(orders[..orders.size - 1], answers)
+  latest = orders.last() else return Kitchen(menu).with_answers(answers)
+  kitchen = replay(menu, orders[..orders.size - 1], answers)
   if kitchen.calling() is not none { return kitchen }
   kitchen.after_serving(latest).with_answers(answers)
 }
@@ -167,7 +179,7 @@ pub fn Kitchen.after_answering(take self, answer: Answer) -> Kitchen {
 
 // Gives each call that's waiting the next of the answers that hasn't been used.
 pub fn Kitchen.with_answers(take self, answers: [Answer]) -> Kitchen {
-  claim result.now == old @now
+  claim result.now == old @now and result.menu == old @menu
   claim every i, station in old @stations { result.stations[i].sales == station.sales }
   claim result.calling() is none or result.calls.size >= answers.size
   claim result.calls.size <= max(old @calls.size, answers.size)
@@ -198,22 +210,27 @@ pub proof fn one_more_answer(kitchen: Kitchen, answers: [Answer], more: [Answer]
 }
 
 // When a call is put to the cook, the kitchen is just as it would be with any other orders to come.
-pub proof fn the_future_is_hidden(orders: [Orders], others: [Orders], answers: [Answer]) {
+pub proof fn the_future_is_hidden(
+  menu: Menu,
+  orders: [Orders],
+  others: [Orders],
+  answers: [Answer],
+) {
   require orders.size <= closing and others.size <= closing
 
-  spec kitchen = replay(orders, answers)
+  spec kitchen = replay(menu, orders, answers)
 
   require kitchen.calling() is not none
   require kitchen.now <= others.size and others[..kitchen.now] == orders[..kitchen.now]
 
-  claim replay(others, answers) == kitchen
+  claim replay(menu, others, answers) == kitchen
 
   decreases orders.size + others.size
 
   if kitchen.now < orders.size {
-    the_future_is_hidden(orders[..orders.size - 1], others, answers)
+    the_future_is_hidden(menu, orders[..orders.size - 1], others, answers)
   } else if kitchen.now < others.size {
-    the_future_is_hidden(orders, others[..others.size - 1], answers)
+    the_future_is_hidden(menu, orders, others[..others.size - 1], answers)
   }
 }
 
@@ -226,18 +243,23 @@ pub spec fn have_same_sales(kitchen: Kitchen, other: Kitchen) -> Bool {
 
 // A kitchen keeps no trace of the people that it turned away. Crowds that bought the same leave it
 // just the same, however many of them found a shelf empty.
-pub proof fn only_sales_are_seen(orders: [Orders], others: [Orders], answers: [Answer]) {
+pub proof fn only_sales_are_seen(
+  menu: Menu,
+  orders: [Orders],
+  others: [Orders],
+  answers: [Answer],
+) {
   require orders.size == others.size <= closing
-  require have_same_sales(replay(orders, answers), replay(others, answers))
+  require have_same_sales(replay(menu, orders, answers), replay(menu, others, answers))
 
-  claim replay(orders, answers) == replay(others, answers)
+  claim replay(menu, orders, answers) == replay(menu, others, answers)
 
   if orders.size > 0 {
     spec last = orders.size - 1
-    spec before = replay(orders[..last], answers)
-    sales_are_kept(orders, answers)
-    sales_are_kept(others, answers)
-    only_sales_are_seen(orders[..last], others[..last], answers)
+    spec before = replay(menu, orders[..last], answers)
+    sales_are_kept(menu, orders, answers)
+    sales_are_kept(menu, others, answers)
+    only_sales_are_seen(menu, orders[..last], others[..last], answers)
     if before.calling() is none {
       a_minute_shows_only_sales(before, orders[last], others[last])
     }
@@ -260,11 +282,11 @@ proof fn a_minute_shows_only_sales(kitchen: Kitchen, orders: Orders, others: Ord
 }
 
 // A later minute doesn't change the sales that came before it.
-proof fn sales_are_kept(orders: [Orders], answers: [Answer]) {
+proof fn sales_are_kept(menu: Menu, orders: [Orders], answers: [Answer]) {
   require 0 < orders.size <= closing
 
-  spec before = replay(orders[..orders.size - 1], answers)
-  spec after = replay(orders, answers)
+  spec before = replay(menu, orders[..orders.size - 1], answers)
+  spec after = replay(menu, orders, answers)
 
   claim before.now == min(after.now, orders.size - 1)
   claim every i, station in before.stations {

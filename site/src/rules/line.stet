@@ -1,6 +1,6 @@
 // Proves that planner.stet's line of people is true to a real station. Nothing here is ever run.
 import ./calls { asks_again }
-import ./menu { Answer, Dish }
+import ./menu { Answer, Figures }
 import ./station { Station, batch }
 import ./timetable { closing }
 import ./tray { Tray }
@@ -25,24 +25,31 @@ pub spec fn reach_of(trays: [Tray], orders: [Size], now: Int) -> Reach {
 }
 
 // The most people that the calls from this minute on can serve, past this place in the line.
-pub spec fn most_from(dish: Dish, orders: [Size], minute: Size, place: Int) -> Int {
+pub spec fn most_from(figures: Figures, orders: [Size], minute: Size, place: Int) -> Int {
   claim result >= 0
   decreases (max(0, closing - minute), 1)
 
-  if minute + dish.cook_minutes >= closing { return 0 }
-  full = most_with(dish, orders, minute, place, :full)
-  half = most_with(dish, orders, minute, place, :half)
-  max(max(full, half), most_with(dish, orders, minute, place, :wait))
+  if minute + figures.cook_minutes >= closing { return 0 }
+  full = most_with(figures, orders, minute, place, :full)
+  half = most_with(figures, orders, minute, place, :half)
+  max(max(full, half), most_with(figures, orders, minute, place, :wait))
 }
 
 // The same, if the call in this minute gets this answer.
-pub spec fn most_with(dish: Dish, orders: [Size], minute: Size, place: Int, answer: Answer) -> Int {
+pub spec fn most_with(
+  figures: Figures,
+  orders: [Size],
+  minute: Size,
+  place: Int,
+  answer: Answer,
+) -> Int {
   claim result >= 0
   decreases (max(0, closing - minute), 0)
 
-  if minute + dish.cook_minutes >= closing { return 0 }
-  reach = reach_with(Reach { people: 0, place }, batch(dish, minute, dish.portions(answer)), orders)
-  reach.people + most_from(dish, orders, asks_again(dish, minute, answer), reach.place)
+  if minute + figures.cook_minutes >= closing { return 0 }
+  reach =
+    reach_with(Reach { people: 0, place }, batch(figures, minute, figures.portions(answer)), orders)
+  reach.people + most_from(figures, orders, asks_again(figures, minute, answer), reach.place)
 }
 
 // What a station has sold, what its trays will sell, and the most that its later batches could.
@@ -50,15 +57,15 @@ pub spec fn potential(station: Station, next_call: Size, orders: [Size]) -> Int 
   reach = reach_of(station.trays, orders, station.now())
   station.sales.sum(minute => minute.sold)
     + reach.people
-    + most_from(station.dish, orders, next_call, reach.place)
+    + most_from(station.figures, orders, next_call, reach.place)
 }
 
 pub spec fn best_answer(station: Station, orders: [Size]) -> Answer {
-  (dish, now) = (station.dish, station.now())
+  (figures, now) = (station.figures, station.now())
   place = reach_of(station.trays, orders, now).place
-  most = most_from(dish, orders, now, place)
-  if most_with(dish, orders, now, place, :full) == most { return :full }
-  if most_with(dish, orders, now, place, :half) == most { :half } else { :wait }
+  most = most_from(figures, orders, now, place)
+  if most_with(figures, orders, now, place, :full) == most { return :full }
+  if most_with(figures, orders, now, place, :half) == most { :half } else { :wait }
 }
 
 // No answer raises a station's potential, and the best one keeps it.
@@ -68,23 +75,23 @@ pub proof fn an_answer_adds_no_potential(
   answer: Answer,
   orders: [Size],
 ) {
-  spec dish = station.dish
+  spec figures = station.figures
   spec now = station.now()
-  spec tray = batch(dish, now, dish.portions(answer))
+  spec tray = batch(figures, now, figures.portions(answer))
 
   require orders.size == closing and station.can_cook()
-  require answered.dish == dish and answered.sales == station.sales
+  require answered.figures == figures and answered.sales == station.sales
   require answered.trays == if answer == :wait { station.trays } else { station.trays + [tray] }
 
   spec before = potential(station, now, orders)
-  spec after = potential(answered, asks_again(dish, now, answer), orders)
+  spec after = potential(answered, asks_again(figures, now, answer), orders)
 
   claim after <= before
   claim if answer == best_answer(station, orders) { after == before }
 
   // The planner takes a wait for an empty tray, which passes over those who come before it's ready.
   spec place = reach_of(station.trays, orders, now).place
-  the_gone_are_gone(dish, orders, asks_again(dish, now, answer), place, tray.ready)
+  the_gone_are_gone(figures, orders, asks_again(figures, now, answer), place, tray.ready)
 }
 
 // A minute's sales are just the ones that the line foresaw.
@@ -92,7 +99,7 @@ pub proof fn serving_keeps_potential(station: Station, next_call: Size, orders: 
   spec now = station.now()
 
   require orders.size == closing and now < closing
-  require now <= next_call or next_call + station.dish.cook_minutes >= closing
+  require now <= next_call or next_call + station.figures.cook_minutes >= closing
 
   spec served = station.after_serving(orders[now])
 
@@ -100,7 +107,7 @@ pub proof fn serving_keeps_potential(station: Station, next_call: Size, orders: 
 
   spec place = reach_of(station.trays, orders, now).place
   trays_follow_the_line(station.trays, served.trays, orders, now)
-  the_gone_are_gone(station.dish, orders, next_call, place, now + 1)
+  the_gone_are_gone(station.figures, orders, next_call, place, now + 1)
 }
 
 // `served` is what's left of `trays` once this minute's people have bought from them.
@@ -134,11 +141,17 @@ proof fn trays_follow_the_line(trays: [Tray], served: [Tray], orders: [Size], no
 }
 
 // Those who order before a call's batch could be ready make no difference to it.
-proof fn the_gone_are_gone(dish: Dish, orders: [Size], minute: Size, place: Int, gone_by: Int) {
-  require orders.size == closing and 0 <= gone_by <= min(minute + dish.cook_minutes, closing)
+proof fn the_gone_are_gone(
+  figures: Figures,
+  orders: [Size],
+  minute: Size,
+  place: Int,
+  gone_by: Int,
+) {
+  require orders.size == closing and 0 <= gone_by <= min(minute + figures.cook_minutes, closing)
 
-  claim most_from(dish, orders, minute, max(place, place_at(orders, gone_by)))
-    == most_from(dish, orders, minute, place)
+  claim most_from(figures, orders, minute, max(place, place_at(orders, gone_by)))
+    == most_from(figures, orders, minute, place)
 }
 
 pub proof fn nothing_sells_after_closing(trays: [Tray], orders: [Size]) {

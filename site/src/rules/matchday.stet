@@ -1,6 +1,6 @@
 // Makes up a match: its teams, its goals, its news and every order that its crowd will place.
 import random
-import ./menu { Dish }
+import ./menu { Dish, Menu, standard_menu }
 import ./timetable { AddedTime, Timetable, added_time_shown, closing, half_length, kickoff }
 import ./usual { usual_orders }
 
@@ -70,9 +70,11 @@ pub fn Fixture.announced_time(self, minute: Int) -> AddedTime? {
   if minute >= added_time_shown { @timetable.added } else { none }
 }
 
-pub data Matchday { fixture: Fixture, orders: List<Orders> } where orders.size == closing
+// A match, and the kitchen that it's played in.
+pub data Matchday { fixture: Fixture, menu: Menu, orders: List<Orders> }
+  where orders.size == closing
 
-pub fn Matchday.new(number: MatchNumber) -> Matchday {
+pub fn Matchday.new(number: MatchNumber, menu: Menu = standard_menu) -> Matchday {
   var rng = random.new(number)
   timetable = Timetable { added: AddedTime(rng.between(1, 5)) }
   fixture = Fixture {
@@ -84,7 +86,7 @@ pub fn Matchday.new(number: MatchNumber) -> Matchday {
     twist_minute: kickoff + rng.between(5, 14),
   }
 
-  Matchday { fixture, orders: make_orders(edit rng, fixture) }
+  Matchday { fixture, menu, orders: make_orders(edit rng, fixture) }
 }
 
 pub fn Matchday.orders_of(self, dish: Dish) -> List<Size> {
@@ -110,9 +112,11 @@ fn make_orders(edit rng: random.Rng, fixture: Fixture) -> List<Orders> {
 
 fn make_dish_orders(edit rng: random.Rng, fixture: Fixture, dish: Dish) -> List<Size> {
   appetite = F64(rng.between(75, 125)) / 100.0
+  in_a_match = standard_menu.figures(dish).usual_orders
   var orders = List<Size>()
   for minute in 0..closing {
-    average = usual_orders(dish, fixture.timetable, minute) * appetite * fixture.sway(dish, minute)
+    average =
+      usual_orders(in_a_match, fixture.timetable, minute) * appetite * fixture.sway(dish, minute)
     orders.push(poisson(edit rng, average))
   }
 

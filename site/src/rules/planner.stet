@@ -6,7 +6,7 @@
 // along that line their trays reach. That leaves few enough states to try every plan.
 import ./calls { asks_again }
 import ./line { Reach, most_from, most_with, place_at, potential, reach_of }
-import ./menu { Answer, Dish, Pounds }
+import ./menu { Answer, Dish, Figures, Pounds }
 import ./station { Station, batch }
 import ./timetable { closing }
 import ./tray { Tray }
@@ -19,7 +19,7 @@ pub data Outcome { sold: Int, profit: Pounds }
 // order before each minute. `best_profits` remembers the answers of `best_profit`. Its plans are
 // only proved to be the best when it counts people, at a price of 1 and no cost.
 type Planner {
-  dish: Dish,
+  figures: Figures,
   price: Size,
   cost: Size,
   orders: [Size],
@@ -30,11 +30,11 @@ type Planner {
   claim every minute, people in @ordered_before { people == place_at(@orders, minute) }
   claim if @price == 1 and @cost == 0 {
     every state, best in @best_profits {
-      best == most_from(@dish, @orders, Size(state.floor_mod(closing)), state.floor_div(closing))
+      best == most_from(@figures, @orders, Size(state.floor_mod(closing)), state.floor_div(closing))
     }
   }
 
-fn Planner.new(dish: Dish, orders: [Size], price: Size, cost: Size) -> Planner {
+fn Planner.new(figures: Figures, orders: [Size], price: Size, cost: Size) -> Planner {
   require orders.size >= closing
 
   var ordered_before = List.filled(closing + 1, 0)
@@ -42,14 +42,14 @@ fn Planner.new(dish: Dish, orders: [Size], price: Size, cost: Size) -> Planner {
     ordered_before[minute + 1] = ordered_before[minute] + orders[minute]
   }
 
-  Planner { dish, price, cost, orders, ordered_before }
+  Planner { figures, price, cost, orders, ordered_before }
 }
 
 // Returns the outcome of each answer to the station's call, in the order of `Answer.all`. `orders`
 // has an entry for every minute of the day, and those that have passed make no difference.
 pub fn outcomes(station: Station, orders: [Size]) -> List<Outcome> {
-  dish = station.dish
-  var planner = Planner(dish, orders, Size(dish.price.units), Size(dish.cost.units))
+  figures = station.figures
+  var planner = Planner(figures, orders, Size(figures.price.units), Size(figures.cost.units))
   reached = planner.cover(station).reached
   Answer.all.map(answer => planner.outcome(station.now(), reached, answer))
 }
@@ -59,7 +59,7 @@ pub fn most_sold(station: Station, next_call: Size, orders: [Size]) -> Int {
   claim result == potential(station, next_call, orders)
 
   // If food were free to cook and sold for a penny, its profit would count the people served.
-  var planner = Planner(station.dish, orders, 1, 0)
+  var planner = Planner(station.figures, orders, 1, 0)
   cover = planner.cover(station)
   station.stock().sold + cover.people + planner.best_profit(next_call, cover.reached)
 }
@@ -93,15 +93,15 @@ fn Planner.run_served(self, tray: Tray, reached: Int) -> Run {
 }
 
 fn Planner.outcome(edit self, minute: Size, reached: Int, answer: Answer) -> Outcome {
-  require minute + @dish.cook_minutes < closing
+  require minute + @figures.cook_minutes < closing
   claim identical(self, Planner { ..old self, best_profits: @best_profits })
   claim if @price == 1 and @cost == 0 {
-    result.profit.units == most_with(@dish, @orders, minute, reached, answer)
+    result.profit.units == most_with(@figures, @orders, minute, reached, answer)
   }
 
-  next_call = asks_again(@dish, minute, answer)
-  portions = @dish.portions(answer)
-  run = @run_served(batch(@dish, minute, portions), reached)
+  next_call = asks_again(@figures, minute, answer)
+  portions = @figures.portions(answer)
+  run = @run_served(batch(@figures, minute, portions), reached)
   sold = run.end - run.start
   own_profit = sold * @price - portions * @cost
   Outcome { sold, profit: Pounds.units(own_profit + @best_profit(next_call, run.end)) }
@@ -109,9 +109,9 @@ fn Planner.outcome(edit self, minute: Size, reached: Int, answer: Answer) -> Out
 
 fn Planner.best_profit(edit self, minute: Size, reached: Int) -> Int {
   claim identical(self, Planner { ..old self, best_profits: @best_profits })
-  claim if @price == 1 and @cost == 0 { result == most_from(@dish, @orders, minute, reached) }
+  claim if @price == 1 and @cost == 0 { result == most_from(@figures, @orders, minute, reached) }
 
-  if minute + @dish.cook_minutes >= closing { return 0 }
+  if minute + @figures.cook_minutes >= closing { return 0 }
   state = reached * closing + minute
   if @best_profits.get(state) is some(known) { return known }
 
@@ -125,6 +125,6 @@ fn Planner.best_profit(edit self, minute: Size, reached: Int) -> Int {
 }
 
 // The most that any cook could have made from a dish, knowing every order in advance.
-pub fn best_possible(dish: Dish, orders: [Size]) -> Pounds {
-  outcomes(Station(dish), orders).map(outcome => outcome.profit).max() else 0
+pub fn best_possible(dish: Dish, figures: Figures, orders: [Size]) -> Pounds {
+  outcomes(Station(dish, figures), orders).map(outcome => outcome.profit).max() else 0
 }

@@ -1,5 +1,6 @@
 import ./kitchen { Kitchen }
 import ./matchday { Matchday }
+import ./menu { Menu, standard_menu }
 
 fn one_rush(minute: Int, people: Size) -> List<Size> {
   List.filled_by(closing, i => if i == minute { people } else { 0 })
@@ -7,16 +8,16 @@ fn one_rush(minute: Int, people: Size) -> List<Size> {
 
 test "the best plan for one rush is the one worked out by hand" {
   // Half a tray of chips costs £60, so it takes 13 people at £5 to be worth cooking.
-  expect best_possible(:chips, one_rush(90, 12)) == 0
-  expect best_possible(:chips, one_rush(90, 13)) == 5
-  expect best_possible(:chips, one_rush(90, 50)) == 50 * 5 - 120
+  expect best_possible(:chips, standard_menu.chips, one_rush(90, 12)) == 0
+  expect best_possible(:chips, standard_menu.chips, one_rush(90, 13)) == 5
+  expect best_possible(:chips, standard_menu.chips, one_rush(90, 50)) == 50 * 5 - 120
 
   // Chips keep for ten minutes and cook in six, so the shelf never has more than two trays.
-  expect best_possible(:chips, one_rush(90, 500)) == 120 * 3
+  expect best_possible(:chips, standard_menu.chips, one_rush(90, 500)) == 120 * 3
 }
 
 test "a new batch only sells to those that the older tray can't serve" {
-  var station = Station(:chips)
+  var station = Station(:chips, standard_menu.chips)
   station.cook(20)
   for _ in 0..6 { station.serve(0) }
   expect outcomes(station, one_rush(15, 45)).map(outcome => outcome.sold) == [25, 25, 0]
@@ -25,14 +26,15 @@ test "a new batch only sells to those that the older tray can't serve" {
 
 test "a real kitchen that follows the plan makes just what was planned" {
   day = Matchday(each(1..=8))
-  var kitchen = Kitchen()
+  var kitchen = Kitchen(day.menu)
   while kitchen.run_to_call(day.orders) is some(dish) {
     planned = outcomes(kitchen.station(dish), day.orders_of(dish))
     kitchen.answer(Answer.all.max_by(answer => planned[Int(answer)].profit) else :wait)
   }
 
   for station in kitchen.stations {
-    expect station.profit() == best_possible(station.dish, day.orders_of(station.dish))
+    expect station.profit()
+      == best_possible(station.dish, station.figures, day.orders_of(station.dish))
   }
 }
 
@@ -45,8 +47,8 @@ fn best_by_trying(take station: Station, next_call: Int, orders: [Size]) -> Poun
   if not station.can_cook() { return station.profit() }
   profits = Answer.all.map(answer => {
     var tried = copy station
-    if answer != :wait { tried.cook(station.dish.portions(answer)) }
-    best_by_trying(tried, asks_again(station.dish, station.now(), answer), orders)
+    if answer != :wait { tried.cook(station.figures.portions(answer)) }
+    best_by_trying(tried, asks_again(station.figures, station.now(), answer), orders)
   })
 
   profits.max() else 0
@@ -55,8 +57,8 @@ fn best_by_trying(take station: Station, next_call: Int, orders: [Size]) -> Poun
 test "the plan for halftime is as good as the best of every possible one" {
   dish = each(Dish.pies, Dish.wings, Dish.chips)
   orders = Matchday(each(1..=4)).orders_of(dish)
-  var station = Station(dish)
-  for _ in 0..84 - 2 * dish.cook_minutes { station.serve(0) }
+  var station = Station(dish, standard_menu.figures(dish))
+  for _ in 0..84 - 2 * station.figures.cook_minutes { station.serve(0) }
   planned = outcomes(station, orders).map(outcome => outcome.profit).max()
   expect planned == best_by_trying(station, station.now(), orders)
 }

@@ -39,11 +39,11 @@ pub fn review(day: Matchday, finished: Kitchen) -> List<Verdict> {
 
   claim if reaches_closing(day, answers) {
     result.sum(verdict => verdict.missed) + fewest(day, [])
-      == unserved(day, replay(day.orders, answers))
+      == unserved(day, replay(day.menu, day.orders, answers))
   }
 
   blamed = shortages(day, finished.calls.map(call => call.answer))
-  var kitchen = Kitchen(), verdicts = List<Verdict>()
+  var kitchen = Kitchen(day.menu), verdicts = List<Verdict>()
   for i, call in finished.calls {
     _ = kitchen.run_to_call(day.orders)
     advice = advice_for(kitchen, day.fixture) else panic("a replay asks the same calls")
@@ -85,7 +85,7 @@ fn waste(finished: Kitchen, call: Call) -> Int {
 
 // The most that any cook could have made of this match.
 pub fn perfect_profit(day: Matchday) -> Pounds {
-  Dish.all.sum(dish => best_possible(dish, day.orders_of(dish)))
+  Dish.all.sum(dish => best_possible(dish, day.menu.figures(dish), day.orders_of(dish)))
 }
 
 pub fn Verdict.is_harmless(self) -> Bool { @binned == 0 and @missed == 0 and @loss == 0 }

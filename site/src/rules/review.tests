@@ -3,12 +3,13 @@ import ./blame { fewest_turned_away }
 import ./calls { asks_again }
 import ./kitchen { replay, turned_away }
 import ./matchday { MatchNumber }
+import ./menu { Figures }
 import ./timetable { clock_time, closing }
 
 type Pattern = List<Answer> where it.size >= 1
 
 fn play(day: Matchday, pattern: Pattern) -> Kitchen {
-  replay(day.orders, List.filled_by(100, i => pattern[i % pattern.size]))
+  replay(day.menu, day.orders, List.filled_by(100, i => pattern[i % pattern.size]))
 }
 
 fn total_missed(day: Matchday, kitchen: Kitchen) -> Int {
@@ -44,14 +45,17 @@ test "the verdicts account for all the waste and all the lost profit" (
 // A slow model of one dish, which sells from its trays a minute at a time and tries every answer.
 data ModelTray { ready: Int, left: Int }
 data ModelDish { now: Size = 0, trays: List<ModelTray> = [] }
-type Model { dish: Dish, orders: List<Size>, known: Map<ModelDish, Int> = Map() }
+type Model { figures: Figures, orders: List<Size>, known: Map<ModelDish, Int> = Map() }
 
 // Answers a call, and returns how many are served before the next one, or by closing.
 fn Model.answer(self, edit state: ModelDish, answer: Answer) -> Int {
-  dish = @dish
-  state.trays.push(ModelTray { ready: state.now + dish.cook_minutes, left: dish.portions(answer) })
-  next_call = asks_again(dish, state.now, answer)
-  end = if next_call + dish.cook_minutes < closing { next_call } else { closing }
+  state.trays.push(ModelTray {
+    ready: state.now + @figures.cook_minutes,
+    left: @figures.portions(answer),
+  })
+
+  next_call = asks_again(@figures, state.now, answer)
+  end = if next_call + @figures.cook_minutes < closing { next_call } else { closing }
   var served = 0
   for minute in state.now..end {
     var hungry = Int(@orders[minute])
@@ -62,7 +66,7 @@ fn Model.answer(self, edit state: ModelDish, answer: Answer) -> Int {
       served += taken
     }
 
-    state.trays.retain(tray => tray.left > 0 and minute + 1 < tray.ready + dish.hold_minutes)
+    state.trays.retain(tray => tray.left > 0 and minute + 1 < tray.ready + @figures.hold_minutes)
   }
 
   state.now = end
@@ -92,7 +96,8 @@ test "each call is blamed for how far it lowered the most people who could still
   verdicts = review(day, kitchen)
   var unservable = 0
   for dish in Dish.all {
-    var model = Model { dish, orders: day.orders_of(dish) }, state = ModelDish {}
+    var model = Model { figures: day.menu.figures(dish), orders: day.orders_of(dish) }
+    var state = ModelDish {}
     unservable += model.orders.sum() - model.most_served(state)
     for verdict in verdicts.filter(verdict => verdict.dish == dish) {
       before = model.most_served(state)

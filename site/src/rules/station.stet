@@ -1,5 +1,5 @@
 // One dish's oven or fryer, its hot shelf and its till. The rules about food are all kept here.
-import ./menu { Dish, Pounds }
+import ./menu { Dish, Figures, Pounds }
 import ./timetable { closing }
 import ./tray { Tray }
 
@@ -10,6 +10,7 @@ pub data Sales { sold: Size, is_sold_out: Bool }
 // come, nor of how many people it has turned away.
 pub type Station {
   pub readonly dish: Dish,
+  pub readonly figures: Figures,
   pub readonly trays: List<Tray> = [],
   pub readonly sales: List<Sales> = [],
 }
@@ -17,8 +18,8 @@ pub type Station {
   // Each tray cooks and keeps for as long as the menu says, and none is kept after closing.
   claim every tray in @trays {
     tray.started <= @sales.size
-      and tray.ready == tray.started + @dish.cook_minutes
-      and tray.expires == min(tray.ready + @dish.hold_minutes, closing)
+      and tray.ready == tray.started + @figures.cook_minutes
+      and tray.expires == min(tray.ready + @figures.hold_minutes, closing)
   }
   // Nothing has been sold from a tray that's still cooking.
   claim every tray in @trays { tray.ready <= @sales.size or tray.sold == 0 }
@@ -36,30 +37,30 @@ pub type Station {
       <= @sales[..minute].sum(sales => sales.sold)
   }
 
-pub fn Station.new(dish: Dish) -> Station { Station { dish } }
+pub fn Station.new(dish: Dish, figures: Figures) -> Station { Station { dish, figures } }
 
 pub fn Station.now(self) -> Size { @sales.size }
 
 // Whether the appliance is free, with time to finish a batch before closing.
 pub fn Station.can_cook(self) -> Bool {
-  @now() + @dish.cook_minutes < closing and @trays.all(tray => tray.ready <= @now())
+  @now() + @figures.cook_minutes < closing and @trays.all(tray => tray.ready <= @now())
 }
 
-// The tray that a batch of this dish would be, if it went in at `started`.
-pub fn batch(dish: Dish, started: Size, portions: Size) -> Tray {
-  require started + dish.cook_minutes < closing
+// The tray that a batch would be, if it went in at `started`.
+pub fn batch(figures: Figures, started: Size, portions: Size) -> Tray {
+  require started + figures.cook_minutes < closing
   claim result.started == started and result.portions == portions and result.sold == 0
 
-  ready = started + dish.cook_minutes
-  Tray { started, ready, expires: min(ready + dish.hold_minutes, closing), portions }
+  ready = started + figures.cook_minutes
+  Tray { started, ready, expires: min(ready + figures.hold_minutes, closing), portions }
 }
 
 pub fn Station.cook(edit self, portions: Size) {
   proved require @can_cook()
-  claim @trays == old @trays + [batch(@dish, @now(), portions)]
-  claim @sales == old @sales and @dish == old @dish
+  claim @trays == old @trays + [batch(@figures, @now(), portions)]
+  claim @sales == old @sales and @dish == old @dish and @figures == old @figures
 
-  @trays.push(batch(@dish, @now(), portions))
+  @trays.push(batch(@figures, @now(), portions))
 }
 
 // Serves one minute's orders, and moves on to the next minute.
@@ -67,7 +68,8 @@ pub fn Station.serve(edit self, orders: Size) {
   require @now() < closing
   spec minute = old @sales.size
   spec before = old @trays
-  claim @dish == old @dish and @sales.size == minute + 1 and @sales[..minute] == old @sales
+  claim @dish == old @dish and @figures == old @figures
+  claim @sales.size == minute + 1 and @sales[..minute] == old @sales
 
   // A tray changes only by selling more.
   claim @trays.size == before.size
@@ -80,7 +82,7 @@ pub fn Station.serve(edit self, orders: Size) {
   // Food is never sold before it's ready, or after its holding time.
   claim every i, tray in @trays {
     if tray.sold > before[i].sold {
-      @dish.cook_minutes <= minute - tray.started < @dish.cook_minutes + @dish.hold_minutes
+      @figures.cook_minutes <= minute - tray.started < @figures.cook_minutes + @figures.hold_minutes
     }
   }
 
@@ -100,7 +102,7 @@ pub fn Station.serve(edit self, orders: Size) {
   }
 
   // Nobody is turned away while there's food on the shelf, and nothing is sold unasked.
-  spec on_shelf = before.sum(tray => unsold_if(:held, old @dish, tray, minute))
+  spec on_shelf = before.sum(tray => unsold_if(:held, old @figures, tray, minute))
   claim @sales[minute].sold == min(orders, on_shelf)
   claim @sales[minute].is_sold_out == (orders >= on_shelf)
 
@@ -151,11 +153,11 @@ type Place = cooking | held | discarded
 
 // A tray's unsold portions if they belong in this place, and otherwise 0. It goes by the menu and
 // the tray's age, and not by Tray's methods, so that a slip in one of those can't excuse itself.
-spec fn unsold_if(place: Place, dish: Dish, tray: Tray, now: Int) -> Int {
+spec fn unsold_if(place: Place, figures: Figures, tray: Tray, now: Int) -> Int {
   age = now - tray.started
-  belongs = if age < dish.cook_minutes {
+  belongs = if age < figures.cook_minutes {
     Place.cooking
-  } else if age < dish.cook_minutes + dish.hold_minutes and now < closing {
+  } else if age < figures.cook_minutes + figures.hold_minutes and now < closing {
     Place.held
   } else {
     Place.discarded
@@ -166,9 +168,9 @@ spec fn unsold_if(place: Place, dish: Dish, tray: Tray, now: Int) -> Int {
 
 pub fn Station.stock(self) -> Stock {
   // Each portion is in the right count.
-  claim result.cooking == @trays.sum(tray => unsold_if(:cooking, @dish, tray, @now()))
-  claim result.held == @trays.sum(tray => unsold_if(:held, @dish, tray, @now()))
-  claim result.discarded == @trays.sum(tray => unsold_if(:discarded, @dish, tray, @now()))
+  claim result.cooking == @trays.sum(tray => unsold_if(:cooking, @figures, tray, @now()))
+  claim result.held == @trays.sum(tray => unsold_if(:held, @figures, tray, @now()))
+  claim result.discarded == @trays.sum(tray => unsold_if(:discarded, @figures, tray, @now()))
   claim result.sold == @sales.sum(minute => minute.sold)
 
   // Every portion is cooking, held, sold or discarded.
@@ -182,7 +184,7 @@ pub fn Station.stock(self) -> Stock {
   now = @now()
   var stock = Stock { cooking: 0, held: 0, sold: 0, discarded: 0 }
   for i, tray in @trays {
-    invariant stock.cooking == @trays[..i].sum(done => unsold_if(:cooking, @dish, done, now))
+    invariant stock.cooking == @trays[..i].sum(done => unsold_if(:cooking, @figures, done, now))
     invariant stock.sold == @trays[..i].sum(done => done.sold)
 
     stock.cooking += tray.cooking(now)
@@ -199,10 +201,10 @@ pub fn Station.profit(self) -> Pounds {
   // At closing, it's what the till took less the cost of all that was cooked.
   claim if @now() == closing {
     result
-      == @sales.sum(minute => minute.sold) * @dish.price
-        - @trays.sum(tray => tray.portions) * @dish.cost
+      == @sales.sum(minute => minute.sold) * @figures.price
+        - @trays.sum(tray => tray.portions) * @figures.cost
   }
 
   stock = @stock()
-  stock.sold * @dish.margin() - stock.discarded * @dish.cost
+  stock.sold * @figures.margin() - stock.discarded * @figures.cost
 }

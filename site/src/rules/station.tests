@@ -1,9 +1,11 @@
+import ./menu { standard_menu }
+
 fn idle(edit station: Station, minutes: Int) {
   for _ in 0..minutes { station.serve(0) }
 }
 
 test "chips go on sale after six minutes, and are thrown away ten minutes later" {
-  var station = Station(:chips)
+  var station = Station(:chips, standard_menu.chips)
   station.cook(40)
   for _ in 0..5 { station.serve(1) }
   expect station.stock() == Stock { cooking: 40, held: 0, sold: 0, discarded: 0 }
@@ -17,7 +19,7 @@ test "chips go on sale after six minutes, and are thrown away ten minutes later"
 }
 
 test "an order empties the older tray before it starts on the newer" {
-  var station = Station(:chips)
+  var station = Station(:chips, standard_menu.chips)
   station.cook(20)
   idle(edit station, 6)
   station.cook(40)
@@ -30,7 +32,7 @@ test "an order empties the older tray before it starts on the newer" {
 }
 
 test "an oven takes one tray at a time, and none that would finish after closing" {
-  var station = Station(:pies)
+  var station = Station(:pies, standard_menu.pies)
   station.cook(24)
   idle(edit station, 13)
   expect not station.can_cook()
@@ -43,7 +45,7 @@ test "an oven takes one tray at a time, and none that would finish after closing
 }
 
 test "what's on the shelf at closing is thrown away" {
-  var station = Station(:pies)
+  var station = Station(:pies, standard_menu.pies)
   idle(edit station, 100)
   station.cook(24)
   idle(edit station, 20)
@@ -54,17 +56,18 @@ type Few = Int where 0 <= it <= 9
 
 test "a station agrees with a model that tracks each portion by itself" (
   dish: Dish,
+  figures: Figures,
   steps: List<(Few, Few)>,
 ) {
   if steps.is_empty() { return }
 
   // The model has the minute at which each unsold portion is ready.
-  var station = Station(dish), model = List<Int>(), discarded = 0
+  var station = Station(dish, figures), model = List<Int>(), discarded = 0
   for now in 0..closing - 1 {
     (portions, orders) = steps[now % steps.size]
     if station.can_cook() {
       station.cook(portions * 9)
-      model.grow_by(portions * 9, now + dish.cook_minutes)
+      model.grow_by(portions * 9, now + figures.cook_minutes)
     }
 
     station.serve(orders)
@@ -74,8 +77,8 @@ test "a station agrees with a model that tracks each portion by itself" (
       sold += 1
     }
 
-    discarded += model.count(ready => ready + dish.hold_minutes == now + 1)
-    model.retain(ready => ready + dish.hold_minutes > now + 1)
+    discarded += model.count(ready => ready + figures.hold_minutes == now + 1)
+    model.retain(ready => ready + figures.hold_minutes > now + 1)
     stock = station.stock()
     expect station.sales[now].sold == sold and stock.discarded == discarded
     expect stock.held == model.count(ready => ready <= now + 1)

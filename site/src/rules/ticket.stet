@@ -2,7 +2,7 @@
 import ./advice { Advice, advice_for, forecast_for, is_best }
 import ./kitchen { replay }
 import ./matchday { Matchday }
-import ./menu { Answer, Dish }
+import ./menu { Answer, Dish, Figures }
 import ./past { alike_days_have_one_kitchen, look_alike }
 import ./station { Stock, batch }
 import ./timetable { closing }
@@ -13,6 +13,7 @@ import ./wording { Countdown, countdown }
 pub data Ticket {
   number: Int,
   dish: Dish,
+  figures: Figures,
   tray: Tray,
   stock: Stock,
   appetite: F64,
@@ -22,17 +23,19 @@ pub data Ticket {
 
 // The ticket for the call that follows these answers, unless they were the day's last.
 pub fn next_ticket(day: Matchday, answers: [Answer]) -> Ticket? {
-  claim (result is none) == (replay(day.orders, answers).calling() is none)
+  claim (result is none) == (replay(day.menu, day.orders, answers).calling() is none)
   claim if result is some(ticket) {
-    ticket.dish == replay(day.orders, answers).calling() and is_best(ticket.advice)
+    ticket.dish == replay(day.menu, day.orders, answers).calling() and is_best(ticket.advice)
   }
 
-  kitchen = replay(day.orders, answers)
+  kitchen = replay(day.menu, day.orders, answers)
   dish = try kitchen.calling()
+  figures = day.menu.figures(dish)
   Ticket {
     number: answers.size + 1,
     dish,
-    tray: batch(dish, kitchen.now, dish.full_batch),
+    figures,
+    tray: batch(figures, kitchen.now, figures.full_batch),
     stock: kitchen.station(dish).stock(),
     appetite: forecast_for(kitchen, day.fixture, dish).appetite,
     countdown: countdown(day.fixture.announced_time(kitchen.now), kitchen.now),

@@ -15,7 +15,7 @@ fn advised_before(day: Matchday, minute: Int) -> List<Answer> {
 test "matches look alike though they differ in who was turned away, and in all that's to come" {
   day = Matchday(1)
   answers = advised_before(day, 60)
-  kitchen = replay(day.orders, answers)
+  kitchen = replay(day.menu, day.orders, answers)
   mobbed = List.filled_by(kitchen.now, minute => {
     runs_out = kitchen.station(:wings).sales[minute].is_sold_out
     if runs_out { Orders { ..day.orders[minute], wings: 500 } } else { day.orders[minute] }
@@ -23,6 +23,7 @@ test "matches look alike though they differ in who was turned away, and in all t
 
   other = Matchday {
     fixture: Fixture { ..Matchday(2).fixture, timetable: Timetable { added: 1 } },
+    menu: day.menu,
     orders: mobbed + Matchday(2).orders[kitchen.now..],
   }
 
@@ -42,11 +43,11 @@ test "the added time counts as soon as it's shown" {
 
 // The advice at each call of a shift, and all that its report says of each call.
 fn transcript(day: Matchday, answers: [Answer]) -> Text {
-  kitchen = replay(day.orders, answers)
+  kitchen = replay(day.menu, day.orders, answers)
   var text = "{pounds(kitchen.profit())} {pounds(perfect_profit(day))}"
   for i, verdict in review(day, kitchen) {
     ticket = next_ticket(day, answers[..i]) else panic("each verdict had a ticket")
-    text.add("\n{verdict.minute} {ticket.appetite} {reason(ticket.dish, ticket.advice)}")
+    text.add("\n{verdict.minute} {ticket.appetite} {reason(ticket.figures, ticket.advice)}")
     for outlook in ticket.advice.outlooks { text.add(" {outlook.sold} {pounds(outlook.profit)}") }
     text.add(" {verdict.advised.name} {verdict.best.name} {pounds(verdict.loss)}")
     text.add(" {verdict.binned} {verdict.missed}")

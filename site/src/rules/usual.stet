@@ -1,5 +1,5 @@
 // How a usual crowd buys. Any cook at this ground would know this before the gates open.
-import ./menu { Dish }
+import ./menu { UsualOrders }
 import ./timetable { Timetable, gates_open, kickoff, rush_length }
 
 // These are thousandths of the day's orders, for each minute of a rush.
@@ -8,12 +8,6 @@ const halftime_shares: List<Int> = [32, 50, 58, 60, 58, 54, 50, 46, 42, 38, 33, 
 
 // Some people leave their seats this many minutes before the whistle, to beat the queue.
 const early_leaving = 3
-
-table orders_in_a_day(dish: Dish) -> Int {
-  :pies  => 210
-  :wings => 160
-  :chips => 230
-}
 
 fn share(timetable: Timetable, minute: Int) -> Int {
   pre_match = kickoff - rush_length
@@ -28,6 +22,6 @@ fn share(timetable: Timetable, minute: Int) -> Int {
 }
 
 // The average number of orders for a dish in one minute.
-pub fn usual_orders(dish: Dish, timetable: Timetable, minute: Int) -> F64 {
-  F64(orders_in_a_day(dish) * share(timetable, minute)) / 1000.0
+pub fn usual_orders(in_a_match: UsualOrders, timetable: Timetable, minute: Int) -> F64 {
+  F64(in_a_match * share(timetable, minute)) / 1000.0
 }

@@ -1,6 +1,6 @@
 // Turns figures into the words that the page shows.
 import ./advice { Advice }
-import ./menu { Answer, Dish, Pounds }
+import ./menu { Answer, Figures, Pounds }
 import ./review { Verdict }
 import ./timetable { AddedTime, Timetable, kickoff }
 
@@ -39,10 +39,10 @@ pub table proposal(answer: Answer) -> Str {
 
 // The advice only has each answer's own sales and the day's profit, so a reason can't say that
 // another answer would sell fewer.
-pub fn reason(dish: Dish, advice: Advice) -> Text {
-  full_waste = dish.portions(:full) - advice.outlook(:full).sold
-  half_waste = dish.portions(:half) - advice.outlook(:half).sold
-  half_pays = advice.outlook(:half).sold * dish.margin() > half_waste * dish.cost
+pub fn reason(figures: Figures, advice: Advice) -> Text {
+  full_waste = figures.portions(:full) - advice.outlook(:full).sold
+  half_waste = figures.portions(:half) - advice.outlook(:half).sold
+  half_pays = advice.outlook(:half).sold * figures.margin() > half_waste * figures.cost
   is_tied = advice.regret(:full) == 0 or advice.regret(:half) == 0
   match advice.answer {
     :full if full_waste == 0 => "All of it should sell, and cooking less would make less."

@@ -2,6 +2,7 @@ import ./advice { advice_for }
 import ./calls { asks_again }
 import ./kitchen { Kitchen }
 import ./matchday { MatchNumber, Matchday }
+import ./menu { standard_menu }
 import ./planner { Outcome }
 import ./timetable { closing }
 
@@ -37,7 +38,7 @@ fn reason_for_pies(answer: Answer, full_sold: Int, half_sold: Int, lead: Pounds)
     profit: if other == answer { lead } else { 0 },
   })
 
-  reason(:pies, Advice { answer, outlooks })
+  reason(standard_menu.pies, Advice { answer, outlooks })
 }
 
 test reason_for_pies {
@@ -52,12 +53,12 @@ test reason_for_pies {
 
 // All that a reason may say about this call, each with the figures that would bear it out. The
 // advice doesn't count a whole day's sales, so nothing here compares them.
-fn true_remarks(dish: Dish, now: Size, advice: Advice) -> List<Text> {
-  full_waste = dish.portions(:full) - advice.outlook(:full).sold
-  half_waste = dish.portions(:half) - advice.outlook(:half).sold
-  half_pays = advice.outlook(:half).sold * dish.price > dish.portions(:half) * dish.cost
+fn true_remarks(figures: Figures, now: Size, advice: Advice) -> List<Text> {
+  full_waste = figures.portions(:full) - advice.outlook(:full).sold
+  half_waste = figures.portions(:half) - advice.outlook(:half).sold
+  half_pays = advice.outlook(:half).sold * figures.price > figures.portions(:half) * figures.cost
   [full, half, wait] = advice.outlooks.map(outlook => outlook.profit) else panic("three answers")
-  can_cook_later = asks_again(dish, now, :wait) + dish.cook_minutes < closing
+  can_cook_later = asks_again(figures, now, :wait) + figures.cook_minutes < closing
   remarks: List<(Text, Bool)> = [
     ("All of it should sell", advice.answer == :full and full_waste == 0),
     ("About {full_waste} may be binned", advice.answer == :full and full_waste > 0),
@@ -80,12 +81,13 @@ test "every part of every reason is borne out by the adviser's figures" (
   answers: List<Answer>,
 ) {
   day = Matchday(number)
-  var kitchen = Kitchen()
+  var kitchen = Kitchen(day.menu)
   while kitchen.run_to_call(day.orders) is some(dish) {
+    figures = day.menu.figures(dish)
     advice = advice_for(kitchen, day.fixture) else panic("a call has advice")
-    sentence = reason(dish, advice).replace(".", "").replace(", but ", ", and ")
+    sentence = reason(figures, advice).replace(".", "").replace(", but ", ", and ")
     for remark in sentence.split_text(", and ") {
-      expect true_remarks(dish, kitchen.now, advice).has(remark)
+      expect true_remarks(figures, kitchen.now, advice).has(remark)
     }
 
     kitchen.answer(answers.get(kitchen.calls.size) else advice.answer)

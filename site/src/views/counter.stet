@@ -19,6 +19,7 @@ pub view Counters() {
 
 view Counter(dish: Dish) {
   live station = shift.kitchen.station(dish)
+  live figures = @station.figures
   live missed = shift.missed(dish)
   live is_calling = shift.is_asking and shift.kitchen.calling() == dish
 
@@ -26,7 +27,7 @@ view Counter(dish: Dish) {
     <header>
       <h2>{dish.title}</h2>
       <p>
-        "Cook {dish.cook_minutes} min · keep {dish.hold_minutes} min · cost {pounds(dish.cost)} · sell {pounds(dish.price)}"
+        "Cook {@figures.cook_minutes} min · keep {@figures.hold_minutes} min · cost {pounds(@figures.cost)} · sell {pounds(@figures.price)}"
       </p>
       <Tally station={@station} missed={@missed.sum()}/>
     </header>
@@ -60,7 +61,7 @@ view Appliance(station: Station) {
   <figure class="appliance" class.fryer={station.dish != :pies} class.lit={cooking is not none}>
     <div class="window">
       if cooking is some(tray) {
-        <TrayPicture dish={station.dish} portions={tray.portions}/>
+        <TrayPicture station={station} portions={tray.portions}/>
       }
     </div>
     <figcaption>
@@ -83,10 +84,10 @@ view Shelf(station: Station) {
       minutes_left = tray.expires - now
       <figure class.going-off={minutes_left <= warning_minutes}>
         if i == 0 and held.size > 1 { <b class="selling">"Selling first"</b> }
-        <TrayPicture dish={station.dish} portions={tray.held(now)}/>
+        <TrayPicture station={station} portions={tray.held(now)}/>
         <div
           class="freshness"
-          style.width="{100 * minutes_left / station.dish.hold_minutes}%"
+          style.width="{100 * minutes_left / station.figures.hold_minutes}%"
         ></div>
         <figcaption>"{tray.held(now)} left · {minutes_left} min"</figcaption>
       </figure>

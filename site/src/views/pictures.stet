@@ -1,5 +1,6 @@
 // Small drawings of food and people. Their captions give the same counts in words.
 import ../rules/menu { Dish }
+import ../rules/station { Station }
 
 const portions_in_a_column = 4
 
@@ -10,15 +11,15 @@ table portion_shape(dish: Dish) -> Literal {
   :chips => "M.8 1.6l1.5-.3 1 6H1.9zM3.3.6h1.5v6.7H3.6zM5.8 1.2l1.5.3-1 5.8H5.1z"
 }
 
-pub view TrayPicture(dish: Dish, portions: Int) {
-  spacing = 120.0 / F64(dish.full_batch / portions_in_a_column)
+pub view TrayPicture(station: Station, portions: Int) {
+  spacing = 120.0 / F64(station.figures.full_batch / portions_in_a_column)
 
   <svg class="tray" viewBox="0 0 128 40" aria-hidden="true">
     <rect x="0.75" y="0.75" width="126.5" height="38.5" rx="4"/>
     for i in 0..portions {
       x = (F64(i / portions_in_a_column) + 0.5) * spacing
       <path
-        d={portion_shape(dish)}
+        d={portion_shape(station.dish)}
         transform="translate({x} {4 + 8 * (i % portions_in_a_column)})"
       />
     }

@@ -57,7 +57,7 @@ view Question(ticket: Ticket) {
       <div><dt>"Forecast"</dt><dd>{appetite_in_words(ticket.appetite)}</dd></div>
     </dl>
     <p class="advice">
-      <b>"Advice: {proposal(ticket.advice.answer)}"</b>" {reason(ticket.dish, ticket.advice)}"
+      <b>"Advice: {proposal(ticket.advice.answer)}"</b>" {reason(ticket.figures, ticket.advice)}"
     </p>
   </div>
 }
@@ -93,8 +93,8 @@ view AnswerButton(ticket: Ticket, answer: Answer) {
 
 fn outlook(ticket: Ticket, answer: Answer) -> Text {
   if answer == :wait {
-    next_call = asks_again(ticket.dish, ticket.tray.started, :wait)
-    is_last = next_call + ticket.dish.cook_minutes >= closing
+    next_call = asks_again(ticket.figures, ticket.tray.started, :wait)
+    is_last = next_call + ticket.figures.cook_minutes >= closing
     return if is_last {
       "Cook no more {ticket.dish.name} today"
     } else {
@@ -102,7 +102,7 @@ fn outlook(ticket: Ticket, answer: Answer) -> Text {
     }
   }
 
-  portions = ticket.dish.portions(answer)
+  portions = ticket.figures.portions(answer)
   sold = ticket.advice.outlook(answer).sold
   "Cook {portions}: sell about {sold}, bin {portions - sold}"
 }
