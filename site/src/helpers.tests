@@ -1,5 +1,39 @@
-// Steps that the page tests share.
+// Kitchens that the tests share, and steps for the page tests.
 import test_tabs { BrowserTab, becomes_true, css }
+import ./rules/menu { Figures, Menu, standard_menu }
+
+pub const quick_chips = Menu {
+  ..standard_menu,
+  chips: Figures { ..standard_menu.chips, cook_minutes: 4, hold_minutes: 7, full_batch: 24 },
+}
+
+pub const with_pence = Menu {
+  ..standard_menu,
+  pies: Figures { ..standard_menu.pies, cost: 1.15, price: 4.50 },
+  chips: Figures { ..standard_menu.chips, cost: 0.62, price: 3.25 },
+}
+
+pub const largest = Figures {
+  cook_minutes: 3,
+  hold_minutes: 60,
+  full_batch: 120,
+  cost: 3,
+  price: 6,
+  usual_orders: 600,
+}
+
+pub const smallest = Figures {
+  cook_minutes: 30,
+  hold_minutes: 5,
+  full_batch: 10,
+  cost: 3,
+  price: 6,
+  usual_orders: 50,
+}
+
+pub fn all_alike(figures: Figures) -> Menu {
+  Menu { pies: figures, wings: figures, chips: figures }
+}
 
 pub fn is_asking(tab: BrowserTab) -> Bool {
   tab.count(css(".answer:not([aria-disabled=true])")) == 3

@@ -1,4 +1,4 @@
-import ./menu { standard_menu }
+import ./menu { Figures, standard_menu }
 
 // A station with a tray of pies that's ready at minute 14, and these orders in minutes 15 to 24. A
 // usual crowd orders 1.05 pies in each of those.
@@ -54,4 +54,9 @@ test "there's less doubt about the crowd once a minute of halftime has been seen
   expect possibilities(station, 2).map(future => future.appetite) == [0.75, 1.0, 1.25]
   station.serve(0)
   expect possibilities(station, 2).map(future => future.appetite) == [0.85, 1.0, 1.15]
+}
+
+test "the adviser expects a crowd of the kitchen's usual size" {
+  doubled = Forecast(Station(:pies, Figures { ..standard_menu.pies, usual_orders: 420 }), none)
+  expect doubled.appetite == 1.0 and is_near(doubled.orders_at(90), 2.0 * 12.18)
 }

@@ -75,6 +75,8 @@ pub data Matchday { fixture: Fixture, menu: Menu, orders: List<Orders> }
   where orders.size == closing
 
 pub fn Matchday.new(number: MatchNumber, menu: Menu = standard_menu) -> Matchday {
+  claim result.menu == menu
+
   var rng = random.new(number)
   timetable = Timetable { added: AddedTime(rng.between(1, 5)) }
   fixture = Fixture {
@@ -86,7 +88,37 @@ pub fn Matchday.new(number: MatchNumber, menu: Menu = standard_menu) -> Matchday
     twist_minute: kickoff + rng.between(5, 14),
   }
 
-  Matchday { fixture, menu, orders: make_orders(edit rng, fixture) }
+  Matchday { fixture, menu, orders: make_orders(edit rng, fixture, menu) }
+}
+
+// One dish's figures never change another dish's orders, and only its usual orders change its own.
+pub proof fn only_usual_orders_change_a_crowd(
+  number: MatchNumber,
+  menu: Menu,
+  other: Menu,
+  dish: Dish,
+) {
+  require menu.figures(dish).usual_orders == other.figures(dish).usual_orders
+
+  claim if Matchday(number, menu: menu) returns day {
+    if Matchday(number, menu: other) returns other_day {
+      day.orders_of(dish) == other_day.orders_of(dish) and day.fixture == other_day.fixture
+    }
+  }
+}
+
+// At every minute, a dish's orders so far are the standard kitchen's, in proportion to its usual
+// orders and rounded down.
+pub proof fn a_crowd_is_in_proportion(number: MatchNumber, menu: Menu, dish: Dish, minute: Size) {
+  require minute <= closing
+
+  claim if Matchday(number, menu: menu) returns day {
+    if Matchday(number) returns standard {
+      day.orders_of(dish)[..minute].sum()
+        == standard.orders_of(dish)[..minute].sum() * menu.figures(dish).usual_orders
+          / standard_menu.figures(dish).usual_orders
+    }
+  }
 }
 
 pub fn Matchday.orders_of(self, dish: Dish) -> List<Size> {
@@ -103,11 +135,22 @@ fn make_goals(edit rng: random.Rng, timetable: Timetable) -> List<Goal> {
   goals
 }
 
-fn make_orders(edit rng: random.Rng, fixture: Fixture) -> List<Orders> {
-  pies = make_dish_orders(edit rng, fixture, :pies)
-  wings = make_dish_orders(edit rng, fixture, :wings)
-  chips = make_dish_orders(edit rng, fixture, :chips)
+// The standard kitchen's orders are drawn first, so no figure changes the random numbers.
+fn make_orders(edit rng: random.Rng, fixture: Fixture, menu: Menu) -> List<Orders> {
+  pies = resized(make_dish_orders(edit rng, fixture, :pies), menu, :pies)
+  wings = resized(make_dish_orders(edit rng, fixture, :wings), menu, :wings)
+  chips = resized(make_dish_orders(edit rng, fixture, :chips), menu, :chips)
   List.filled_by(closing, i => Orders { pies: pies[i], wings: wings[i], chips: chips[i] })
+}
+
+// It's the running total that's rounded down, so that a slow trickle isn't rounded away.
+fn resized(standard: [Size], menu: Menu, dish: Dish) -> List<Size> {
+  (usual, standard_usual) =
+    (menu.figures(dish).usual_orders, standard_menu.figures(dish).usual_orders)
+  List.filled_by(standard.size, minute => {
+    before = standard[..minute].sum()
+    Size((before + standard[minute]) * usual / standard_usual - before * usual / standard_usual)
+  })
 }
 
 fn make_dish_orders(edit rng: random.Rng, fixture: Fixture, dish: Dish) -> List<Size> {

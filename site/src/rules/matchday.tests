@@ -44,3 +44,18 @@ test "a twist and a goal only sway the crowd once they've happened" {
   expect fixture.score(59) == Score { home: 0, away: 0 }
   expect fixture.score(60) == Score { home: 0, away: 1 }
 }
+
+test "a dish's orders so far are the standard's, in proportion to its usual orders, rounded down" (
+  number: MatchNumber,
+  menu: Menu,
+) {
+  (day, standard) = (Matchday(number, menu: menu), Matchday(number))
+  expect day.fixture == standard.fixture
+  for (dish, standard_usual) in [(Dish.pies, 210), (Dish.wings, 160), (Dish.chips, 230)] {
+    (orders, standard_orders) = (day.orders_of(dish), standard.orders_of(dish))
+    for minute in 0..=closing {
+      expect orders[..minute].sum()
+        == standard_orders[..minute].sum() * menu.figures(dish).usual_orders / standard_usual
+    }
+  }
+}

@@ -1,5 +1,5 @@
 import ./kitchen { Kitchen }
-import ./matchday { Matchday }
+import ./matchday { MatchNumber, Matchday }
 import ./menu { Menu, standard_menu }
 
 fn one_rush(minute: Int, people: Size) -> List<Size> {
@@ -25,7 +25,14 @@ test "a new batch only sells to those that the older tray can't serve" {
 }
 
 test "a real kitchen that follows the plan makes just what was planned" {
-  day = Matchday(each(1..=8))
+  expect_plan_comes_true(Matchday(each(1..=8)))
+}
+
+test "so does a kitchen with figures of its own" (number: MatchNumber, menu: Menu) {
+  expect_plan_comes_true(Matchday(number, menu: menu))
+}
+
+fn expect_plan_comes_true(day: Matchday) {
   var kitchen = Kitchen(day.menu)
   while kitchen.run_to_call(day.orders) is some(dish) {
     planned = outcomes(kitchen.station(dish), day.orders_of(dish))
@@ -59,6 +66,18 @@ test "the plan for halftime is as good as the best of every possible one" {
   orders = Matchday(each(1..=4)).orders_of(dish)
   var station = Station(dish, standard_menu.figures(dish))
   for _ in 0..84 - 2 * station.figures.cook_minutes { station.serve(0) }
+  planned = outcomes(station, orders).map(outcome => outcome.profit).max()
+  expect planned == best_by_trying(station, station.now(), orders)
+}
+
+test "in any kitchen, the plan for the last few calls is as good as the best of every possible one" (
+  number: MatchNumber,
+  menu: Menu,
+  dish: Dish,
+) {
+  orders = Matchday(number, menu: menu).orders_of(dish)
+  var station = Station(dish, menu.figures(dish))
+  for _ in 0..98 - station.figures.cook_minutes { station.serve(0) }
   planned = outcomes(station, orders).map(outcome => outcome.profit).max()
   expect planned == best_by_trying(station, station.now(), orders)
 }

@@ -1,15 +1,16 @@
+import ../helpers { all_alike, largest, quick_chips, smallest, with_pence }
 import ./advice { follow_advice }
 import ./blame { fewest_turned_away }
 import ./calls { asks_again }
 import ./kitchen { replay, turned_away }
 import ./matchday { MatchNumber }
-import ./menu { Figures }
+import ./menu { Figures, Menu, standard_menu }
 import ./timetable { clock_time, closing }
 
 type Pattern = List<Answer> where it.size >= 1
 
 fn play(day: Matchday, pattern: Pattern) -> Kitchen {
-  replay(day.menu, day.orders, List.filled_by(100, i => pattern[i % pattern.size]))
+  replay(day.menu, day.orders, List.filled_by(closing, i => pattern[i % pattern.size]))
 }
 
 fn total_missed(day: Matchday, kitchen: Kitchen) -> Int {
@@ -24,9 +25,10 @@ fn blame(verdicts: [Verdict], number: Int) -> (Text, Int) {
 
 test "the verdicts account for all the waste and all the lost profit" (
   number: MatchNumber,
+  own: Menu,
   pattern: Pattern,
 ) {
-  day = Matchday(number)
+  day = Matchday(number, menu: each(standard_menu, own))
   kitchen = play(day, pattern)
   verdicts = review(day, kitchen)
   expect verdicts.sum(verdict => verdict.binned)
@@ -91,7 +93,21 @@ test "each call is blamed for how far it lowered the most people who could still
   number: MatchNumber,
   pattern: Pattern,
 ) {
-  day = Matchday(number)
+  expect_blame_as_modeled(Matchday(number), pattern)
+}
+
+// The model's states multiply with each tray that a shelf can hold, so here it holds at most three.
+type FewTrays = Figures where it.hold_minutes <= 3 * it.cook_minutes
+
+test "so it is in a kitchen with figures of its own" (
+  number: MatchNumber,
+  own: FewTrays,
+  pattern: Pattern,
+) {
+  expect_blame_as_modeled(Matchday(number, menu: Menu { ..standard_menu, chips: own }), pattern)
+}
+
+fn expect_blame_as_modeled(day: Matchday, pattern: Pattern) {
   kitchen = play(day, pattern)
   verdicts = review(day, kitchen)
   var unservable = 0
@@ -186,4 +202,49 @@ test "the report doesn't hide a call that did any of the three kinds of harm" {
   expect verdict_with(1, 0).is_harmless()
   harmful = each(verdict_with(1, 1), verdict_with(1, 0, binned: 1), verdict_with(1, 0, missed: 1))
   expect not harmful.is_harmless()
+}
+
+fn total_sold(kitchen: Kitchen) -> Int { kitchen.stations.sum(station => station.stock().sold) }
+
+test "quicker chips in smaller trays change the chips' day, and no other dish's" {
+  day = Matchday(1, menu: quick_chips)
+  kitchen = follow_advice(day)
+  expect kitchen.calls.size == 44 and kitchen.profit() == 1466 and perfect_profit(day) == 1585
+  expect total_missed(day, kitchen) == 151 and fewest_turned_away(day) == 99
+  expect kitchen.stations.map(station => station.stock().sold) == [193, 141, 187]
+  expect kitchen.station(:chips).stock().discarded == 41
+}
+
+test "profits and losses are exact to the penny" {
+  day = Matchday(1, menu: with_pence)
+  kitchen = play(day, [:half])
+  verdicts = review(day, kitchen)
+  expect total_sold(kitchen) == 486 and verdicts.sum(verdict => verdict.binned) == 610
+  expect kitchen.profit() == 777.10 and perfect_profit(day) == 1844.15
+  expect verdicts.sum(verdict => verdict.loss) == 1067.05
+}
+
+test "usual orders set the size of each dish's crowd" {
+  var menu = standard_menu
+  menu.pies.usual_orders = 300
+  menu.chips.usual_orders = 100
+  day = Matchday(1, menu: menu)
+  expect play(day, [:wait]).stations.map(station => turned_away(station, day.orders).sum())
+    == [280, 160, 137]
+  expect Dish.all.map(dish => Matchday(1).orders_of(dish).sum()) == [196, 160, 316]
+  expect fewest_turned_away(day) == 6 and perfect_profit(day) == 1612
+}
+
+test "the largest kitchen serves everyone, at a heavy loss" {
+  day = Matchday(1, menu: all_alike(largest))
+  kitchen = play(day, [:full])
+  expect kitchen.calls.size == 117 and total_sold(kitchen) == 1984
+  expect total_missed(day, kitchen) == 0 and kitchen.profit() == -30_216
+}
+
+test "the smallest kitchen has time for three trays of each dish" {
+  day = Matchday(1, menu: all_alike(smallest))
+  kitchen = play(day, [:full])
+  expect kitchen.calls.size == 9 and total_sold(kitchen) == 44 and total_missed(day, kitchen) == 120
+  expect kitchen.profit() == -6 and perfect_profit(day) == 123
 }
