@@ -38,7 +38,8 @@ pub table proposal(answer: Answer) -> Str {
 }
 
 // The advice only has each answer's own sales and the day's profit, so a reason can't say that
-// another answer would sell fewer.
+// another answer would sell fewer. Its profits are rounded, so a tray may seem to pay when no plan
+// makes a pound.
 pub fn reason(figures: Figures, advice: Advice) -> Text {
   full_waste = figures.portions(:full) - advice.outlook(:full).sold
   half_waste = figures.portions(:half) - advice.outlook(:half).sold
@@ -49,6 +50,8 @@ pub fn reason(figures: Figures, advice: Advice) -> Text {
     :full => "About {full_waste} may be binned, but cooking less would make less."
     :half if full_waste == 0 => "A full one should sell too, but it wouldn't make any more."
     :half => "A full one would bin about {full_waste}, and waiting would make less."
+    :wait if half_pays and advice.outlook(:wait).profit == 0 =>
+      "No tray is likely to make as much as £1."
     :wait if half_pays and is_tied => "A tray would pay now, but a later one should do as well."
     :wait if half_pays => "A tray would pay now, but a later one should do better."
     :wait => "Even half a tray would bin about {half_waste}."

@@ -2,7 +2,7 @@ import ./advice { advice_for }
 import ./calls { asks_again }
 import ./kitchen { Kitchen }
 import ./matchday { MatchNumber, Matchday }
-import ./menu { standard_menu }
+import ./menu { Menu, standard_menu }
 import ./planner { Outcome }
 import ./timetable { closing }
 
@@ -35,7 +35,7 @@ test "the countdown to halftime is a guess until the added time is announced" {
 fn reason_for_pies(answer: Answer, full_sold: Int, half_sold: Int, lead: Pounds) -> Text {
   outlooks = Answer.all.map(other => Outcome {
     sold: [full_sold, half_sold, 0][Int(other)],
-    profit: if other == answer { lead } else { 0 },
+    profit: if other == answer { 100 + lead } else { 100 },
   })
 
   reason(standard_menu.pies, Advice { answer, outlooks })
@@ -51,6 +51,13 @@ test reason_for_pies {
   :wait, 15, 15, 5 => "Even half a tray would bin about 15."
 }
 
+test "a reason doesn't promise a later tray when only pence are at stake" {
+  outlooks = [60, 30, 0].map(sold => Outcome { sold, profit: 0 })
+  figures = Figures { ..standard_menu.pies, cost: 0.10, price: 0.11 }
+  expect reason(figures, Advice { answer: :wait, outlooks })
+    == "No tray is likely to make as much as £1."
+}
+
 // All that a reason may say about this call, each with the figures that would bear it out. The
 // advice doesn't count a whole day's sales, so nothing here compares them.
 fn true_remarks(figures: Figures, now: Size, advice: Advice) -> List<Text> {
@@ -59,6 +66,7 @@ fn true_remarks(figures: Figures, now: Size, advice: Advice) -> List<Text> {
   half_pays = advice.outlook(:half).sold * figures.price > figures.portions(:half) * figures.cost
   [full, half, wait] = advice.outlooks.map(outlook => outlook.profit) else panic("three answers")
   can_cook_later = asks_again(figures, now, :wait) + figures.cook_minutes < closing
+  later_pays = can_cook_later and wait > 0
   remarks: List<(Text, Bool)> = [
     ("All of it should sell", advice.answer == :full and full_waste == 0),
     ("About {full_waste} may be binned", advice.answer == :full and full_waste > 0),
@@ -66,11 +74,12 @@ fn true_remarks(figures: Figures, now: Size, advice: Advice) -> List<Text> {
     ("A full one would bin about {full_waste}", full_waste > 0),
     ("Even half a tray would bin about {half_waste}", half_waste > 0),
     ("A tray would pay now", half_pays),
+    ("No tray is likely to make as much as £1", max(max(full, half), wait) < 1),
     ("cooking less would make less", max(half, wait) < full),
     ("waiting would make less", wait < half),
     ("it wouldn't make any more", full <= half),
-    ("a later one should do better", can_cook_later and wait > max(full, half)),
-    ("a later one should do as well", can_cook_later and wait == max(full, half)),
+    ("a later one should do better", later_pays and wait > max(full, half)),
+    ("a later one should do as well", later_pays and wait == max(full, half)),
   ]
 
   remarks.filter(remark => remark.1).map(remark => remark.0)
@@ -78,9 +87,10 @@ fn true_remarks(figures: Figures, now: Size, advice: Advice) -> List<Text> {
 
 test "every part of every reason is borne out by the adviser's figures" (
   number: MatchNumber,
+  own: Menu,
   answers: List<Answer>,
 ) {
-  day = Matchday(number)
+  day = Matchday(number, menu: each(standard_menu, own))
   var kitchen = Kitchen(day.menu)
   while kitchen.run_to_call(day.orders) is some(dish) {
     figures = day.menu.figures(dish)
