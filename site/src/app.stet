@@ -54,6 +54,7 @@ view Masthead() {
     <p>"Too soon and it's binned. Too late and halftime walks away. Can you beat the adviser?"</p>
     <div class="tools">
       <span class="badge">"Match {shift.number}"</span>
+      if shift.is_own_kitchen { <span class="badge primary">"Own kitchen"</span> }
       <button class="ghost" disabled={not shift.can_undo} on.click={shift.undo()}>
         <Icon name={icons.undo_2}/><span>"Undo"</span>
       </button>

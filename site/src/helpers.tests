@@ -1,6 +1,8 @@
 // Kitchens that the tests share, and steps for the page tests.
-import test_tabs { BrowserTab, becomes_true, css }
-import ./rules/menu { Figures, Menu, standard_menu }
+import json
+import test_tabs { BrowserTab, becomes_true, css, open_tab }
+import ./rules/menu { Answer, Figures, Menu, standard_menu }
+import ./rules/progress { Progress }
 
 pub const quick_chips = Menu {
   ..standard_menu,
@@ -33,6 +35,22 @@ pub const smallest = Figures {
 
 pub fn all_alike(figures: Figures) -> Menu {
   Menu { pies: figures, wings: figures, chips: figures }
+}
+
+// Opens a saved shift at match 1, in which every call so far has had the same answer.
+pub fn open_shift(menu: Menu, answer: Answer, calls: Int) -> BrowserTab {
+  var saved = Progress().started(1, menu)
+  for _ in 0..calls { saved = saved.answered(answer) }
+
+  tab = open_tab("/")
+  tab.store(:local, "progress", json.encode(saved))
+  tab
+}
+
+// The match, whether the kitchen is the cook's own, and then either the call that's being asked or
+// the report's profit.
+pub fn place(tab: BrowserTab) -> List<Text> {
+  tab.texts(css(".badge, .serial span:first-child, .standings div:first-child dd"))
 }
 
 pub fn is_asking(tab: BrowserTab) -> Bool {

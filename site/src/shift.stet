@@ -1,10 +1,11 @@
-// The page's state. Everything in the kitchen follows from a match, the answers and the clock.
+// The page's state. Everything in the kitchen follows from a match, its figures, the answers and
+// the clock.
 import storage
 import ./rules/advice { forecast_for }
 import ./rules/forecast { Forecast }
 import ./rules/kitchen { replay, turned_away }
 import ./rules/matchday { MatchNumber, Matchday }
-import ./rules/menu { Answer, Dish }
+import ./rules/menu { Answer, Dish, standard_menu }
 import ./rules/news { news_so_far }
 import ./rules/progress { Progress }
 import ./rules/ticket { next_ticket }
@@ -23,10 +24,12 @@ var clock: Size = closing
 live progress = storage.slot("progress", Progress(), on.outside_change: @clock = closing)
 live answers = @progress.value.answers
 pub live number = @progress.value.number
+pub live menu = @progress.value.menu
+pub live is_own_kitchen = @menu != standard_menu
 
 // The match has all that's still to come, so the views aren't given it until the kitchen has
 // closed.
-live day = Matchday(@number)
+live day = Matchday(@number, menu: @menu)
 pub live finished_day: Matchday? = if @is_closed { @day } else { none }
 
 pub live kitchen = replay(@day.menu, @day.orders[..@clock], @answers)
@@ -65,7 +68,7 @@ pub fn take_advice() {
   if @is_asking and @ticket is some(ticket) { answer(ticket.advice.answer) }
 }
 
-pub fn start(chosen: MatchNumber) { go_to(@progress.value.started(chosen)) }
+pub fn start(chosen: MatchNumber) { go_to(@progress.value.started(chosen, @menu)) }
 
 pub fn retake(call: Int) { go_to(@progress.value.retaken(call)) }
 

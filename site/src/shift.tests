@@ -1,7 +1,7 @@
 import json
 import test_tabs { BrowserTab, css, open_tab, wait }
 import ./commands { commands }
-import ./helpers { answer_calls, play_to_closing }
+import ./helpers { answer_calls, open_shift, place, play_to_closing, with_pence }
 
 with test_tabs
 
@@ -145,11 +145,6 @@ fn open_match(tab: BrowserTab, number: Int) {
   tab.click("Open the kitchen")
 }
 
-// The match, and then either the call that's being asked or the report's profit.
-fn place(tab: BrowserTab) -> List<Text> {
-  tab.texts(css(".badge, .serial span:first-child, .standings div:first-child dd"))
-}
-
 test "after a stray tap at closing, undo takes back what followed and then brings back the report" {
   set_time_limit(120s)
   tab = open_tab("/")
@@ -228,7 +223,7 @@ test "a tab only catches up, even if all that it missed was which shift is kept"
   tab = open_tab("/")
   answer_calls(tab, ["Full"])
   open_match(tab, 7)
-  newer = json.encode(halves(2).started(7))
+  newer = json.encode(halves(2).started(7, standard_menu))
   tab.store(:local, "progress", newer, is_heard: false)
   tab.click("Undo")
   expect place(tab) == ["Match 7", "Call 1"] and tab.stored(:local, "progress") == newer
@@ -264,4 +259,32 @@ test "the help says that undo brings back a dropped shift" {
   tab = open_tab("/")
   tab.click("How to play")
   expect tab.has_text(css("dialog"), "the next Undo brings it back")
+}
+
+test "a save from before there were other kitchens opens in the standard one, with its kept shift" {
+  tab = open_tab("/")
+  saved =
+    `{"number":7,"answers":["wait"],"kept":{"number":1,"answers":["full","half"],"inherited":0}}`
+  tab.store(:local, "progress", saved)
+  tab.reload()
+  expect place(tab) == ["Match 7", "Call 2"]
+  tab.double_click("Undo")
+  expect place(tab) == ["Match 1", "Call 3"]
+  expect tab.texts(css(".tally li:first-child")) == ["60 cooking", "22 cooking", "0 cooking"]
+}
+
+test "retaking a call and starting a match stay in the current kitchen" {
+  tab = open_shift(with_pence, :half, 40)
+  (button, badge, call) = each(
+    ("Retake call 3", "Match 1", "Call 3"),
+    ("Try this match again", "Match 1", "Call 1"),
+    ("Next match", "Match 2", "Call 1"),
+  )
+  tab.click(button)
+  tab.reload()
+  expect place(tab) == [badge, "Own kitchen", call]
+  expect tab.texts(css(".dish-pies header p"))
+    == ["Cook 14 min · keep 26 min · cost £1.15 · sell £4.50"]
+  tab.click("Undo")
+  expect place(tab) == ["Match 1", "Own kitchen", "£777.10"]
 }

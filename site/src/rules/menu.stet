@@ -1,4 +1,5 @@
 // What the kitchen cooks, each dish's figures, and the three answers that a cook can give.
+import json { Json }
 
 // Each dish has an oven or a fryer to itself.
 pub table Dish | title: Str | appliance: Str {
@@ -25,8 +26,11 @@ pub data Figures {
   usual_orders: UsualOrders,
 } where cost < price
 
+Figures is Json
+
 // A kitchen's figures.
 pub data Menu { pies: Figures, wings: Figures, chips: Figures }
+Menu is Json
 
 pub fn Menu.figures(self, dish: Dish) -> Figures {
   match dish {

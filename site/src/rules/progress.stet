@@ -1,30 +1,45 @@
 // What's saved: the shift that's being worked, and the last one that was dropped.
 import json { Json }
 import ./matchday { MatchNumber }
-import ./menu { Answer }
+import ./menu { Answer, Menu, standard_menu }
 
 // A dropped shift. `inherited` is how many of its answers the shift that replaced it began with.
-pub data Kept { number: MatchNumber, answers: List<Answer>, inherited: Size }
+pub data Kept {
+  number: MatchNumber,
+  menu: Menu = standard_menu,
+  answers: List<Answer>,
+  inherited: Size,
+}
+
 Kept is Json
 
-// Only this file can change a Progress, and each method that drops a shift claims to keep it.
+// Only this file can change a Progress, and each method that drops a shift claims to keep it. A
+// save that has no menu is from before there were any but the standard.
 pub type Progress {
   pub readonly number: MatchNumber = 1,
+  pub readonly menu: Menu = standard_menu,
   pub readonly answers: List<Answer> = [],
   pub readonly kept: Kept? = none,
 }
   claim if @kept is some(kept) {
     kept.inherited <= min(@answers.size, kept.answers.size)
       and @answers[..kept.inherited] == kept.answers[..kept.inherited]
-      and (kept.inherited == 0 or kept.number == @number)
+      and (kept.inherited == 0 or (kept.number == @number and kept.menu == @menu))
   }
 
 pub Progress is Json
 
 pub fn Progress.new() -> Progress { Progress {} }
 
+// Whether the shift is at this match, in this kitchen.
+fn Progress.plays(self, number: MatchNumber, menu: Menu) -> Bool {
+  @number == number and @menu == menu
+}
+
 pub fn Progress.answered(self, answer: Answer) -> Progress {
-  claim result.number == @number and result.answers == @answers + [answer] and result.kept == @kept
+  claim result.plays(@number, @menu)
+    and result.answers == @answers + [answer]
+    and result.kept == @kept
 
   // Undo takes back the answers given since a shift was dropped before it brings that back.
   claim result.undone(result.answers.size) == self
@@ -32,30 +47,43 @@ pub fn Progress.answered(self, answer: Answer) -> Progress {
   Progress { ..self, answers: @answers + [answer] }
 }
 
-pub fn Progress.started(self, number: MatchNumber) -> Progress {
-  claim result.number == number and result.answers.is_empty()
+pub fn Progress.started(self, number: MatchNumber, menu: Menu) -> Progress {
+  claim result.plays(number, menu) and result.answers.is_empty()
   claim if @answers.is_empty() { result.kept == @kept } else { undo_brings_back(result, self) }
 
-  Progress { number, kept: if @answers.is_empty() { @kept } else { @keep(0) } }
+  Progress { number, menu, kept: if @answers.is_empty() { @kept } else { @keep(0) } }
+}
+
+// Starts this match in this kitchen, unless the shift already has both.
+pub fn Progress.moved_to(self, number: MatchNumber, menu: Menu) -> Progress {
+  claim result == if @plays(number, menu) { self } else { @started(number, menu) }
+
+  // No answer is ever carried into another kitchen.
+  claim result.answers.is_empty() or result.menu == @menu
+
+  if @plays(number, menu) { self } else { @started(number, menu) }
 }
 
 // Goes back to a call, dropping its answer and all the later ones. Calls count from 1.
 pub fn Progress.retaken(self, call: Int) -> Progress {
   require 1 <= call <= @answers.size
-  claim result.number == @number and result.answers == @answers[..call - 1]
+  claim result.plays(@number, @menu) and result.answers == @answers[..call - 1]
   claim undo_brings_back(result, self)
 
-  Progress { number: @number, answers: @answers[..call - 1], kept: @keep(call - 1) }
+  Progress { ..self, answers: @answers[..call - 1], kept: @keep(call - 1) }
 }
 
 fn Progress.keep(self, inherited: Size) -> Kept {
-  Kept { number: @number, answers: @answers, inherited }
+  Kept { number: @number, menu: @menu, answers: @answers, inherited }
 }
 
-// One undo brings back the dropped shift's match and all its answers, and then none is kept.
+// One undo brings back the dropped shift's match, its kitchen and all its answers, and then none is
+// kept.
 spec fn undo_brings_back(after: Progress, dropped: Progress) -> Bool {
   undone = after.undone(after.answers.size)
-  undone.number == dropped.number and undone.answers == dropped.answers and undone.kept is none
+  undone.plays(dropped.number, dropped.menu)
+    and undone.answers == dropped.answers
+    and undone.kept is none
 }
 
 // `calls` is how many of the answers the kitchen has used. That's all of them, unless a save has
@@ -65,11 +93,19 @@ pub fn Progress.undone(self, calls: Size) -> Progress {
 
   // It never loses any answer but the last.
   claim every i in 0..calls - 1 {
-    result.number == @number and result.answers.get(i) == @answers[i]
+    result.plays(@number, @menu) and result.answers.get(i) == @answers[i]
   }
 
+  // The result is a start of this shift or the whole of the kept one, in the kitchen that it had.
+  claim (result.plays(@number, @menu)
+      and result.answers.size <= @answers.size
+      and result.answers == @answers[..result.answers.size])
+    or (@kept is some(kept)
+      and result.plays(kept.number, kept.menu)
+      and result.answers == kept.answers)
+
   if @kept is some(kept) and calls <= kept.inherited {
-    return Progress { number: kept.number, answers: kept.answers }
+    return Progress { number: kept.number, menu: kept.menu, answers: kept.answers }
   }
 
   if calls == 0 { self } else { Progress { ..self, answers: @answers[..calls - 1] } }

@@ -1,7 +1,12 @@
-type FewMatches = Int where 1 <= it <= 3
-type Step = answer(Answer) | start(FewMatches) | retake(u8) | undo
+import ../helpers { quick_chips, with_pence }
 
-data Shift { number: Int = 1, answers: List<Answer> = [] }
+const menus: List<Menu> = [standard_menu, quick_chips, with_pence]
+
+type MenuChoice = Int where 0 <= it <= 2
+type FewMatches = Int where 1 <= it <= 3
+type Step = answer(Answer) | start(FewMatches) | move(FewMatches, MenuChoice) | retake(u8) | undo
+
+data Shift { number: Int = 1, menu: Menu = standard_menu, answers: List<Answer> = [] }
 
 test "undo takes back the answers given since, then brings back the latest dropped shift" (
   steps: List<Step>,
@@ -16,10 +21,18 @@ test "undo takes back the answers given since, then brings back the latest dropp
         given_since += 1
       }
       :start(number) => {
-        progress = progress.started(MatchNumber(number))
+        progress = progress.started(MatchNumber(number), progress.menu)
         if not shift.answers.is_empty() { kept = shift }
-        shift = Shift { number }
+        shift = Shift { number, menu: shift.menu }
         given_since = 0
+      }
+      :move(number, choice) => {
+        progress = progress.moved_to(MatchNumber(number), menus[choice])
+        if number != shift.number or menus[choice] != shift.menu {
+          if not shift.answers.is_empty() { kept = shift }
+          shift = Shift { number, menu: menus[choice] }
+          given_since = 0
+        }
       }
       :retake(choice) => {
         if shift.answers.is_empty() { continue }
@@ -39,7 +52,8 @@ test "undo takes back the answers given since, then brings back the latest dropp
       }
     }
 
-    expect Shift { number: progress.number, answers: progress.answers } == shift
+    expect Shift { number: progress.number, menu: progress.menu, answers: progress.answers }
+      == shift
     expect (progress.kept is none) == (kept is none)
     expect json.try_decode<Progress>(json.encode(progress)) == progress
   }

@@ -46,7 +46,10 @@ view Result(day: Matchday, verdicts: [Verdict]) {
 
   <section class="result">
     <div>
-      <p class="caption">"Closing report"</p>
+      <p class="caption">
+        "Closing report"
+        if shift.is_own_kitchen { " · " <span>"Own kitchen"</span> }
+      </p>
       <h2 id="headline" tabindex="-1" autofocus>{headline(@yours, @advisers)}</h2>
       <Totals verdicts={verdicts} fewest={@fewest}/>
       <div class="row">

@@ -1,6 +1,6 @@
 // The crowd at match 1 places 672 orders.
 import test_tabs { css, open_tab }
-import ../helpers { play_to_closing }
+import ../helpers { all_alike, largest, open_shift, play_to_closing, quick_chips, with_pence }
 
 with test_tabs
 
@@ -9,6 +9,7 @@ test "the report adds up, and names the calls behind the waste and the shortages
   tab = open_tab("/")
   play_to_closing(tab, css(".advised"))
   expect tab.is_focused(css("#headline")) and tab.is_visible("You drew with the adviser.")
+  expect not tab.has_text(css("body"), "Own kitchen")
 
   // Pies make (193 − 17) × £3, wings 141 × £4 − 35 × £3, and chips 234 × £3 − 6 × £2.
   expect tab.texts(css(".tally b")).join(" ") == "0 0 193 17 3 0 0 141 35 19 0 0 234 6 82"
@@ -67,4 +68,35 @@ test "the totals leave out the fewest possible when everyone could have been ser
   figures = first_page + tab.texts(css("tbody .missed"))
   expect figures.filter_map(figure => figure.to_int()).sum() == 101
   expect tab.has_text(css(".report"), "even a full tray can turn people away")
+}
+
+test "the tickets and the report go by the shift's own figures" {
+  set_time_limit(120s)
+  tab = open_shift(quick_chips, :wait, 0)
+  play_to_closing(tab, css(".advised"))
+  expect tab.texts(css(".result .caption")) == ["Closing report · Own kitchen"]
+  expect tab.texts(css(".standings dd")) == ["£1,466", "£1,466", "£1,585"]
+  expect tab.texts(css(".totals li"))[1..] == [
+    "You turned away 151 people. The fewest possible was 99.",
+    "You took the advice on 44 of 44 calls.",
+  ]
+}
+
+test "the report shows pence, and its calls' losses add up to the penny" {
+  tab = open_shift(with_pence, :half, 40)
+  expect tab.texts(css(".totals li"))[0] == "You cooked 1096 portions, sold 486 and binned 610."
+  expect tab.texts(css("#profit")) == ["£777.10"]
+  expect tab.texts(css(".standings dd"))[2] == "£1,844.15"
+
+  first_page = tab.texts(css("tbody td:nth-last-child(2)"))
+  tab.click("Next page")
+  losses = first_page + tab.texts(css("tbody td:nth-last-child(2)"))
+  expect losses.filter_map(loss => Pounds.read(loss.replace("£", ""))).sum() == 1067.05
+}
+
+test "the largest kitchen gets its report" {
+  set_time_limit(120s)
+  tab = open_shift(all_alike(largest), :full, 117)
+  expect tab.texts(css(".standings dd"))[0] == "−£30,216"
+  expect tab.texts(css(".totals li"))[1] == "You turned away 0 people."
 }
