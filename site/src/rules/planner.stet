@@ -15,26 +15,41 @@ import ./tray { Tray }
 // ones make, if every later call gets its best answer.
 pub data Outcome { sold: Int, profit: Pounds }
 
-// `price` and `cost` are for one portion, in pence. `ordered_before` has the number of people who
-// order before each minute. `best_profits` remembers the answers of `best_profit`. Its plans are
-// only proved to be the best when it counts people, at a price of 1 and no cost.
+// The planner's innermost loop is a third quicker in a browser when its numbers can't be huge.
+type Pence = u16
+type People = Int where 0 <= it < 1 << 31
+
+// `price` and `cost` are for one portion. `ordered_before` has the number of people who order
+// before each minute. Its plans are only proved to be the best when it counts people, at a price
+// of 1 and no cost.
+//
+// `best_profits[minute][covered]` is the most that a call in that minute and the later ones can
+// make, if older trays will serve the first `covered` of those who order while its own is on sale.
 type Planner {
   figures: Figures,
-  price: Size,
-  cost: Size,
+  price: Pence,
+  cost: Pence,
   orders: [Size],
   ordered_before: List<Int>,
-  best_profits: Map<Int, Int> = Map(),
+  best_profits: List<List<Size>>,
 }
   claim @orders.size >= closing and @ordered_before.size == closing + 1
   claim every minute, people in @ordered_before { people == place_at(@orders, minute) }
   claim if @price == 1 and @cost == 0 {
-    every state, best in @best_profits {
-      best == most_from(@figures, @orders, Size(state.floor_mod(closing)), state.floor_div(closing))
+    every minute, row in @best_profits {
+      every covered, best in row {
+        best == most_from(
+          @figures,
+          @orders,
+          minute,
+          place_at(@orders, minute + @figures.cook_minutes) + covered,
+        )
+      }
     }
   }
 
-fn Planner.new(figures: Figures, orders: [Size], price: Size, cost: Size) -> Planner {
+// Plans every call that a station could still have, from the last one back.
+fn Planner.new(station: Station, orders: [Size], price: Pence, cost: Pence) -> Planner {
   require orders.size >= closing
 
   var ordered_before = List.filled(closing + 1, 0)
@@ -42,14 +57,21 @@ fn Planner.new(figures: Figures, orders: [Size], price: Size, cost: Size) -> Pla
     ordered_before[minute + 1] = ordered_before[minute] + orders[minute]
   }
 
-  Planner { figures, price, cost, orders, ordered_before }
+  figures = station.figures
+  best_profits = List.filled(closing, List<Size>())
+  var planner = Planner { figures, price, cost, orders, ordered_before, best_profits }
+  for minute in reverse station.now()..closing - figures.cook_minutes {
+    planner.best_profits[minute] = planner.plan_call(minute)
+  }
+
+  planner
 }
 
 // Returns the outcome of each answer to the station's call, in the order of `Answer.all`. `orders`
 // has an entry for every minute of the day, and those that have passed make no difference.
 pub fn outcomes(station: Station, orders: [Size]) -> List<Outcome> {
   figures = station.figures
-  var planner = Planner(figures, orders, Size(figures.price.units), Size(figures.cost.units))
+  planner = Planner(station, orders, Pence(figures.price.units), Pence(figures.cost.units))
   reached = planner.cover(station).reached
   Answer.all.map(answer => planner.outcome(station.now(), reached, answer))
 }
@@ -59,7 +81,7 @@ pub fn most_sold(station: Station, next_call: Size, orders: [Size]) -> Int {
   claim result == potential(station, next_call, orders)
 
   // If food were free to cook and sold for a penny, its profit would count the people served.
-  var planner = Planner(station.figures, orders, 1, 0)
+  planner = Planner(station, orders, 1, 0)
   cover = planner.cover(station)
   station.stock().sold + cover.people + planner.best_profit(next_call, cover.reached)
 }
@@ -92,9 +114,8 @@ fn Planner.run_served(self, tray: Tray, reached: Int) -> Run {
   Run { start, end: max(start, min(start + tray.unsold(), @ordered_before[tray.expires])) }
 }
 
-fn Planner.outcome(edit self, minute: Size, reached: Int, answer: Answer) -> Outcome {
+fn Planner.outcome(self, minute: Size, reached: Int, answer: Answer) -> Outcome {
   require minute + @figures.cook_minutes < closing
-  claim identical(self, Planner { ..old self, best_profits: @best_profits })
   claim if @price == 1 and @cost == 0 {
     result.profit.units == most_with(@figures, @orders, minute, reached, answer)
   }
@@ -107,21 +128,47 @@ fn Planner.outcome(edit self, minute: Size, reached: Int, answer: Answer) -> Out
   Outcome { sold, profit: Pounds.units(own_profit + @best_profit(next_call, run.end)) }
 }
 
-fn Planner.best_profit(edit self, minute: Size, reached: Int) -> Int {
-  claim identical(self, Planner { ..old self, best_profits: @best_profits })
+fn Planner.best_profit(self, minute: Size, reached: Int) -> Int {
   claim if @price == 1 and @cost == 0 { result == most_from(@figures, @orders, minute, reached) }
 
-  if minute + @figures.cook_minutes >= closing { return 0 }
-  state = reached * closing + minute
-  if @best_profits.get(state) is some(known) { return known }
+  ready = minute + @figures.cook_minutes
+  if ready >= closing { return 0 }
+  @best_profits[minute][max(0, reached - @ordered_before[ready])]
+}
 
-  var best = 0
-  for answer in Answer.all {
-    best = max(best, @outcome(minute, reached, answer).profit.units)
+// Returns this minute's row of `best_profits`, from the later rows. It has the best `outcome` for
+// each place in the line, but a large kitchen's report waits on this loop, so all that the places
+// share is worked out first.
+fn Planner.plan_call(self, minute: Size) -> List<Size> {
+  tray = batch(@figures, minute, 0)
+  first = @ordered_before[tray.ready]
+  people = People(@ordered_before[tray.expires] - first)
+  (after_tray, gone_after_tray) = @later_row(asks_again(@figures, minute, :full), first, people)
+  (after_wait, gone_after_wait) = @later_row(asks_again(@figures, minute, :wait), first, people)
+  (full, half) = (Int(@figures.full_batch), @figures.full_batch / 2)
+  (price, full_cost, half_cost) = (Int(@price), full * @cost, half * @cost)
+
+  var row = List.filled(people + 1, Size(0))
+  for covered in 0..=people {
+    (full_sold, half_sold) = (min(full, people - covered), min(half, people - covered))
+    after_full = after_tray[max(0, covered + full_sold - gone_after_tray)]
+    after_half = after_tray[max(0, covered + half_sold - gone_after_tray)]
+    cooking =
+      max(full_sold * price - full_cost + after_full, half_sold * price - half_cost + after_half)
+    row[covered] = Size(max(cooking, Int(after_wait[max(0, covered - gone_after_wait)])))
   }
 
-  @best_profits[state] = best
-  best
+  row
+}
+
+const no_profit: List<Size> = [0]
+
+// Returns a later call's row, and how many of the `people` from place `first` on have gone before
+// its tray is ready. If it's too late for a call, they all have.
+fn Planner.later_row(self, minute: Size, first: Int, people: People) -> ([Size], People) {
+  ready = minute + @figures.cook_minutes
+  if ready >= closing { return (no_profit[..], people) }
+  (@best_profits[minute][..], People(@ordered_before[ready] - first))
 }
 
 // The most that any cook could have made from a dish, knowing every order in advance.

@@ -81,3 +81,16 @@ test "in any kitchen, the plan for the last few calls is as good as the best of 
   planned = outcomes(station, orders).map(outcome => outcome.profit).max()
   expect planned == best_by_trying(station, station.now(), orders)
 }
+
+test "the planner copes with every extreme of the figures, in the busiest match" {
+  figures = Figures {
+    cook_minutes: each(3, 30),
+    hold_minutes: each(5, 60),
+    full_batch: each(10, 120),
+    cost: each(0.10, 19.99),
+    price: 20,
+    usual_orders: each(50, 600),
+  }
+
+  expect_plan_comes_true(Matchday(7414, menu: Menu { ..standard_menu, chips: figures }))
+}
