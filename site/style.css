@@ -57,9 +57,10 @@
 
 @media (max-width: 56rem) {
   .page { padding-inline: 0.75rem }
-  .masthead { gap: 0.25rem }
+  .masthead { flex-wrap: wrap; gap: 0 0.25rem }
   .masthead h1 { font-size: 1.15rem }
-  .tools { gap: 0 }
+  .tools { flex-wrap: wrap; justify-content: end; gap: 0 }
+  .tools .badge + .badge { margin-inline-start: 0.25rem }
   .tools button { padding-inline: 0.5rem }
   .tools button span { position: absolute; width: 1px; overflow: hidden; clip-path: inset(50%) }
   .service { grid-template-columns: minmax(0, 1fr) }

@@ -4,13 +4,14 @@ import ./commands { Shortcut, commands }
 import ./shift
 import ./views/counter { Counters }
 import ./views/help { Help }
+import ./views/kitchen_form { KitchenForm }
 import ./views/match_picker { MatchPicker }
 import ./views/radio { Radio }
 import ./views/rail { Rail }
 import ./views/report { Report }
 import ./views/scoreboard { Scoreboard }
 
-type Popup = help | match_picker
+type Popup = help | kitchen_form | match_picker
 
 var popup: Popup? = none
 
@@ -35,6 +36,7 @@ view Page() {
       </main>
     }
     if @popup == :help { <Help on.close={@popup = none}/> }
+    if @popup == :kitchen_form { <KitchenForm on.close={@popup = none}/> }
     if @popup == :match_picker { <MatchPicker on.close={@popup = none}/> }
   </div>
 }
@@ -60,6 +62,9 @@ view Masthead() {
       </button>
       <button class="ghost" on.click={@popup = :match_picker}>
         <Icon name={icons.ticket}/><span>"New match"</span>
+      </button>
+      <button class="ghost" on.click={@popup = :kitchen_form}>
+        <Icon name={icons.cooking_pot}/><span>"Kitchen"</span>
       </button>
       <button class="ghost" on.click={@popup = :help}>
         <Icon name={icons.circle_help}/><span>"How to play"</span>

@@ -5,7 +5,7 @@ import ./rules/advice { forecast_for }
 import ./rules/forecast { Forecast }
 import ./rules/kitchen { replay, turned_away }
 import ./rules/matchday { MatchNumber, Matchday }
-import ./rules/menu { Answer, Dish, standard_menu }
+import ./rules/menu { Answer, Dish, Menu, standard_menu }
 import ./rules/news { news_so_far }
 import ./rules/progress { Progress }
 import ./rules/ticket { next_ticket }
@@ -26,6 +26,10 @@ live answers = @progress.value.answers
 pub live number = @progress.value.number
 pub live menu = @progress.value.menu
 pub live is_own_kitchen = @menu != standard_menu
+
+// This has a slot of its own, so that nothing that happens to the shift can change it.
+live my_figures = storage.slot("my_kitchen", standard_menu)
+pub live my_kitchen = @my_figures.found
 
 // The match has all that's still to come, so the views aren't given it until the kitchen has
 // closed.
@@ -60,7 +64,7 @@ pub action answer(choice: Answer) {
 
   if @kitchen.calling() is none { return }
   @clock = @now
-  save(@progress.value.answered(choice))
+  _ = save(@progress.value.answered(choice))
   await sleep(stamping_time)
 }
 
@@ -68,25 +72,45 @@ pub fn take_advice() {
   if @is_asking and @ticket is some(ticket) { answer(ticket.advice.answer) }
 }
 
-pub fn start(chosen: MatchNumber) { go_to(@progress.value.started(chosen, @menu)) }
+pub fn start(chosen: MatchNumber) { _ = go_to(@progress.value.started(chosen, @menu)) }
 
-pub fn retake(call: Int) { go_to(@progress.value.retaken(call)) }
+pub fn retake(call: Int) { _ = go_to(@progress.value.retaken(call)) }
 
 pub fn undo() {
-  if @can_undo { go_to(@progress.value.undone(@kitchen.calls.size)) }
+  if @can_undo { _ = go_to(@progress.value.undone(@kitchen.calls.size)) }
 }
 
-fn go_to(next: Progress) {
+// Returns false if the tab had fallen behind, and so has only caught up.
+pub fn save_kitchen(figures: Menu) -> Bool {
+  is_saved = move_to(@number, figures)
+  if is_saved and figures != standard_menu { @my_figures.set(figures) }
+  is_saved
+}
+
+pub fn refresh_my_kitchen() { @my_figures.read_again() }
+
+// A shift that just carries on keeps its clock.
+fn move_to(chosen: MatchNumber, figures: Menu) -> Bool {
+  next = @progress.value.moved_to(chosen, figures)
+  if next == @progress.value { save(next) } else { go_to(next) }
+}
+
+fn go_to(next: Progress) -> Bool {
   answer.stop()
   @clock = closing
   save(next)
 }
 
 // The cook acted on the shift that this tab shows. If another tab has saved since, this one just
-// catches up, or else it would erase that work or answer a call that the cook hasn't seen.
-fn save(next: Progress) {
+// catches up, or else it would erase that work or answer a call that the cook hasn't seen. Returns
+// whether it saved.
+fn save(next: Progress) -> Bool {
   seen = @progress.value
-  @progress.change(it => if it == seen { it = next })
+  @progress.change(it => {
+    if it != seen { return false }
+    it = next
+    true
+  })
 }
 
 task run_clock {

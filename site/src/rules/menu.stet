@@ -30,7 +30,7 @@ Figures is Json
 
 // A kitchen's figures.
 pub data Menu { pies: Figures, wings: Figures, chips: Figures }
-Menu is Json
+pub Menu is Json
 
 pub fn Menu.figures(self, dish: Dish) -> Figures {
   match dish {

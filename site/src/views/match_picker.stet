@@ -1,6 +1,7 @@
 import widgets/dialog
 import ../rules/matchday { MatchNumber, home_team, next_match, visitors_at }
 import ../shift
+import ./undo_note { UndoNote }
 
 pub view MatchPicker(on.close) {
   var number: MatchNumber? = next_match(shift.number)
@@ -25,9 +26,7 @@ pub view MatchPicker(on.close) {
           "Matches go from 1 to 9999."
         }
       </p>
-      if shift.has_begun and not shift.is_closed {
-        <p class="warning">"This ends your shift at match {shift.number}."</p>
-      }
+      <UndoNote/>
       <footer>
         <button type="button" on.click={on.close()}>"Cancel"</button>
         <button class="primary" disabled={@number is none}>"Open the kitchen"</button>

@@ -3,14 +3,14 @@ import ../helpers { answer_calls }
 
 with test_tabs
 
-const warning = "This ends your shift at match 1."
+const note = "Undo can bring back your shift at match 1."
 
 test "a new match starts from nothing, even if the old one's clock was running" {
   tab = open_tab("/")
   answer_calls(tab, ["Full", "Full"])
   tab.click("Full")
   tab.click("New match")
-  expect tab.value("Match number") == "2" and tab.is_visible(warning)
+  expect tab.value("Match number") == "2" and tab.is_visible(note)
   tab.type("Match number", "13")
   expect tab.texts(css("#picked-match")) == ["Kettleby Town v Crumbleton"]
   tab.click("Open the kitchen")
@@ -31,10 +31,10 @@ test "a number that isn't a match is refused, and canceling keeps the shift" {
   expect tab.is_visible("Match 1") and tab.is_visible("Call 2")
 }
 
-test "there's no warning when there's no shift to lose" {
+test "there's no talk of Undo when there's no shift to bring back" {
   tab = open_tab("/")
   tab.click("New match")
-  expect not tab.is_visible(warning)
+  expect not tab.is_visible(note)
 }
 
 expect next_match(9999) == 1
