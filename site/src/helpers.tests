@@ -1,6 +1,6 @@
 // Kitchens that the tests share, and steps for the page tests.
 import json
-import test_tabs { BrowserTab, becomes_true, css, open_tab }
+import test_tabs { BoundingBox, BrowserTab, becomes_true, css, open_tab }
 import ./rules/menu { Answer, Figures, Menu, standard_menu }
 import ./rules/progress { Progress }
 
@@ -85,4 +85,23 @@ pub fn play_to_closing(tab: BrowserTab, target: Str) {
     tab.click(target)
     expect becomes_true(20s, () => is_asking(tab) or is_closed(tab))
   }
+}
+
+pub fn is_inside(inner: BoundingBox, outer: BoundingBox) -> Bool {
+  outer.x <= inner.x
+    and inner.x + inner.width <= outer.x + outer.width
+    and outer.y <= inner.y
+    and inner.y + inner.height <= outer.y + outer.height
+}
+
+// Boxes that only touch, or overlap by a rounding error, count as apart.
+pub fn are_apart(boxes: [BoundingBox]) -> Bool {
+  inner = boxes.map(box => BoundingBox {
+    x: box.x + 0.1,
+    y: box.y + 0.1,
+    width: box.width - 0.2,
+    height: box.height - 0.2,
+  })
+
+  inner.all(box => inner.count(other => other.overlaps(box)) == 1)
 }

@@ -1,4 +1,4 @@
-.chart { display: block; width: 100%; height: 98px; overflow: visible }
+.chart { display: block; width: 100%; overflow: visible }
 text { fill: var(--muted-foreground); font-size: 10px }
 rect { fill: var(--mark) }
 

@@ -1,4 +1,5 @@
 // One dish's afternoon on a time line: its sales and shortages above, and its trays below.
+import ../rules/menu { standard_menu }
 import ../rules/station { Station }
 import ../rules/timetable { Timetable, clock_time, closing }
 import ../rules/tray { Tray }
@@ -9,17 +10,30 @@ const label_room = 12
 const baseline = 52
 const bar_room = 48.0
 const lane_height = 6
-const lanes = 3
-const axis = baseline + 2 + lanes * lane_height
+const least_lanes = 3
 
-// The scale fits at least this many orders a minute, so that a usual day never changes it.
-const least_scale = 15.0
+// The scale fits at least this many orders a minute in the standard kitchen, and others in
+// proportion, so that a usual day never changes it.
+const least_scale = 15
 
 fn across(minutes: Int) -> F64 { F64(minutes) * 100.0 / F64(closing) }
+
+// Trays take the lanes in turn, so there have to be enough for each to end before the next in its
+// lane starts.
+fn lanes_for(trays: [Tray]) -> Int {
+  var lanes = least_lanes
+  for tray in trays {
+    lanes = max(lanes, trays.count(other => tray.started <= other.started < tray.expires))
+  }
+
+  lanes
+}
 
 // `proposed` is the tray that the cook is being asked about.
 pub view Chart(station: Station, proposed: Tray? = none) {
   now = station.now()
+  lanes = lanes_for(station.trays)
+  axis = baseline + 2 + lanes * lane_height
 
   <svg
     class="chart"
@@ -34,7 +48,7 @@ pub view Chart(station: Station, proposed: Tray? = none) {
       </text>
     }
     <g transform="translate(0 {label_room})">
-      <Backdrop timetable={shift.timetable}/>
+      <Backdrop timetable={shift.timetable} axis={axis}/>
       if proposed is some(tray) { <Proposal tray={tray}/> }
       <Bars station={station}/>
       for i, tray in station.trays key i { <TrayLine tray={tray} lane={i % lanes} now={now}/> }
@@ -45,7 +59,7 @@ pub view Chart(station: Station, proposed: Tray? = none) {
   </svg>
 }
 
-view Backdrop(timetable: Timetable) {
+view Backdrop(timetable: Timetable, axis: Int) {
   for rush in timetable.rushes() {
     <rect
       class="rush"
@@ -71,7 +85,9 @@ view Bars(station: Station) {
     }
   })
 
-  scale = bar_room / max(orders.max() else 0.0, least_scale)
+  standard_orders = standard_menu.figures(station.dish).usual_orders
+  least = F64(least_scale * station.figures.usual_orders) / F64(standard_orders)
+  scale = bar_room / max(orders.max() else 0.0, least)
 
   for minute, sales in station.sales key minute {
     top_of_sold = F64(sales.sold) * scale

@@ -1,6 +1,8 @@
 // The orders that these tests rely on are listed in counter.tests.
-import test_tabs { BoundingBox, BrowserTab, css, open_tab, wait }
-import ../helpers { cook_only, is_asking, is_closed }
+import test_tabs { BrowserTab, css, open_tab, wait }
+import ../helpers {
+  all_alike, are_apart, cook_only, is_asking, is_closed, is_inside, largest, open_shift, smallest,
+}
 
 with test_tabs
 
@@ -70,13 +72,6 @@ test "the line for now doesn't strike through the halftime label at 15:45" {
   expect not label.overlaps(tab.bounding_box(css(".counter.dish-pies rect.now")))
 }
 
-fn is_inside(inner: BoundingBox, outer: BoundingBox) -> Bool {
-  outer.x <= inner.x
-    and inner.x + inner.width <= outer.x + outer.width
-    and outer.y <= inner.y
-    and inner.y + inner.height <= outer.y + outer.height
-}
-
 fn expect_clear_rush_labels(tab: BrowserTab) {
   charts = tab.bounding_boxes(css(".chart"))
   shapes = tab.bounding_boxes(css(".chart :not(g)"))
@@ -104,4 +99,21 @@ test "at every minute, both rush labels are inside each chart and nothing is dra
   }
 
   expect minutes.size == closing + 1
+}
+
+test "each tray has a clear line inside its chart, however many are on the shelf at once" {
+  set_time_limit(120s)
+  (figures, calls, trays) = each((largest, 90, 30), (largest, 117, 39), (smallest, 9, 3))
+  tab = open_shift(all_alike(figures), :full, calls)
+  tab.resize(each(1280, 320), 800)
+  chart = tab.bounding_box(css(".counter.dish-pies .chart"))
+  lines = tab.bounding_boxes(css(".counter.dish-pies .chart :is(.cooking, .keeps, .binned)"))
+  expect lines.size == 2 * trays and are_apart(lines) and lines.all(line => is_inside(line, chart))
+  expect_clear_rush_labels(tab)
+}
+
+test "a usual crowd fills the chart alike in a small kitchen and a large one" {
+  tab = open_shift(all_alike(each(smallest, largest)), :wait, 0)
+  height = number(tab, `.counter.dish-pies rect.forecast[x="75%"]`, "height")
+  expect height.to_fixed(2) == (12.18 * 3.2).to_fixed(2)
 }

@@ -41,7 +41,9 @@ figcaption { line-height: 1.5; text-align: center; white-space: nowrap }
 .shelf.stocked { border-color: var(--lamp); background: linear-gradient(#ffb23d45, #0000 75%), #14181b }
 .shelf p { margin: auto }
 .shelf figure { position: relative; width: calc(50% - 0.25rem) }
-.shelf figcaption { color: var(--foreground) }
+.shelf figcaption { color: var(--foreground); white-space: normal }
+.shelf figcaption span { white-space: nowrap }
+.more { display: grid; place-items: center; aspect-ratio: 128 / 40; margin-bottom: 5px; border: 1.5px dashed #8d969c; border-radius: 4px; color: var(--dish); font-size: 0.75rem; line-height: 1; text-align: center }
 .selling { position: absolute; bottom: calc(100% - 2px); left: 50%; translate: -50%; padding: 0 0.4rem; border-radius: 4px; background: var(--lamp); color: #14181b; font-size: 0.68rem; line-height: 1.25; white-space: nowrap }
 .freshness { height: 3px; margin-top: 2px; border-radius: 2px; background: var(--dish); transition: width 0.2s linear }
 .going-off .freshness { background: var(--binned) }

@@ -10,6 +10,8 @@ import ./pictures { Crowd, TrayPicture }
 // A tray is marked as going off when it has this many minutes left.
 const warning_minutes = 3
 
+const shelf_places = 2
+
 pub view Counters() {
   <div class="counters">
     for dish in Dish.all { <Counter dish={dish}/> }
@@ -78,9 +80,12 @@ view Shelf(station: Station) {
   now = station.now()
   held = station.trays.filter(tray => tray.held(now) > 0)
 
+  // If they don't all fit, the last place sums up those behind the one that's selling.
+  drawn = if held.size <= shelf_places { held.size } else { shelf_places - 1 }
+
   <div class="shelf" class.stocked={not held.is_empty()}>
     if held.is_empty() { <p>"The hot shelf is empty"</p> }
-    for i, tray in held key tray.started {
+    for i, tray in held[..drawn] key tray.started {
       minutes_left = tray.expires - now
       <figure class.going-off={minutes_left <= warning_minutes}>
         if i == 0 and held.size > 1 { <b class="selling">"Selling first"</b> }
@@ -89,7 +94,15 @@ view Shelf(station: Station) {
           class="freshness"
           style.width="{100 * minutes_left / station.figures.hold_minutes}%"
         ></div>
-        <figcaption>"{tray.held(now)} left · {minutes_left} min"</figcaption>
+        <figcaption>
+          <span>"{tray.held(now)} left ·"</span>" "<span>"{minutes_left} min"</span>
+        </figcaption>
+      </figure>
+    }
+    if drawn < held.size {
+      <figure>
+        <b class="more">"{held.size - drawn} more trays"</b>
+        <figcaption>"{held[drawn..].sum(tray => tray.held(now))} left"</figcaption>
       </figure>
     }
   </div>

@@ -3,7 +3,8 @@
 //   Wings: 1 0 0 3 1  1 1 0 1 1  0 1 4 3 3
 //   Chips: 1 0 3 3 1  0 2 0 1 2  4 1 2 3 5
 import test_tabs { css, open_tab }
-import ../helpers { cook_only }
+import ../helpers { all_alike, are_apart, cook_only, is_inside, largest, open_shift }
+import ../rules/menu { Figures, FullBatch }
 
 with test_tabs
 
@@ -63,4 +64,35 @@ test "when a shelf holds more than one tray, the oldest with food left is marked
   cook_only(tab, ["chips 14:32"], "14:38")
   expect tab.texts(css(".shelf figure"))
     == ["56 left · 22 min", "Selling first 57 left · 4 min", "60 left · 10 min"]
+}
+
+test "trays that don't fit on the shelf are summed up behind the one that's selling" {
+  // By 14:50 ten trays are out, and 600 / 210 of the first 23 orders have been sold.
+  tab = open_shift(all_alike(largest), :full, 30)
+  expect tab.texts(css(".dish-pies .shelf figure"))
+    == ["Selling first 55 left · 33 min", "9 more trays 1080 left"]
+  expect tab.texts(css(".dish-pies .tally b"))[..3] == ["0", "1135", "65"]
+}
+
+test "every portion of a tray of any size is drawn inside it, and clear of the others" {
+  set_time_limit(120s)
+  full_batch = FullBatch(each(10, 14, 58, 62, 118, 120))
+  tab = open_shift(all_alike(Figures { ..largest, full_batch }), :full, 1)
+  tray = tab.bounding_box(css(".tray rect"))
+  portions = tab.bounding_boxes(css(".tray path"))
+  expect portions.size == full_batch and are_apart(portions)
+  expect portions.all(portion => is_inside(portion, tray))
+}
+
+test "the fullest shelves and the longest sums fit a phone and a desktop" {
+  set_time_limit(120s)
+  tab = open_shift(all_alike(Figures { ..largest, cost: 19.97, price: 19.99 }), :full, each(6, 93))
+  tab.resize(each(320, 900, 1280), 800)
+  expect not tab.overflows_horizontally(css("html"))
+    and not tab.overflows_horizontally(css(".scoreboard"))
+  expect are_apart(tab.bounding_boxes(css(".shelf :is(span, .more, .tray), .hatch, .appliance")))
+  shelves = tab.bounding_boxes(css(".shelf"))
+  for words in tab.bounding_boxes(css(".shelf :is(span, .more)")) {
+    expect shelves.any(shelf => is_inside(words, shelf))
+  }
 }

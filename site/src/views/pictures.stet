@@ -2,7 +2,8 @@
 import ../rules/menu { Dish }
 import ../rules/station { Station }
 
-const portions_in_a_column = 4
+// A tray has room for this many portions at their full size. A larger tray's are drawn smaller.
+const full_size_room = 60
 
 // A portion's outline, in a square of 8 by 8.
 table portion_shape(dish: Dish) -> Literal {
@@ -12,15 +13,17 @@ table portion_shape(dish: Dish) -> Literal {
 }
 
 pub view TrayPicture(station: Station, portions: Int) {
-  spacing = 120.0 / F64(station.figures.full_batch / portions_in_a_column)
+  rows = if station.figures.full_batch <= full_size_room { 4 } else { 6 }
+  size = 32.0 / F64(rows)
+  spacing = 120.0 / F64(station.figures.full_batch.ceil_div(rows))
 
   <svg class="tray" viewBox="0 0 128 40" aria-hidden="true">
     <rect x="0.75" y="0.75" width="126.5" height="38.5" rx="4"/>
     for i in 0..portions {
-      x = (F64(i / portions_in_a_column) + 0.5) * spacing
+      x = (F64(i / rows) + 0.5) * spacing
       <path
         d={portion_shape(station.dish)}
-        transform="translate({x} {4 + 8 * (i % portions_in_a_column)})"
+        transform="translate({x} {4.0 + size * F64(i % rows)}) scale({size / 8.0})"
       />
     }
   </svg>

@@ -1,6 +1,7 @@
 // The crowd at match 1 places 672 orders.
 import test_tabs { css, open_tab }
 import ../helpers { all_alike, largest, open_shift, play_to_closing, quick_chips, with_pence }
+import ../rules/menu { Figures }
 
 with test_tabs
 
@@ -99,4 +100,13 @@ test "the largest kitchen gets its report" {
   tab = open_shift(all_alike(largest), :full, 117)
   expect tab.texts(css(".standings dd"))[0] == "−£30,216"
   expect tab.texts(css(".totals li"))[1] == "You turned away 0 people."
+}
+
+test "a report with the longest sums fits a phone" {
+  set_time_limit(120s)
+  tab = open_shift(all_alike(Figures { ..largest, cost: 19.97, price: 19.99 }), :full, 117)
+  tab.resize(320, 640)
+  expect tab.texts(css("#profit")) == ["−£240,718.64"]
+  expect not tab.overflows_horizontally(css("html"))
+    and not tab.overflows_horizontally(css(".scoreboard"))
 }
