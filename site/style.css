@@ -43,6 +43,8 @@
 
 .paper mark { padding: 0 0.25em; border-radius: 3px; background: var(--dish); color: inherit; white-space: nowrap }
 
+.toast { overflow-wrap: anywhere }
+
 .caption {
   margin: 0 0 0.3rem;
   color: var(--muted-foreground);

@@ -1,5 +1,6 @@
 import icons { Icon }
 import widgets/shortcuts
+import widgets/toasts
 import ./commands { Shortcut, commands }
 import ./shift
 import ./views/counter { Counters }
@@ -38,6 +39,7 @@ view Page() {
     if @popup == :help { <Help on.close={@popup = none}/> }
     if @popup == :kitchen_form { <KitchenForm on.close={@popup = none}/> }
     if @popup == :match_picker { <MatchPicker on.close={@popup = none}/> }
+    <toasts.ToastList/>
   </div>
 }
 

@@ -90,7 +90,7 @@ pub fn save_kitchen(figures: Menu) -> Bool {
 pub fn refresh_my_kitchen() { @my_figures.read_again() }
 
 // A shift that just carries on keeps its clock.
-fn move_to(chosen: MatchNumber, figures: Menu) -> Bool {
+pub fn move_to(chosen: MatchNumber, figures: Menu) -> Bool {
   next = @progress.value.moved_to(chosen, figures)
   if next == @progress.value { save(next) } else { go_to(next) }
 }

@@ -51,11 +51,11 @@ fn halves(count: Int) -> Progress {
   saved
 }
 
-// This walks through the controls with Tab, so it finds any that's added. The first 21 reach the
+// This walks through the controls with Tab, so it finds any that's added. The first 22 reach the
 // report's table, whose rows are all alike.
 test "no control or key saves over a shift that its tab hasn't shown" {
   set_time_limit(120s)
-  walks = List.filled_by(21, tabs => List<Text>.filled(tabs, "tab") + ["enter"])
+  walks = List.filled_by(22, tabs => List<Text>.filled(tabs, "tab") + ["enter"])
   presses = walks + commands.map(command => [Text(command.keys)])
   shown = halves(each(2, 40))
   tab = open_tab("/")
@@ -190,7 +190,7 @@ test "only the latest dropped shift is kept" {
 // This walks through the controls that follow Undo, as the test of stale tabs does.
 test "whatever a control or a key does to the shift, one undo puts it back" {
   set_time_limit(120s)
-  walks = List.filled_by(20, tabs => List<Text>.filled(tabs, "tab") + ["enter"])
+  walks = List.filled_by(21, tabs => List<Text>.filled(tabs, "tab") + ["enter"])
   others = commands.filter(command => command.id != :undo)
   presses = walks + others.map(command => [Text(command.keys)])
   shown = halves(each(2, 40))

@@ -1,4 +1,5 @@
 import widgets/dialog
+import ../links { CopyLink }
 import ../rules/matchday { MatchNumber, home_team, next_match, visitors_at }
 import ../shift
 import ./undo_note { UndoNote }
@@ -28,6 +29,7 @@ pub view MatchPicker(on.close) {
       </p>
       <UndoNote/>
       <footer>
+        <CopyLink number={@number}/>
         <button type="button" on.click={on.close()}>"Cancel"</button>
         <button class="primary" disabled={@number is none}>"Open the kitchen"</button>
       </footer>

@@ -1,4 +1,5 @@
 // The closing report.
+import ../links { CopyLink }
 import ../rules/advice { follow_advice }
 import ../rules/blame { fewest_turned_away }
 import ../rules/matchday { Matchday, next_match }
@@ -57,6 +58,7 @@ view Result(day: Matchday, verdicts: [Verdict]) {
           "Next match"
         </button>
         <button on.click={shift.start(shift.number)}>"Try this match again"</button>
+        <CopyLink number={shift.number}/>
       </div>
     </div>
     <dl class="standings">
