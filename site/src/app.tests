@@ -48,3 +48,10 @@ test "the kitchen and the report both fit a phone" {
   play_to_closing(tab, "Full")
   expect not tab.overflows_horizontally(css("html"))
 }
+
+test "the help explains kitchens and links" {
+  tab = open_tab("/")
+  tab.click("How to play")
+  expect tab.has_text(css("dialog"), "Practise in your own kitchen.")
+  expect tab.has_text(css("dialog"), "Opening it starts that match in that kitchen")
+}

@@ -25,6 +25,18 @@ pub view Help(on.close) {
         "that you dropped is kept. Once any answers given since are taken back, the next Undo "
         "brings it back. Only the latest one is kept."
       </p>
+      <p>
+        <b>"Practise in your own kitchen."</b>
+        " “Kitchen” sets each dish's cooking and holding times, tray, cost, price and usual orders. "
+        "Saving different figures starts this match again with them, and Undo brings the dropped "
+        "shift back in its own kitchen. “My kitchen” fills in the last ones that you saved "
+        "that weren't standard."
+      </p>
+      <p>
+        "“Copy link”, in “New match” and in the report, copies an address with that match and your "
+        "kitchen, but none of your answers. Opening it starts that match in that kitchen and keeps "
+        "the dropped shift, or carries on if you're already playing it."
+      </p>
       <shortcuts.Sheet commands={commands}/>
       <button class="primary" on.click={on.close()}>"Back to the kitchen"</button>
     </div>
