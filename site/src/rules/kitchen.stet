@@ -30,7 +30,7 @@ pub type Kitchen {
   }
   // The clock never passes a call, unless it's too late to finish a batch.
   claim every i, due in @next_calls {
-    @now <= due or due + @stations[i].figures.cook_minutes >= closing
+    @now <= due or due + @menu.figures(Dish.all[i]).cook_minutes >= closing
   }
   // The calls are few, which is how the prover knows that `replay` can't run out of memory.
   claim @calls.size <= @next_calls.sum() and every due in @next_calls { due <= 2 * closing }

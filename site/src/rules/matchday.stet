@@ -1,6 +1,6 @@
 // Makes up a match: its teams, its goals, its news and every order that its crowd will place.
 import random
-import ./menu { Dish, Menu, standard_menu }
+import ./menu { Dish, Menu, UsualOrders, standard_menu }
 import ./timetable { AddedTime, Timetable, added_time_shown, closing, half_length, kickoff }
 import ./usual { usual_orders }
 
@@ -74,21 +74,44 @@ pub fn Fixture.announced_time(self, minute: Int) -> AddedTime? {
 pub data Matchday { fixture: Fixture, menu: Menu, orders: List<Orders> }
   where orders.size == closing
 
+// Every kitchen's crowd is made from the standard one's, so no figure changes the random numbers.
 pub fn Matchday.new(number: MatchNumber, menu: Menu = standard_menu) -> Matchday {
-  claim result.menu == menu
-
-  var rng = random.new(number)
-  timetable = Timetable { added: AddedTime(rng.between(1, 5)) }
-  fixture = Fixture {
-    number,
-    visitors: visitors_at(number),
-    timetable,
-    goals: make_goals(edit rng, timetable),
-    twist: Twist.all[rng.below(Twist.all.size)],
-    twist_minute: kickoff + rng.between(5, 14),
+  claim result.menu == menu and result.fixture == standard_match(number).fixture
+  claim every dish: Dish {
+    result.orders_of(dish) == standard_match(number).resized(dish, menu.figures(dish).usual_orders)
   }
 
-  Matchday { fixture, menu, orders: make_orders(edit rng, fixture, menu) }
+  standard = standard_match(number)
+  pies = standard.resized(:pies, menu.pies.usual_orders)
+  wings = standard.resized(:wings, menu.wings.usual_orders)
+  chips = standard.resized(:chips, menu.chips.usual_orders)
+  orders = List.filled_by(closing, i => Orders { pies: pies[i], wings: wings[i], chips: chips[i] })
+  Matchday { fixture: standard.fixture, menu, orders }
+}
+
+// A dish's orders for a crowd of another size. It's the running total that's rounded down, so that
+// a slow trickle isn't rounded away.
+fn Matchday.resized(self, dish: Dish, usual: UsualOrders) -> List<Size> {
+  claim result.size == closing
+  claim every minute in 0..=closing {
+    result[..minute].sum()
+      == @orders_of(dish)[..minute].sum() * usual / standard_menu.figures(dish).usual_orders
+  }
+
+  standard = @orders_of(dish)
+  standard_usual = standard_menu.figures(dish).usual_orders
+  var orders = List<Size>(), before = 0
+  for minute, people in standard {
+    invariant orders.size == minute and before == standard[..minute].sum()
+    invariant every done in 0..=minute {
+      orders[..done].sum() == standard[..done].sum() * usual / standard_usual
+    }
+
+    orders.push(Size((before + people) * usual / standard_usual - before * usual / standard_usual))
+    before += people
+  }
+
+  orders
 }
 
 // One dish's figures never change another dish's orders, and only its usual orders change its own.
@@ -121,6 +144,21 @@ pub proof fn a_crowd_is_in_proportion(number: MatchNumber, menu: Menu, dish: Dis
   }
 }
 
+fn standard_match(number: MatchNumber) -> Matchday {
+  var rng = random.new(number)
+  timetable = Timetable { added: AddedTime(rng.between(1, 5)) }
+  fixture = Fixture {
+    number,
+    visitors: visitors_at(number),
+    timetable,
+    goals: make_goals(edit rng, timetable),
+    twist: Twist.all[rng.below(Twist.all.size)],
+    twist_minute: kickoff + rng.between(5, 14),
+  }
+
+  Matchday { fixture, menu: standard_menu, orders: make_orders(edit rng, fixture) }
+}
+
 pub fn Matchday.orders_of(self, dish: Dish) -> List<Size> {
   @orders.map(orders => orders.of_dish(dish))
 }
@@ -135,22 +173,11 @@ fn make_goals(edit rng: random.Rng, timetable: Timetable) -> List<Goal> {
   goals
 }
 
-// The standard kitchen's orders are drawn first, so no figure changes the random numbers.
-fn make_orders(edit rng: random.Rng, fixture: Fixture, menu: Menu) -> List<Orders> {
-  pies = resized(make_dish_orders(edit rng, fixture, :pies), menu, :pies)
-  wings = resized(make_dish_orders(edit rng, fixture, :wings), menu, :wings)
-  chips = resized(make_dish_orders(edit rng, fixture, :chips), menu, :chips)
+fn make_orders(edit rng: random.Rng, fixture: Fixture) -> List<Orders> {
+  pies = make_dish_orders(edit rng, fixture, :pies)
+  wings = make_dish_orders(edit rng, fixture, :wings)
+  chips = make_dish_orders(edit rng, fixture, :chips)
   List.filled_by(closing, i => Orders { pies: pies[i], wings: wings[i], chips: chips[i] })
-}
-
-// It's the running total that's rounded down, so that a slow trickle isn't rounded away.
-fn resized(standard: [Size], menu: Menu, dish: Dish) -> List<Size> {
-  (usual, standard_usual) =
-    (menu.figures(dish).usual_orders, standard_menu.figures(dish).usual_orders)
-  List.filled_by(standard.size, minute => {
-    before = standard[..minute].sum()
-    Size((before + standard[minute]) * usual / standard_usual - before * usual / standard_usual)
-  })
 }
 
 fn make_dish_orders(edit rng: random.Rng, fixture: Fixture, dish: Dish) -> List<Size> {

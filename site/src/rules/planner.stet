@@ -5,7 +5,7 @@
 // day's line of people. All that a later call needs to know about the earlier ones is how far
 // along that line their trays reach. That leaves few enough states to try every plan.
 import ./calls { asks_again }
-import ./line { Reach, most_from, most_with, place_at, potential, reach_of }
+import ./line { Reach, most_from, most_with, place_at, potential, reach_of, the_gone_are_gone }
 import ./menu { Answer, Dish, Figures, Pounds }
 import ./station { Station, batch }
 import ./timetable { closing }
@@ -133,6 +133,7 @@ fn Planner.best_profit(self, minute: Size, reached: Int) -> Int {
 
   ready = minute + @figures.cook_minutes
   if ready >= closing { return 0 }
+  proof the_gone_are_gone(@figures, @orders, minute, reached, ready)
   @best_profits[minute][max(0, reached - @ordered_before[ready])]
 }
 
@@ -140,6 +141,18 @@ fn Planner.best_profit(self, minute: Size, reached: Int) -> Int {
 // each place in the line, but a large kitchen's report waits on this loop, so all that the places
 // share is worked out first.
 fn Planner.plan_call(self, minute: Size) -> List<Size> {
+  require minute + @figures.cook_minutes < closing
+  claim if @price == 1 and @cost == 0 {
+    every covered, best in result {
+      best == most_from(
+        @figures,
+        @orders,
+        minute,
+        place_at(@orders, minute + @figures.cook_minutes) + covered,
+      )
+    }
+  }
+
   tray = batch(@figures, minute, 0)
   first = @ordered_before[tray.ready]
   people = People(@ordered_before[tray.expires] - first)
@@ -150,11 +163,26 @@ fn Planner.plan_call(self, minute: Size) -> List<Size> {
 
   var row = List.filled(people + 1, Size(0))
   for covered in 0..=people {
+    invariant row.size == people + 1
+    invariant if @price == 1 and @cost == 0 {
+      every done in 0..covered {
+        row[done] == most_from(@figures, @orders, minute, first + done)
+      }
+    }
+
     (full_sold, half_sold) = (min(full, people - covered), min(half, people - covered))
     after_full = after_tray[max(0, covered + full_sold - gone_after_tray)]
     after_half = after_tray[max(0, covered + half_sold - gone_after_tray)]
     cooking =
       max(full_sold * price - full_cost + after_full, half_sold * price - half_cost + after_half)
+    prove if @price == 1 and @cost == 0 {
+      full_sold + after_full == most_with(@figures, @orders, minute, first + covered, :full)
+    }
+
+    prove if @price == 1 and @cost == 0 {
+      half_sold + after_half == most_with(@figures, @orders, minute, first + covered, :half)
+    }
+
     row[covered] = Size(max(cooking, Int(after_wait[max(0, covered - gone_after_wait)])))
   }
 
@@ -166,8 +194,23 @@ const no_profit: List<Size> = [0]
 // Returns a later call's row, and how many of the `people` from place `first` on have gone before
 // its tray is ready. If it's too late for a call, they all have.
 fn Planner.later_row(self, minute: Size, first: Int, people: People) -> ([Size], People) {
+  claim if @price == 1 and @cost == 0 {
+    every covered in 0..=people {
+      if result.0.get(max(0, covered - result.1)) is some(best) {
+        best == most_from(@figures, @orders, minute, first + covered)
+      }
+    }
+  }
+
   ready = minute + @figures.cook_minutes
   if ready >= closing { return (no_profit[..], people) }
+  prove every place: Int {
+    most_from(@figures, @orders, minute, max(place, @ordered_before[ready]))
+      == most_from(@figures, @orders, minute, place)
+  } by {
+    the_gone_are_gone(@figures, @orders, minute, place, ready)
+  }
+
   (@best_profits[minute][..], People(@ordered_before[ready] - first))
 }
 

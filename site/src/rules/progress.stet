@@ -32,7 +32,7 @@ pub Progress is Json
 pub fn Progress.new() -> Progress { Progress {} }
 
 // Whether the shift is at this match, in this kitchen.
-fn Progress.plays(self, number: MatchNumber, menu: Menu) -> Bool {
+spec fn Progress.plays(self, number: MatchNumber, menu: Menu) -> Bool {
   @number == number and @menu == menu
 }
 
@@ -56,12 +56,18 @@ pub fn Progress.started(self, number: MatchNumber, menu: Menu) -> Progress {
 
 // Starts this match in this kitchen, unless the shift already has both.
 pub fn Progress.moved_to(self, number: MatchNumber, menu: Menu) -> Progress {
-  claim result == if @plays(number, menu) { self } else { @started(number, menu) }
+  claim result.plays(number, menu)
+  claim if @plays(number, menu) { result == self } else { result.answers.is_empty() }
+  claim if @answers.is_empty() {
+    result.kept == @kept
+  } else {
+    @plays(number, menu) or undo_brings_back(result, self)
+  }
 
   // No answer is ever carried into another kitchen.
   claim result.answers.is_empty() or result.menu == @menu
 
-  if @plays(number, menu) { self } else { @started(number, menu) }
+  if (@number, @menu) == (number, menu) { self } else { @started(number, menu) }
 }
 
 // Goes back to a call, dropping its answer and all the later ones. Calls count from 1.

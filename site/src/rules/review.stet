@@ -45,6 +45,14 @@ pub fn review(day: Matchday, finished: Kitchen) -> List<Verdict> {
   blamed = shortages(day, finished.calls.map(call => call.answer))
   var kitchen = Kitchen(day.menu), verdicts = List<Verdict>()
   for i, call in finished.calls {
+    invariant verdicts.size == i
+    invariant every done, verdict in verdicts {
+      verdict.number == done + 1
+        and (verdict.dish, verdict.minute)
+          == (finished.calls[done].dish, finished.calls[done].minute)
+        and verdict.missed == blamed[done]
+    }
+
     _ = kitchen.run_to_call(day.orders)
     advice = advice_for(kitchen, day.fixture) else panic("a replay asks the same calls")
     (best, loss) = hindsight(day, kitchen, call)
