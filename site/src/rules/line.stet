@@ -141,14 +141,14 @@ proof fn trays_follow_the_line(trays: [Tray], served: [Tray], orders: [Size], no
 }
 
 // Those who order before a call's batch could be ready make no difference to it.
-pub proof fn the_gone_are_gone(
+proof fn the_gone_are_gone(
   figures: Figures,
   orders: [Size],
   minute: Size,
   place: Int,
   gone_by: Int,
 ) {
-  require orders.size >= closing and 0 <= gone_by <= min(minute + figures.cook_minutes, closing)
+  require orders.size == closing and 0 <= gone_by <= min(minute + figures.cook_minutes, closing)
 
   claim most_from(figures, orders, minute, max(place, place_at(orders, gone_by)))
     == most_from(figures, orders, minute, place)

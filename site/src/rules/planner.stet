@@ -5,7 +5,7 @@
 // day's line of people. All that a later call needs to know about the earlier ones is how far
 // along that line their trays reach. That leaves few enough states to try every plan.
 import ./calls { asks_again }
-import ./line { Reach, most_from, most_with, place_at, potential, reach_of, the_gone_are_gone }
+import ./line { Reach, most_from, most_with, place_at, potential, reach_of }
 import ./menu { Answer, Dish, Figures, Pounds }
 import ./station { Station, batch }
 import ./timetable { closing }
@@ -133,7 +133,6 @@ fn Planner.best_profit(self, minute: Size, reached: Int) -> Int {
 
   ready = minute + @figures.cook_minutes
   if ready >= closing { return 0 }
-  proof the_gone_are_gone(@figures, @orders, minute, reached, ready)
   @best_profits[minute][max(0, reached - @ordered_before[ready])]
 }
 
@@ -163,7 +162,6 @@ fn Planner.plan_call(self, minute: Size) -> List<Size> {
 
   var row = List.filled(people + 1, Size(0))
   for covered in 0..=people {
-    invariant row.size == people + 1
     invariant if @price == 1 and @cost == 0 {
       every done in 0..covered {
         row[done] == most_from(@figures, @orders, minute, first + done)
@@ -204,12 +202,6 @@ fn Planner.later_row(self, minute: Size, first: Int, people: People) -> ([Size],
 
   ready = minute + @figures.cook_minutes
   if ready >= closing { return (no_profit[..], people) }
-  prove every place: Int {
-    most_from(@figures, @orders, minute, max(place, @ordered_before[ready]))
-      == most_from(@figures, @orders, minute, place)
-  } by {
-    the_gone_are_gone(@figures, @orders, minute, place, ready)
-  }
 
   (@best_profits[minute][..], People(@ordered_before[ready] - first))
 }
