@@ -2,7 +2,7 @@
 
 A small game about a stadium kitchen. Most of its food sells in the fifteen minutes of halftime, and everything takes time to cook and keeps only briefly.
 
-Whenever the oven or a fryer is free, the clock stops and a ticket proposes a batch. Answer **Full**, **Half** or **Wait** (the keys are F, H and W, and A takes the advice). The adviser goes by sales and the timetable. You also hear the score and the news from around the ground, so you can beat it. A shift is about forty calls.
+Whenever the oven or a fryer is free, the clock stops and a ticket proposes a batch. Answer **Full**, **Half** or **Wait** (the keys are F, H and W, and A takes the advice). The adviser goes by sales and the timetable. You also hear the score and the news from around the ground, so you can beat it. A shift is about forty calls in the standard kitchen.
 
 At closing, a report compares your profit with the adviser's and with perfect hindsight. It shows which calls caused waste or shortages, and lets you retake any of them. A match's number always gives the same crowd, and your shift is saved in the browser.
 
@@ -36,17 +36,20 @@ At every minute, a dish's orders so far are the standard kitchen's, times its us
 
 ## The rules that it keeps
 
-These are proved for any orders and any answers. A proof covers calls that return, so that the page never panics is only tested. No proof covers site/src/shift.stet or the views, so that the page shows these figures is only tested too.
+These are proved for any orders and any answers, in every allowed kitchen. A proof covers calls that return, so that the page never panics is only tested. No proof covers site/src/shift.stet or the views, so that the page shows these figures is only tested too.
 
 - **Food is never sold before it's ready, or after its holding time.**
 - **The oldest goes first.** A tray is only sold from once each older one is empty or has expired.
-- **Every portion is cooking, held, sold or discarded,** and is in the count that its age and the menu's times call for. Those four counts add up to what was cooked, the till agrees with the trays, and nothing is cooking or held at closing.
-- **Advice uses only the sales that have already happened.** Take two matches with the same answers and the same sales so far, and the same added time if the 45 minutes are up. They get the same advice, the same ticket and the same forecast on the chart, whoever was turned away and whatever is still to come. So do two with the same orders so far. This doesn't say that the advice is good.
+- **Every portion is cooking, held, sold or discarded,** and is in the count that its age and the kitchen's times call for. Those four counts add up to what was cooked, the till agrees with the trays, and nothing is cooking or held at closing.
+- **Advice uses only the sales that have already happened.** Take two matches in the same kitchen, with the same answers and the same sales so far, and the same added time if the 45 minutes are up. They get the same advice, the same ticket and the same forecast on the chart, whoever was turned away and whatever is still to come. So do two with the same orders so far. This doesn't say that the advice is good.
 - Each minute a dish sells what was ordered or all that's on its shelf, whichever is less. Reading a dish's count from the minute's orders is only tested.
 - An appliance cooks one tray at a time, and asks again in the minute that the tray comes out, unless it's too late for another. The calls get your answers in order, and an answer cooks just the batch that it names.
 - **The calls' "Turned away" figures are never negative, and with the fewest possible they add up to exactly the people turned away.** Each is how far its answer raised the fewest that the shift could still turn away, and is in its own call's row. The report gets them by playing the shift's answers again, and that this gives the kitchen on the page is only tested.
 - **No way of answering turns away fewer than the fewest possible, and some way turns away just that many.** That also holds from any call on, given the answers before it.
-- **Straight after a retake or a new match that drops answers, one Undo brings them all back,** with their match. An Undo straight after an answer takes back just that answer, and no Undo loses any of the current shift's answers but the last. That the controls use these rules, and that the result is saved, is only tested.
+- **Straight after a retake, a new match, new figures or a link that drops answers, one Undo brings them all back,** with their match and their kitchen. An Undo straight after an answer takes back just that answer, and no Undo loses any of the current shift's answers but the last. That the controls use these rules, and that the result is saved, is only tested.
+- **A shift stays in the kitchen that it began in.** An answer or a retake keeps the figures, other figures start with no answers, and Undo gives either part of this shift or the whole kept one, each with its own figures. Playing the answers gives every dish those figures throughout. That the page and its report are given the saved shift's figures is only tested.
+- **One dish's figures never change another dish's orders, and only its usual orders change its own.** At every minute its orders so far are the standard kitchen's in proportion, rounded down. The added time, the goals and the tip are the same in every kitchen.
+- A dish's entries in the form are refused just when one of them counts as wrong. Which entries those are, and that the form says so, is only tested.
 - A dish's closing profit is its takings less the cost of all that was cooked. Adding up the three dishes is only tested.
 - No answer on a ticket has a better expected profit than the advised one. Working out those expectations is only tested.
 
@@ -54,16 +57,21 @@ The compiler also keeps the views from reading ahead. They aren't given the matc
 
 These are only tested:
 
-- Following the advice makes at least two thirds of the best possible profit on ten matches. That doesn't hold of every match: it makes just under half in match 4346.
+- In the standard kitchen, ten matches give the same advice, profits and verdicts as before there were other kitchens.
+- In the standard kitchen, following the advice makes at least two thirds of the best possible profit on ten matches. That doesn't hold of every match: it makes just under half in match 4346. In a kitchen whose margins are a few pence, it can make a loss.
 - The news and the score don't depend on what's to come, and the chart doesn't show the added time at any minute before it's announced.
-- A call's "Turned away" counts only its own dish. Each figure is checked against a slow search of every answer for that dish, in generated shifts.
-- The hindsight plan, against a search of every plan for halftime. The calls' losses add up to the gap between your profit and the best.
+- A call's "Turned away" counts only its own dish. Each figure is checked against a slow search of every answer for that dish, in generated shifts. For other kitchens, that search only covers shelves that hold up to three trays.
+- The hindsight plan, against a search of every plan for halftime, or in generated kitchens for the last few calls. The calls' losses add up to the gap between your profit and the best.
 - Which call each binned portion is put down to.
-- Each reason on a ticket is borne out by the adviser's figures.
-- One Undo puts back whatever any control or key did to the shift. Longer runs of answers, retakes, new matches and undos agree with a plain model.
+- Each reason on a ticket is borne out by the adviser's figures, in generated kitchens too.
+- One Undo puts back whatever any control or key did to the shift. Longer runs of answers, retakes, new matches, changes of kitchen and undos agree with a plain model.
 - No control or key saves over a shift that its tab hasn't shown.
 - Both rush labels are whole, with nothing drawn over them, at every minute of a shift on a desktop and on a phone.
+- Trays, shelves and charts don't overlap or overflow in the largest kitchen, on a desktop and on a phone, and a tray of 10 to 120 fits its picture.
+- A link reads back as its match and its kitchen, and is applied only once. "My kitchen" outlasts reloads, Undo and links.
 - The forecast's figures, a wait's length, the order of the queue, the profit before closing, all that the page draws and says, saving, and the controls.
+
+Speed is only measured by hand. In Chromium on a desktop, the slowest kitchen found takes about 1.2 s to load its report in the busiest match, and under 60 ms for a ticket.
 
 ## What was decided where the brief is silent
 
@@ -75,10 +83,15 @@ These are only tested:
 - A call's "Turned away" is how far its answer lowered the most people who could still be served that dish by closing, knowing every order, and with the later calls answered to serve the most. Cost and waste play no part. So any answer can be blamed, even a full tray that tied up the appliance at the wrong time. The totals give the fewest that any answers could turn away, unless that's 0.
 - Undo and retaking are free, though you'll have seen what comes next.
 - Retaking a call or starting a match keeps the shift that it drops. Undo first takes back any answers given since, and then brings that shift back, at its next call or its report. None is kept after that. Only the latest is kept, and dropping a shift with no answers leaves it as it is.
-- Tabs share one shift and the kept one, and both survive a reload. If a tab has missed another's save, its next answer, undo, retake or new match only brings it up to date.
+- Tabs share one shift and the kept one, and both survive a reload. If a tab has missed another's save, its next answer, undo, retake, new match or save of the figures only brings it up to date. The form then stays open with what was typed, and says so.
+- The forms say that Undo can bring the shift back whenever it has an answer, even at its report. "My kitchen" is disabled until there is one.
+- A cost or a price may have a pound sign, and a comma for its point. A price that isn't above the cost is marked at the price.
+- The adviser compares profits after rounding them to pounds, and a tie goes to cooking less. So where only pence are at stake it says to wait, because "No tray is likely to make as much as £1".
+- A shelf shows two trays. With more, it shows the one that's selling and sums up the rest. A chart grows a lane for each tray that overlaps, and its scale follows the dish's usual orders.
+- A link looks like `?match=7&pies=14,26,60,210,1.15,4.50&wings=…&chips=…`, with each dish's cooking time, holding time, full tray, usual orders, cost and price. The page takes it out of the address once it's been read. If the browser won't copy a link, the page shows it.
 
 ## The code
 
-site/src/rules/ has the rules, with no vars or views. Begin at station.stet, and then read kitchen.stet and advice.stet. past.stet says when two matches look alike so far, and line.stet proves that the planner counts people as a real station serves them. progress.stet has what's saved, and Undo. site/src/shift.stet has the page's state, and site/src/views/ draws it.
+site/src/rules/ has the rules, with no vars or views. Begin at station.stet, and then read kitchen.stet and advice.stet. past.stet says when two matches look alike so far, and line.stet proves that the planner counts people as a real station serves them. menu.stet has a kitchen's figures, which entries.stet and link.stet read from text. progress.stet has what's saved, and Undo. site/src/shift.stet has the page's state, site/src/links.stet copies and opens links, and site/src/views/ draws it.
 
-The page uses Stet's look, data table, dialogs, shortcuts, tooltips and icons. The charts and pictures are its own SVG, since Stet has no part for those. The news is a log and not toasts, because a tip has to stay readable for many calls. The report has no tabs, so that its charts and its table can be read together.
+The page uses Stet's look, data table, dialogs, shortcuts, tooltips, toasts and icons. The charts and pictures are its own SVG, since Stet has no part for those. The news is a log and not toasts, because a tip has to stay readable for many calls. The report has no tabs, so that its charts and its table can be read together.
