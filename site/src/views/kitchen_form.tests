@@ -1,6 +1,6 @@
 import json
 import test_tabs { BrowserTab, css, open_tab, wait }
-import ../helpers { answer_calls, open_shift, place, with_pence }
+import ../helpers { all_alike, answer_calls, open_shift, place, smallest, with_pence }
 import ../rules/progress { Progress }
 
 with test_tabs
@@ -159,4 +159,19 @@ test "the header and the form fit a phone" {
   tab.click("Kitchen")
   tab.type("Chips: Price", "")
   expect not tab.overflows_horizontally(css("dialog")) and tab.bounding_box(css("dialog")).x >= 0.0
+}
+
+test "each report is judged in its own kitchen, when one takes another's place" {
+  set_time_limit(120s)
+  tab = open_shift(with_pence, :half, 40)
+  enter_quick_chips(tab)
+  tab.click("Save")
+  expect place(tab) == ["Match 1", "Own kitchen", "Call 1"]
+  tab.click("Undo")
+  expect tab.texts(css(".standings dd"))[2] == "£1,844.15"
+
+  // Another tab finishes a shift that has other calls at other times.
+  _ = open_shift(all_alike(smallest), :full, 9)
+  expect place(tab) == ["Match 1", "Own kitchen", "−£6"]
+    and tab.texts(css(".standings dd"))[2] == "£123"
 }
