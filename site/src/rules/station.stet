@@ -136,8 +136,9 @@ fn sell_oldest_first(edit trays: List<Tray>, now: Size, orders: Size) -> Size {
   var sold: Size = 0
   spec before = trays
   for i, edit tray in trays {
-    // Without this, the proof of each tray's sales needs a long search.
+    // Without these, the proofs of each tray's sales and of their order need a long search.
     invariant sold == min(orders, before[..i].sum(older => older.held(now)))
+    invariant every done in 0..i { sold == orders or trays[done].held(now) == 0 }
 
     taken = min(orders - sold, tray.held(now))
     tray.sold += taken
