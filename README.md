@@ -13,6 +13,12 @@ The page has no server. It's written in Stet, whose pages are experimental, and 
     stet prove          # proves the claims
     stet release        # writes the site to site/dist
 
+## Next calls
+
+A tray has to be laid out before it can go in. So each entry under **Next calls** has the adviser's answer for that call, such as "Half (22)" under "Wings 14:27". The number is that tray's portions in the shift's kitchen. An entry is only a notice, and answers nothing.
+
+An entry that says "now" gives the same answer as the ticket that then asks about its dish. One for a later call is the adviser's answer as things stand. Like all advice, it uses only the sales that have already happened, so it's worked out again each minute and can change before its ticket comes. A shift shows the same entries at the same call, whether it got there by playing, Undo, a reload or another tab.
+
 ## Your own kitchen
 
 **Kitchen** opens a form with the shift's figures. Each dish has these:
@@ -77,6 +83,7 @@ Speed is only measured by hand. In Chromium on a desktop, the slowest kitchen fo
 
 - Each dish has its own appliance. People who find its shelf empty leave, and don't queue or switch dishes.
 - Besides sales, the adviser knows its own trays, the timetable and how a usual crowd buys. It leaves out minutes in which the shelf was empty, since those understate demand. It tries each answer against quieter and busier crowds and earlier and later whistles, and picks the best on average.
+- For a later call, the adviser tries each answer at that call's minute, against the crowds and whistles that it thinks possible now. In each of them, the trays that it already has go on selling until then. It doesn't know the added time until that's announced, even for a call that comes after.
 - A ticket's "Sales so far" is the number of its dish that have sold. Its "Forecast" is the adviser's guess at the crowd, which the chart draws too. That counts 20 portions at the usual pace besides the real ones, so that a few customers can't swing it: 4 sold where 2.1 are usual gives 24 to 22.1, or 9% above usual.
 - A wait lasts 3 minutes if a batch would be on sale in a rush, and otherwise up to 15. So it can be long during a rush that would be over before the batch was ready.
 - The kitchen closes at 16:20, during the second half. It offers no batch that couldn't be sold by then, and bins what's left.
