@@ -25,10 +25,12 @@ pub spec fn is_best(advice: Advice) -> Bool {
     and every outlook in advice.outlooks { outlook.profit <= advice.outlook(advice.answer).profit }
 }
 
-fn advise(station: Station, added: AddedTime?) -> Advice {
+// Advises on the station's next call, which may be still to come, from what's known now.
+fn advise(station: Station, next_call: Size, added: AddedTime?) -> Advice {
   claim is_best(result)
 
-  futures = possibilities(station, added).map(future => outcomes(station, future.whole_orders()))
+  futures =
+    possibilities(station, added).map(future => outcomes(station, next_call, future.whole_orders()))
   outlooks = Answer.all.map(answer => average(futures.map(future => future[Int(answer)])))
 
   // A tie goes to the answer that cooks less, since more will be known at the next call.
@@ -54,7 +56,7 @@ pub fn advice_for(kitchen: Kitchen, fixture: Fixture) -> Advice? {
   claim (result is none) == (kitchen.calling() is none)
   claim if result is some(advice) { is_best(advice) }
 
-  advise(kitchen.station(try kitchen.calling()), fixture.announced_time(kitchen.now))
+  advise(kitchen.station(try kitchen.calling()), kitchen.now, fixture.announced_time(kitchen.now))
 }
 
 // Advice uses only the sales that have already happened. Two matches that look alike so far get the

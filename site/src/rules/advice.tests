@@ -9,14 +9,14 @@ fn idle_until(dish: Dish, minute: Int) -> Station {
 }
 
 test "the advice is to wait in the lull, fill the fryer for halftime, and stop after it" {
-  expect advise(idle_until(:chips, 55), none).answer == :wait
-  expect advise(idle_until(:chips, 85), 3).answer == :full
-  expect advise(idle_until(:chips, 103), 3).answer == :wait
+  expect advise(idle_until(:chips, 55), 55, none).answer == :wait
+  expect advise(idle_until(:chips, 85), 85, 3).answer == :full
+  expect advise(idle_until(:chips, 103), 103, 3).answer == :wait
 }
 
 test "a batch that's sure to be wasted is regretted by what it costs" {
   // It would be on the shelf for just the first minute after the gates open, and sell about one.
-  advice = advise(Station(:chips, standard_menu.chips), none)
+  advice = advise(Station(:chips, standard_menu.chips), 0, none)
   expect advice.outlook(:full).sold == 1
   expect advice.regret(:wait) == 0 and advice.regret(:full) - advice.regret(:half) == 30 * 2
 }

@@ -48,8 +48,14 @@ type Planner {
     }
   }
 
-// Plans every call that a station could still have, from the last one back.
-fn Planner.new(station: Station, orders: [Size], price: Pence, cost: Pence) -> Planner {
+// Plans every call that a station could have from `first_call` on, from the last one back.
+fn Planner.new(
+  figures: Figures,
+  first_call: Size,
+  orders: [Size],
+  price: Pence,
+  cost: Pence,
+) -> Planner {
   require orders.size >= closing
 
   var ordered_before = List.filled(closing + 1, 0)
@@ -57,23 +63,24 @@ fn Planner.new(station: Station, orders: [Size], price: Pence, cost: Pence) -> P
     ordered_before[minute + 1] = ordered_before[minute] + orders[minute]
   }
 
-  figures = station.figures
   best_profits = List.filled(closing, List<Size>())
   var planner = Planner { figures, price, cost, orders, ordered_before, best_profits }
-  for minute in reverse station.now()..closing - figures.cook_minutes {
+  for minute in reverse first_call..closing - figures.cook_minutes {
     planner.best_profits[minute] = planner.plan_call(minute)
   }
 
   planner
 }
 
-// Returns the outcome of each answer to the station's call, in the order of `Answer.all`. `orders`
-// has an entry for every minute of the day, and those that have passed make no difference.
-pub fn outcomes(station: Station, orders: [Size]) -> List<Outcome> {
+// Returns the outcome of each answer to the station's next call, which is at this minute, in the
+// order of `Answer.all`. `orders` has an entry for every minute of the day, and those that have
+// passed make no difference.
+pub fn outcomes(station: Station, next_call: Size, orders: [Size]) -> List<Outcome> {
   figures = station.figures
-  planner = Planner(station, orders, Pence(figures.price.units), Pence(figures.cost.units))
+  planner =
+    Planner(figures, next_call, orders, Pence(figures.price.units), Pence(figures.cost.units))
   reached = planner.cover(station).reached
-  Answer.all.map(answer => planner.outcome(station.now(), reached, answer))
+  Answer.all.map(answer => planner.outcome(next_call, reached, answer))
 }
 
 // The most that a station could have sold by closing, if its next call is at this minute.
@@ -81,7 +88,7 @@ pub fn most_sold(station: Station, next_call: Size, orders: [Size]) -> Int {
   claim result == potential(station, next_call, orders)
 
   // If food were free to cook and sold for a penny, its profit would count the people served.
-  planner = Planner(station, orders, 1, 0)
+  planner = Planner(station.figures, station.now(), orders, 1, 0)
   cover = planner.cover(station)
   station.stock().sold + cover.people + planner.best_profit(next_call, cover.reached)
 }
@@ -208,5 +215,5 @@ fn Planner.later_row(self, minute: Size, first: Int, people: People) -> ([Size],
 
 // The most that any cook could have made from a dish, knowing every order in advance.
 pub fn best_possible(dish: Dish, figures: Figures, orders: [Size]) -> Pounds {
-  outcomes(Station(dish, figures), orders).map(outcome => outcome.profit).max() else 0
+  outcomes(Station(dish, figures), 0, orders).map(outcome => outcome.profit).max() else 0
 }

@@ -20,8 +20,29 @@ test "a new batch only sells to those that the older tray can't serve" {
   var station = Station(:chips, standard_menu.chips)
   station.cook(20)
   for _ in 0..6 { station.serve(0) }
-  expect outcomes(station, one_rush(15, 45)).map(outcome => outcome.sold) == [25, 25, 0]
-  expect outcomes(station, one_rush(16, 45)).map(outcome => outcome.sold) == [45, 30, 0]
+  expect outcomes(station, 6, one_rush(15, 45)).map(outcome => outcome.sold) == [25, 25, 0]
+  expect outcomes(station, 6, one_rush(16, 45)).map(outcome => outcome.sold) == [45, 30, 0]
+}
+
+test "a call that's still to come is planned just as it will be, if the orders go as supposed" (
+  number: MatchNumber,
+  menu: Menu,
+  pattern: List<Answer>,
+) {
+  if pattern.is_empty() { return }
+
+  day = Matchday(number, menu: menu)
+  var kitchen = Kitchen(menu), planned = Map<Dish, List<Outcome>>()
+  while kitchen.run_to_call(day.orders) is some(dish) {
+    if planned.get(dish) is some(earlier) {
+      expect outcomes(kitchen.station(dish), kitchen.now, day.orders_of(dish)) == earlier
+    }
+
+    kitchen.answer(pattern[kitchen.calls.size % pattern.size])
+    if kitchen.queue().first_where(due => due.dish == dish) is some(due) {
+      planned[dish] = outcomes(kitchen.station(dish), due.minute, day.orders_of(dish))
+    }
+  }
 }
 
 test "a real kitchen that follows the plan makes just what was planned" {
@@ -35,7 +56,7 @@ test "so does a kitchen with figures of its own" (number: MatchNumber, menu: Men
 fn expect_plan_comes_true(day: Matchday) {
   var kitchen = Kitchen(day.menu)
   while kitchen.run_to_call(day.orders) is some(dish) {
-    planned = outcomes(kitchen.station(dish), day.orders_of(dish))
+    planned = outcomes(kitchen.station(dish), kitchen.now, day.orders_of(dish))
     kitchen.answer(Answer.all.max_by(answer => planned[Int(answer)].profit) else :wait)
   }
 
@@ -66,7 +87,7 @@ test "the plan for halftime is as good as the best of every possible one" {
   orders = Matchday(each(1..=4)).orders_of(dish)
   var station = Station(dish, standard_menu.figures(dish))
   for _ in 0..84 - 2 * station.figures.cook_minutes { station.serve(0) }
-  planned = outcomes(station, orders).map(outcome => outcome.profit).max()
+  planned = outcomes(station, station.now(), orders).map(outcome => outcome.profit).max()
   expect planned == best_by_trying(station, station.now(), orders)
 }
 
@@ -78,7 +99,7 @@ test "in any kitchen, the plan for the last few calls is as good as the best of 
   orders = Matchday(number, menu: menu).orders_of(dish)
   var station = Station(dish, menu.figures(dish))
   for _ in 0..98 - station.figures.cook_minutes { station.serve(0) }
-  planned = outcomes(station, orders).map(outcome => outcome.profit).max()
+  planned = outcomes(station, station.now(), orders).map(outcome => outcome.profit).max()
   expect planned == best_by_trying(station, station.now(), orders)
 }
 

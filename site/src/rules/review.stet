@@ -76,8 +76,8 @@ pub fn review(day: Matchday, finished: Kitchen) -> List<Verdict> {
 
 // Returns the best answer to a call, which is the cook's own if that was as good, and the loss.
 fn hindsight(day: Matchday, kitchen: Kitchen, call: Call) -> (Answer, Pounds) {
-  profits =
-    outcomes(kitchen.station(call.dish), day.orders_of(call.dish)).map(outcome => outcome.profit)
+  profits = outcomes(kitchen.station(call.dish), kitchen.now, day.orders_of(call.dish))
+    .map(outcome => outcome.profit)
   var best = call.answer
   for answer in Answer.all {
     if profits[Int(answer)] > profits[Int(best)] { best = answer }
