@@ -26,7 +26,7 @@ pub spec fn is_best(advice: Advice) -> Bool {
 }
 
 // Advises on the station's next call, which may be still to come, from what's known now.
-fn advise(station: Station, next_call: Size, added: AddedTime?) -> Advice {
+pub fn advise(station: Station, next_call: Size, added: AddedTime?) -> Advice {
   claim is_best(result)
 
   futures =
