@@ -7,6 +7,7 @@ import ./rules/kitchen { replay, turned_away }
 import ./rules/matchday { MatchNumber, Matchday }
 import ./rules/menu { Answer, Dish, Menu, standard_menu }
 import ./rules/news { news_so_far }
+import ./rules/notice { notices_for }
 import ./rules/progress { Progress }
 import ./rules/ticket { next_ticket }
 import ./rules/timetable { Timetable, closing }
@@ -58,6 +59,8 @@ pub live stamp = if @is_asking { none } else { @answers.last() }
 
 pub live ticket =
   next_ticket(@day, if @stamp is none { @answers[..] } else { @answers[..@answers.size - 1] })
+
+pub live notices = notices_for(@kitchen, @day.fixture)
 
 pub action answer(choice: Answer) {
   skip if running

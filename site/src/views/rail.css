@@ -56,18 +56,23 @@ dd { margin: 0; font-weight: 700 }
 
 .glance { padding: 0.5rem 0.9rem 0.25rem; border-radius: 12px; background: var(--panel) }
 
-.queue { display: grid; grid-template-columns: min-content 1fr; align-items: center; gap: 0.6rem }
+.queue { display: grid; grid-template-columns: min-content 1fr; align-items: center; gap: 0.6rem; min-height: 3.1rem }
 .queue h2 { margin: 0 }
-.queue p { margin: 0; font-size: 0.85rem; line-height: 1.9rem }
+.queue p { margin: 0; font-size: 0.85rem }
 ol { display: grid; grid-template-columns: repeat(3, 1fr); gap: 0.4rem; margin: 0; padding: 0; list-style: none }
-li { margin: 0; border-radius: 6px; background: var(--panel); font-size: 0.85rem; line-height: 1.9rem; text-align: center }
+li { margin: 0; padding: 0.2rem; border-radius: 6px; background: var(--panel); font-size: 0.85rem; line-height: 1.35rem; text-align: center }
 li b { color: var(--dish) }
+li span { display: block; color: var(--muted-foreground) }
+
+/* A tray to get ready is bold and boxed, so that it stands out without its color. */
+li strong { display: block; border: 1px solid transparent; border-radius: 4px; background: var(--dish); color: var(--panel); font-weight: 700; line-height: calc(1.35rem - 2px) }
 
 @media (max-width: 56rem) {
   .answers { grid-template-columns: repeat(3, 1fr) }
   .answer { align-content: start; min-height: 6.3rem; padding-inline: 0.5rem }
   .regret { grid-area: 2 / 1 / 3 / -1 }
   .outlook { grid-row: 3; line-height: 1.25 }
+  .queue { grid-template-columns: 1fr; align-content: start; gap: 0.3rem }
 }
 
 @keyframes print { from { opacity: 0; translate: 0 -0.75rem } }

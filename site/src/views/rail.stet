@@ -3,6 +3,7 @@ import widgets/shortcuts { KeyCaps }
 import ../commands { key_for }
 import ../rules/calls { asks_again }
 import ../rules/menu { Answer }
+import ../rules/notice { Notice }
 import ../rules/ticket { Ticket }
 import ../rules/timetable { clock_time, closing }
 import ../rules/wording { appetite_in_words, pounds, proposal, reason }
@@ -109,7 +110,7 @@ fn outlook(ticket: Ticket, answer: Answer) -> Text {
 
 view Queue() {
   live behind =
-    shift.kitchen.queue().filter(due => not shift.is_asking or due.dish != shift.kitchen.calling())
+    shift.notices.filter(notice => not shift.is_asking or notice.dish != shift.kitchen.calling())
 
   <section class="queue">
     <h2 class="caption">"Next calls"</h2>
@@ -117,12 +118,19 @@ view Queue() {
       <p class="muted">"None. The kitchen closes at {clock_time(closing)}."</p>
     }
     <ol>
-      for due in @behind {
-        <li class="dish-{due.dish.name}">
-          <b>{due.dish.title}</b>
-          if due.minute <= shift.now { " now" } else { " {clock_time(due.minute)}" }
-        </li>
-      }
+      for notice in @behind { <NextCall notice={notice}/> }
     </ol>
   </section>
+}
+
+view NextCall(notice: Notice) {
+  <li class="dish-{notice.dish.name}">
+    <b>{notice.dish.title}</b>
+    if notice.minute <= shift.now { " now " } else { " {clock_time(notice.minute)} " }
+    if notice.answer == :wait {
+      <span>{notice.answer.title}</span>
+    } else {
+      <strong>"{notice.answer.title} ({notice.portions})"</strong>
+    }
+  </li>
 }

@@ -1,5 +1,9 @@
-import test_tabs { css, open_tab, wait }
-import ../helpers { answer_calls, cook_only }
+import test_tabs { BrowserTab, becomes_true, css, open_tab, wait }
+import ../helpers {
+  all_alike, answer_calls, are_apart, cook_only, is_asking, is_inside, largest, open_shift,
+  quick_chips,
+}
+import ../rules/menu { Figures, Menu, standard_menu }
 
 with test_tabs
 
@@ -13,7 +17,7 @@ test "the first ticket has the facts, the advice and what each answer should bri
   expect tab.texts(css(".outlook"))
     == ["Cook 60: sell about 51, bin 9", "Cook 30: sell about 30, bin 0", "Ask again at 14:23"]
   expect tab.texts(css(".regret")) == ["£19 worse", "Advised", "£5 worse"]
-  expect tab.texts(css(".queue li")) == ["Wings now", "Chips now"]
+  expect tab.texts(css(".queue li")) == ["Wings now Wait", "Chips now Wait"]
 }
 
 test "the clock stands still at a call, and runs to the next once they're all answered" {
@@ -27,7 +31,7 @@ test "the clock stands still at a call, and runs to the next once they're all an
   expect tab.texts(css(".question h2")) == ["Chip fryer is free. Cook chips?"]
   expect tab.texts(css(".question dd"))
     == ["14:32–14:42", "in 19 min", "60", "none yet", "as usual"]
-  expect tab.texts(css(".queue li")) == ["Wings 14:29", "Pies 14:34"]
+  expect tab.texts(css(".queue li")) == ["Wings 14:29 Wait", "Pies 14:34 Wait"]
 }
 
 test "a double click answers only one call" {
@@ -92,4 +96,126 @@ test "when half a tray and waiting tie, only waiting is advised" {
 test "the first ticket doesn't say that waiting would lose sales, when it would only bin more" {
   expect open_tab("/").texts(css(".advice"))
     == ["Advice: Cook half a tray. A full one would bin about 9, and waiting would make less."]
+}
+
+fn next_calls(tab: BrowserTab) -> List<Text> { tab.texts(css(".queue li")) }
+
+fn call(tab: BrowserTab) -> List<Text> { tab.texts(css(".serial span, mark")) }
+
+test "the next calls have the adviser's answers, at a ticket and while the clock runs" {
+  tab = open_tab("/")
+  answer_calls(tab, ["Half", "Wait", "Wait"])
+  expect call(tab) == ["Call 4", "14:24", "Cook wings?"]
+  expect next_calls(tab) == ["Chips 14:33 Wait", "Pies 14:34 Wait"]
+
+  tab.click("Wait")
+  wait(450ms)
+  expect tab.texts(css("#time")) == ["14:26"]
+  expect next_calls(tab) == ["Wings 14:27 Half (22)", "Chips 14:33 Wait", "Pies 14:34 Wait"]
+  expect tab.texts(css(".queue strong")) == ["Half (22)"]
+
+  expect becomes_true(1s, () => is_asking(tab))
+  expect call(tab) == ["Call 5", "14:27", "Cook wings?"]
+  expect tab.texts(css(".advice b")) == ["Advice: Cook half a tray."]
+}
+
+test "the next calls are the same after an undo, after a reload and in another tab" {
+  (tab, other) = (open_tab("/"), open_tab("/"))
+  answer_calls(tab, ["Wait", "Wait"])
+  expect next_calls(tab) == ["Pies 14:23 Half (30)", "Wings 14:24 Wait"]
+  expect next_calls(other) == next_calls(tab)
+
+  at_call_2: List<Text> = ["Chips now Wait", "Pies 14:23 Half (30)"]
+  tab.click("Undo")
+  expect next_calls(tab) == at_call_2 and next_calls(other) == at_call_2
+  tab.reload()
+  expect next_calls(tab) == at_call_2
+}
+
+test "a call that's due now has the answer that its ticket then advises" {
+  tab = open_shift(standard_menu, :wait, 49)
+  expect call(tab) == ["Call 50", "15:39", "Cook pies?"]
+  expect next_calls(tab) == ["Wings now Full (44)", "Chips now Full (60)"]
+  for (number, question) in [("Call 51", "Cook wings?"), ("Call 52", "Cook chips?")] {
+    answer_calls(tab, ["Wait"])
+    expect call(tab) == [number, "15:39", question]
+    expect tab.texts(css(".advice b")) == ["Advice: Cook a full tray."]
+  }
+}
+
+// Nothing is sold before 14:35. From then on, match 2 sells its pies faster than match 3.
+test "a later call's answer follows the sales as they happen, and doesn't know those to come" {
+  (number, answer, advice) =
+    each((2, "Half (30)", "Advice: Cook half a tray."), (3, "Wait", "Advice: Wait."))
+  tab = open_tab("/")
+  tab.store(:local, "progress", "\{\"number\":{number},\"answers\":[]}")
+  answer_calls(tab, ["Half", "Wait", "Wait", "Wait", "Half", "Wait"])
+  tab.click("Wait")
+  wait(200ms)
+  expect tab.texts(css("#time")) == ["14:35"]
+  expect tab.texts(css(".queue .dish-pies")) == ["Pies 14:37 Half (30)"]
+
+  expect becomes_true(1s, () => is_asking(tab))
+  expect tab.texts(css(".queue .dish-pies")) == ["Pies 14:37 {answer}"]
+  answer_calls(tab, ["Wait", "Wait"])
+  expect call(tab) == ["Call 10", "14:37", "Cook pies?"] and tab.texts(css(".advice b")) == [advice]
+}
+
+test "the last call has none behind it" {
+  tab = open_shift(standard_menu, :wait, 68)
+  expect call(tab) == ["Call 69", "16:12", "Cook chips?"] and next_calls(tab).is_empty()
+  expect tab.texts(css(".queue p")) == ["None. The kitchen closes at 16:20."]
+}
+
+test "the next calls are advised on and counted in the cook's own kitchen" {
+  menu = Menu {
+    pies: Figures {
+      ..standard_menu.pies,
+      hold_minutes: 60,
+      full_batch: 48,
+      cost: 1.15,
+      price: 4.50,
+    },
+    wings: Figures {
+      ..standard_menu.wings,
+      hold_minutes: 25,
+      full_batch: 30,
+      cost: 1.60,
+      price: 6,
+    },
+    chips: quick_chips.chips,
+  }
+
+  tab = open_shift(menu, :wait, 0)
+  answer_calls(tab, ["Half", "Wait", "Wait"])
+  expect call(tab) == ["Call 4", "14:23", "Cook wings?"]
+  expect next_calls(tab) == ["Pies 14:34 Full (48)", "Chips 14:35 Half (12)"]
+}
+
+test "clicking one of the next calls answers nothing" {
+  tab = open_tab("/")
+  answer_calls(tab, ["Wait"])
+  saved = tab.stored(:local, "progress")
+  tab.click(css(each(".queue strong", ".queue span")))
+  wait(5s)
+  expect call(tab) == ["Call 2", "14:20", "Cook wings?"] and tab.stored(:local, "progress") == saved
+}
+
+test "three next calls are whole, on two lines each, on a phone and a desktop" {
+  set_time_limit(120s)
+  tab = open_shift(all_alike(largest), :wait, 86)
+  tab.resize(each(320, 390, 900, 1280), 800)
+  tab.click("Wait")
+  expect next_calls(tab)
+    == ["Pies 15:47 Full (120)", "Wings 15:47 Full (120)", "Chips 15:47 Full (120)"]
+
+  entries = tab.bounding_boxes(css(".queue li"))
+  expect are_apart(entries)
+    and entries.all(entry => is_inside(entry, tab.bounding_box(css(".queue"))))
+  for i, answer in tab.bounding_boxes(css(".queue strong")) {
+    expect is_inside(answer, entries[i]) and entries[i].height < 3.0 * answer.height
+  }
+
+  expect not tab.overflows_horizontally(css("html"))
+    and not tab.overflows_horizontally(css(".queue"))
 }
