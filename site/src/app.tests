@@ -55,3 +55,13 @@ test "the help explains kitchens and links" {
   expect tab.has_text(css("dialog"), "Practise in your own kitchen.")
   expect tab.has_text(css("dialog"), "Opening it starts that match in that kitchen")
 }
+
+test "the help explains the answers under the next calls" {
+  tab = open_tab("/")
+  tab.click("How to play")
+  expect tab.has_text(
+    css("dialog"),
+    "“Next calls” gives the adviser's answer for each call to come",
+  )
+  expect tab.has_text(css("dialog"), "goes by the sales so far, so it can still change")
+}

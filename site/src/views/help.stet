@@ -21,6 +21,12 @@ pub view Help(on.close) {
         "the score or the tips from around the ground, and you can."
       </p>
       <p>
+        <b>"Get the next tray ready."</b>
+        " “Next calls” gives the adviser's answer for each call to come, with that tray's portions. "
+        "One that says “now” is what its ticket will advise. A later one goes by the sales so far, so "
+        "it can still change. They're only notices, and you answer each call on its ticket."
+      </p>
+      <p>
         "Undo takes back your answers one at a time. If you retake a call or start a match, the shift "
         "that you dropped is kept. Once any answers given since are taken back, the next Undo "
         "brings it back. Only the latest one is kept."
