@@ -209,6 +209,22 @@ pub proof fn one_more_answer(kitchen: Kitchen, answers: [Answer], more: [Answer]
   }
 }
 
+// While a call waits its turn, the answers to the calls ahead of it leave its station alone.
+pub proof fn a_waiting_call_is_untouched(kitchen: Kitchen, answers: [Answer], dish: Dish) {
+  spec asked = kitchen.with_answers(answers)
+
+  require asked.calling() == dish
+
+  claim asked.station(dish) == kitchen.station(dish)
+    and kitchen.next_calls[Int(dish)] == kitchen.now
+
+  decreases max(0, answers.size - kitchen.calls.size)
+
+  if kitchen.calling() is not none and kitchen.calls.size < answers.size {
+    a_waiting_call_is_untouched(kitchen.after_answering(answers[kitchen.calls.size]), answers, dish)
+  }
+}
+
 // When a call is put to the cook, the kitchen is just as it would be with any other orders to come.
 pub proof fn the_future_is_hidden(
   menu: Menu,
