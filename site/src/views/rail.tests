@@ -132,6 +132,23 @@ test "the next calls are the same after an undo, after a reload and in another t
   expect next_calls(tab) == at_call_2
 }
 
+test "each call up to kickoff has the same next calls, however the shift got there" {
+  set_time_limit(120s)
+  (tab, other) = (open_tab("/"), open_tab("/"))
+  var played = List<List<Text>>()
+  while tab.texts(css("#time"))[0] < "15:00" {
+    played.push(next_calls(tab))
+    expect next_calls(other) == next_calls(tab)
+    answer_calls(tab, [css(".advised")])
+  }
+
+  for entries in reverse played {
+    tab.click("Undo")
+    other.reload()
+    expect next_calls(tab) == entries and next_calls(other) == entries
+  }
+}
+
 test "a call that's due now has the answer that its ticket then advises" {
   tab = open_shift(standard_menu, :wait, 49)
   expect call(tab) == ["Call 50", "15:39", "Cook pies?"]
