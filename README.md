@@ -47,7 +47,8 @@ These are proved for any orders and any answers, in every allowed kitchen. A pro
 - **Food is never sold before it's ready, or after its holding time.**
 - **The oldest goes first.** A tray is only sold from once each older one is empty or has expired.
 - **Every portion is cooking, held, sold or discarded,** and is in the count that its age and the kitchen's times call for. Those four counts add up to what was cooked, the till agrees with the trays, and nothing is cooking or held at closing.
-- **Advice uses only the sales that have already happened.** Take two matches in the same kitchen, with the same answers and the same sales so far, and the same added time if the 45 minutes are up. They get the same advice, the same ticket and the same forecast on the chart, whoever was turned away and whatever is still to come. So do two with the same orders so far. This doesn't say that the advice is good.
+- **Advice uses only the sales that have already happened.** Take two matches in the same kitchen, with the same answers and the same sales so far, and the same added time if the 45 minutes are up. They get the same advice, the same ticket, the same answers under "Next calls" and the same forecast on the chart, whoever was turned away and whatever is still to come. So do two with the same orders so far. This doesn't say that the advice is good.
+- **An entry that says "now" gives the same answer as the ticket that then asks about its dish,** whatever you answer to the calls ahead of it. The entries are the queue's calls in the queue's order, and each has its own answer's portions. Leaving out the call that's being asked is only tested.
 - Each minute a dish sells what was ordered or all that's on its shelf, whichever is less. Reading a dish's count from the minute's orders is only tested.
 - An appliance cooks one tray at a time, and asks again in the minute that the tray comes out, unless it's too late for another. The calls get your answers in order, and an answer cooks just the batch that it names.
 - **The calls' "Turned away" figures are never negative, and with the fewest possible they add up to exactly the people turned away.** Each is how far its answer raised the fewest that the shift could still turn away, and is in its own call's row. The report gets them by playing the shift's answers again, and that this gives the kitchen on the page is only tested.
@@ -70,6 +71,7 @@ These are only tested:
 - The hindsight plan, against a search of every plan for halftime, or in generated kitchens for the last few calls. The calls' losses add up to the gap between your profit and the best.
 - Which call each binned portion is put down to.
 - Each reason on a ticket is borne out by the adviser's figures, in generated kitchens too.
+- A later call's entry is planned for that call's minute, and follows the sales as they come. A shift has the same entries at a call after playing, Undo or a reload, and in another tab. Three entries are whole on a desktop and on a phone.
 - One Undo puts back whatever any control or key did to the shift. Longer runs of answers, retakes, new matches, changes of kitchen and undos agree with a plain model.
 - No control or key saves over a shift that its tab hasn't shown.
 - Both rush labels are whole, with nothing drawn over them, at every minute of a shift on a desktop and on a phone.
@@ -77,7 +79,7 @@ These are only tested:
 - A link reads back as its match and its kitchen, and is applied only once. "My kitchen" outlasts reloads, Undo and links.
 - The forecast's figures, a wait's length, the order of the queue, the profit before closing, all that the page draws and says, saving, and the controls.
 
-Speed is only measured by hand. In Chromium on a desktop, the slowest kitchen found takes about 1.2 s to load its report in the busiest match, and under 60 ms for a ticket.
+Speed is only measured by hand. In Chromium on a desktop, the slowest kitchen found takes about 1.2 s to load its report in the busiest match, and under 60 ms for a ticket. The answers under "Next calls" add about 10 ms to each minute of the clock in the largest kitchen, where the slowest minute took under 60 ms to draw.
 
 ## What was decided where the brief is silent
 
@@ -99,6 +101,6 @@ Speed is only measured by hand. In Chromium on a desktop, the slowest kitchen fo
 
 ## The code
 
-site/src/rules/ has the rules, with no vars or views. Begin at station.stet, and then read kitchen.stet and advice.stet. past.stet says when two matches look alike so far, and line.stet proves that the planner counts people as a real station serves them. menu.stet has a kitchen's figures, which entries.stet and link.stet read from text. progress.stet has what's saved, and Undo. site/src/shift.stet has the page's state, site/src/links.stet copies and opens links, and site/src/views/ draws it.
+site/src/rules/ has the rules, with no vars or views. Begin at station.stet, and then read kitchen.stet and advice.stet. notice.stet has the entries under "Next calls". past.stet says when two matches look alike so far, and line.stet proves that the planner counts people as a real station serves them. menu.stet has a kitchen's figures, which entries.stet and link.stet read from text. progress.stet has what's saved, and Undo. site/src/shift.stet has the page's state, site/src/links.stet copies and opens links, and site/src/views/ draws it.
 
 The page uses Stet's look, data table, dialogs, shortcuts, tooltips, toasts and icons. The charts and pictures are its own SVG, since Stet has no part for those. The news is a log and not toasts, because a tip has to stay readable for many calls. The report has no tabs, so that its charts and its table can be read together.
