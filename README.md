@@ -42,25 +42,25 @@ At every minute, a dish's orders so far are the standard kitchen's, times its us
 
 ## The rules that it keeps
 
-These are proved for any orders and any answers, in every allowed kitchen. A proof covers calls that return, so that the page never panics is only tested. No proof covers site/src/shift.stet or the views, so that the page shows these figures is only tested too.
+These are proved for any orders and any answers, in every allowed kitchen. The proofs cover the rules in site/src/rules/, and not the page around them. So it's only tested that the page gives the rules the right shift, shows and saves what they work out, and never crashes.
 
 - **Food is never sold before it's ready, or after its holding time.**
 - **The oldest goes first.** A tray is only sold from once each older one is empty or has expired.
-- **Every portion is cooking, held, sold or discarded,** and is in the count that its age and the kitchen's times call for. Those four counts add up to what was cooked, the till agrees with the trays, and nothing is cooking or held at closing.
-- **Advice uses only the sales that have already happened.** Take two matches in the same kitchen, with the same answers and the same sales so far, and the same added time if the 45 minutes are up. They get the same advice, the same ticket, the same answers under "Next calls" and the same forecast on the chart, whoever was turned away and whatever is still to come. So do two with the same orders so far. This doesn't say that the advice is good.
-- **An entry that says "now" gives the same answer as the ticket that then asks about its dish,** whatever you answer to the calls ahead of it. The entries are the queue's calls in the queue's order, and each has its own answer's portions. Leaving out the call that's being asked is only tested.
-- Each minute a dish sells what was ordered or all that's on its shelf, whichever is less. Reading a dish's count from the minute's orders is only tested.
+- **Every portion is cooking, held, sold or discarded,** according to its age and the kitchen's times. Those four counts add up to what was cooked, the till agrees with the trays, and nothing is cooking or held at closing.
+- **Advice uses only the sales that have already happened.** Take two matches in the same kitchen, with the same answers and the same sales or orders so far, and the same added time if it's been announced. They get the same ticket, advice, answers under "Next calls" and forecast on the chart, whoever was turned away and whatever is still to come. This doesn't say that the advice is good.
+- **An entry that says "now" gives the same answer as the ticket that then asks about its dish,** whatever you answer to the calls ahead of it. What's proved is that the entry has the adviser's answer for that call, and that tray's portions. That the ticket has this answer too, and that the list has the right calls in the right order, is only tested. An entry for a later call can differ from its ticket.
+- Each minute a dish sells what was ordered or all that's on its shelf, whichever is less. Picking out the dish's own orders from that minute's is only tested.
 - An appliance cooks one tray at a time, and asks again in the minute that the tray comes out, unless it's too late for another. The calls get your answers in order, and an answer cooks just the batch that it names.
-- **The calls' "Turned away" figures are never negative, and with the fewest possible they add up to exactly the people turned away.** Each is how far its answer raised the fewest that the shift could still turn away, and is in its own call's row. The report gets them by playing the shift's answers again, and that this gives the kitchen on the page is only tested.
-- **No way of answering turns away fewer than the fewest possible, and some way turns away just that many.** That also holds from any call on, given the answers before it.
-- **Straight after a retake, a new match, new figures or a link that drops answers, one Undo brings them all back,** with their match and their kitchen. An Undo straight after an answer takes back just that answer, and no Undo loses any of the current shift's answers but the last. That the controls use these rules, and that the result is saved, is only tested.
-- **A shift stays in the kitchen that it began in.** An answer or a retake keeps the figures, other figures start with no answers, and Undo gives either part of this shift or the whole kept one, each with its own figures. Playing the answers gives every dish those figures throughout. That the page and its report are given the saved shift's figures is only tested.
+- **The report accounts for everyone who was turned away.** A call's "Turned away" is how far its answer raised the fewest people that the shift could still turn away, and is never negative. These figures and "the fewest possible" add up to exactly the people turned away. The report gets them by playing your answers again, and that this gives the shift that you saw is only tested.
+- **"The fewest possible" is exact.** No way of answering turns away fewer, and some way turns away just that many. That also holds from any call on, given the answers before it.
+- **Straight after a retake, a new match, new figures or a link that drops answers, one Undo brings them all back,** with their match and their kitchen. Only the latest dropped shift is kept, so dropping another loses the one before. An Undo straight after an answer takes back just that answer, and no Undo loses any of the current shift's answers but the last.
+- **A shift stays in the kitchen that it began in.** Answering and retaking keep its figures, and other figures start a shift with no answers. Undo gives either an earlier point in this shift or the whole of the kept one, each with its own figures.
 - **One dish's figures never change another dish's orders, and only its usual orders change its own.** At every minute its orders so far are the standard kitchen's in proportion, rounded down. The added time, the goals and the tip are the same in every kitchen.
-- A dish's entries in the form are refused just when one of them counts as wrong. Which entries those are, and that the form says so, is only tested.
+- The Kitchen form refuses a dish's figures if it finds one of them wrong, and never otherwise. Which figures it finds wrong, and that it reads the rest as they were typed, is only tested.
 - A dish's closing profit is its takings less the cost of all that was cooked. Adding up the three dishes is only tested.
-- No answer on a ticket has a better expected profit than the advised one. Working out those expectations is only tested.
+- No answer on a ticket has a better expected profit, in whole pounds, than the advised one. Working out those expectations is only tested.
 
-The compiler also keeps the views from reading ahead. They aren't given the match until closing, and package.stet doesn't let them make it from its number.
+The compiler also stops the views from making a match from its number, which would let them read ahead (see package.stet). site/src/shift.stet doesn't give them the match until closing, but no proof covers that.
 
 These are only tested:
 
