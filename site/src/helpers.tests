@@ -15,6 +15,10 @@ pub const with_pence = Menu {
   chips: Figures { ..standard_menu.chips, cost: 0.62, price: 3.25 },
 }
 
+// Match 1, in a kitchen whose first chips would be on sale 14:26–14:34. The gates open at 14:35.
+pub const short_lived_chips_link =
+  "/?match=1&pies=14,26,60,210,3,6&wings=9,16,44,160,3,7&chips=6,8,20,600,2,5"
+
 pub const largest = Figures {
   cook_minutes: 3,
   hold_minutes: 60,

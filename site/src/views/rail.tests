@@ -1,7 +1,7 @@
 import test_tabs { BrowserTab, becomes_true, css, open_tab, wait }
 import ../helpers {
   all_alike, answer_calls, are_apart, cook_only, is_asking, is_inside, largest, open_shift,
-  quick_chips,
+  quick_chips, short_lived_chips_link,
 }
 import ../rules/menu { Figures, Menu, standard_menu }
 
@@ -235,4 +235,17 @@ test "three next calls are whole, on two lines each, on a phone and a desktop" {
 
   expect not tab.overflows_horizontally(css("html"))
     and not tab.overflows_horizontally(css(".queue"))
+}
+
+test "chips that would be binned before the gates open aren't advised" {
+  tab = open_tab(short_lived_chips_link)
+  answer_calls(tab, [css(".advised"), css(".advised")])
+  expect call(tab) == ["Call 3", "14:20", "Cook chips?"]
+  expect tab.texts(css(".question dd"))[0] == "14:26–14:34"
+  expect tab.texts(css(".regret")) == ["£40 worse", "£20 worse", "Advised"]
+  expect tab.texts(css("#outlook-wait")) == ["Ask again at 14:26"]
+
+  answer_calls(tab, [css(".advised"), css(".advised")])
+  expect call(tab) == ["Call 5", "14:26", "Cook chips?"]
+  expect tab.texts(css(".advice b")) == ["Advice: Cook a full tray."]
 }

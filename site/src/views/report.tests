@@ -1,6 +1,9 @@
 // The crowd at match 1 places 672 orders.
 import test_tabs { css, open_tab }
-import ../helpers { all_alike, largest, open_shift, play_to_closing, quick_chips, with_pence }
+import ../helpers {
+  all_alike, answer_calls, largest, open_shift, play_to_closing, quick_chips,
+  short_lived_chips_link, with_pence,
+}
 import ../rules/menu { Figures }
 
 with test_tabs
@@ -109,4 +112,15 @@ test "a report with the longest sums fits a phone" {
   expect tab.texts(css("#profit")) == ["−£240,718.64"]
   expect not tab.overflows_horizontally(css("html"))
     and not tab.overflows_horizontally(css(".scoreboard"))
+}
+
+test "the report doesn't blame a cook for leaving out chips that nobody could have bought" {
+  set_time_limit(120s)
+  tab = open_tab(short_lived_chips_link)
+  answer_calls(tab, [css(".advised"), css(".advised"), "Wait"])
+  play_to_closing(tab, css(".advised"))
+  tab.click("Show the harmless calls too")
+  expect tab.texts(css("tbody tr"))[2] == "14:20 Chips Wait Wait Wait 0 0 £0"
+  expect tab.texts(css(".standings dd")) == ["£1,682", "£1,682", "£1,797"]
+  expect tab.texts(css(".totals li"))[2] == "You took the advice on 44 of 44 calls."
 }
