@@ -1,6 +1,6 @@
 // A call is the question that a free oven or fryer asks: full, half or wait?
 import ./menu { Answer, Dish, Figures, standard_menu }
-import ./timetable { Timetable, closing }
+import ./timetable { Timetable, closing, kickoff }
 
 const short_wait = 3
 const long_wait = 15
@@ -16,6 +16,9 @@ pub fn asks_again(figures: Figures, minute: Size, answer: Answer) -> Size {
   require minute < closing
   claim never panics
   claim result > minute
+
+  // Before kickoff, cooking is never the way to get an earlier call.
+  claim if minute < kickoff { result <= minute + figures.cook_minutes }
 
   minute + if answer == :wait { wait_minutes(figures, minute) } else { figures.cook_minutes }
 }

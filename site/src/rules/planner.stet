@@ -8,7 +8,7 @@ import ./calls { asks_again }
 import ./line { Reach, most_from, most_with, place_at, potential, reach_of }
 import ./menu { Answer, Dish, Figures, Pounds }
 import ./station { Station, batch }
-import ./timetable { closing }
+import ./timetable { closing, gates_open }
 import ./tray { Tray }
 
 // `sold` is how much of an answer's own batch sells. `profit` is what that batch and all the later
@@ -76,6 +76,18 @@ fn Planner.new(
 // order of `Answer.all`. `orders` has an entry for every minute of the day, and those that have
 // passed make no difference.
 pub fn outcomes(station: Station, next_call: Size, orders: [Size]) -> List<Outcome> {
+  spec expires = next_call + station.figures.cook_minutes + station.figures.hold_minutes
+
+  claim result.size == Answer.all.size
+
+  // If nobody orders before the gates open, a tray that's binned by then loses just what it cost.
+  claim if expires <= gates_open and place_at(orders, gates_open) == 0 {
+    every answer: Answer {
+      result[Int(answer)].profit
+        == result[Int(Answer.wait)].profit - station.figures.portions(answer) * station.figures.cost
+    }
+  }
+
   figures = station.figures
   planner =
     Planner(figures, next_call, orders, Pence(figures.price.units), Pence(figures.cost.units))

@@ -4,8 +4,8 @@ import ./blame { fewest_turned_away }
 import ./calls { asks_again }
 import ./kitchen { replay, turned_away }
 import ./matchday { MatchNumber }
-import ./menu { Figures, Menu, standard_menu }
-import ./timetable { clock_time, closing }
+import ./menu { CookMinutes, Figures, HoldMinutes, Menu, standard_menu }
+import ./timetable { clock_time, closing, gates_open }
 
 type Pattern = List<Answer> where it.size >= 1
 
@@ -169,6 +169,38 @@ test "a full tray is blamed if it ties up the appliance at the wrong time" {
   expect blame(verdicts, 28) == ("full on chips, 15:32", 11)
   expect verdicts[27].binned == 54 and verdicts[27].loss == 145
   expect verdicts.count(verdict => verdict.missed != 0) == 1
+}
+
+test "a tray that would be binned by the time the gates open is never advised, nor missed" (
+  number: MatchNumber,
+  own: Figures,
+  pattern: Pattern,
+) {
+  set_time_limit(120s)
+
+  // These are all the times that are short enough for such a tray.
+  cook_minutes = each(3..=10)
+  hold_minutes = each(5..=gates_open - cook_minutes)
+  chips = Figures {
+    ..own,
+    cook_minutes: CookMinutes(cook_minutes),
+    hold_minutes: HoldMinutes(hold_minutes),
+  }
+
+  day = Matchday(number, menu: Menu { ..all_alike(smallest), chips })
+
+  // A review of just the calls before the gates open is much quicker than one of the whole shift.
+  answers =
+    play(day, pattern).calls.filter(call => call.minute < gates_open).map(call => call.answer)
+  verdicts = review(day, replay(day.menu, day.orders, answers)).filter(verdict => {
+    verdict.dish == :chips and verdict.minute + cook_minutes + hold_minutes <= gates_open
+  })
+
+  expect not verdicts.is_empty()
+  for verdict in verdicts {
+    expect verdict.advised == :wait and verdict.best == :wait and verdict.missed == 0
+    expect verdict.loss == chips.portions(verdict.answer) * chips.cost
+  }
 }
 
 test "the review remembers the advice as it was given at the time" {
