@@ -58,13 +58,14 @@ These are proved for any orders and any answers, in every allowed kitchen. The p
 - **One dish's figures never change another dish's orders, and only its usual orders change its own.** At every minute its orders so far are the standard kitchen's in proportion, rounded down. The added time, the goals and the tip are the same in every kitchen.
 - The Kitchen form refuses a dish's figures if it finds one of them wrong, and never otherwise. Which figures it finds wrong, and that it reads the rest as they were typed, is only tested.
 - A dish's closing profit is its takings less the cost of all that was cooked. Adding up the three dishes is only tested.
+- **Before kickoff, Wait never asks again later than cooking would.** And if nobody orders before the gates open, the planner puts a tray that would be binned by then behind Wait by just what it cost. That the advice is then Wait, and that the report blames Wait for no loss and nobody turned away, is only tested, for every cooking and holding time that allows such a tray.
 - No answer on a ticket has a better expected profit, in whole pounds, than the advised one. Working out those expectations is only tested.
 
 The compiler also stops the views from making a match from its number, which would let them read ahead (see package.stet). site/src/shift.stet doesn't give them the match until closing, but no proof covers that.
 
 These are only tested:
 
-- In the standard kitchen, ten matches give the same advice, profits and verdicts as before there were other kitchens.
+- In the standard kitchen, ten matches give the advice, profits and verdicts that were recorded for them.
 - In the standard kitchen, following the advice makes at least two thirds of the best possible profit on ten matches. That doesn't hold of every match: it makes just under half in match 4346. In a kitchen whose margins are a few pence, it can make a loss.
 - The news and the score don't depend on what's to come, and the chart doesn't show the added time at any minute before it's announced.
 - A call's "Turned away" counts only its own dish. Each figure is checked against a slow search of every answer for that dish, in generated shifts. For other kitchens, that search only covers shelves that hold up to three trays.
@@ -88,6 +89,7 @@ Speed is only measured by hand. In Chromium on a desktop, the slowest kitchen fo
 - For a later call, the adviser tries each answer at that call's minute, against the crowds and whistles that it thinks possible now. In each of them, the trays that it already has go on selling until then. It doesn't know the added time until that's announced, even for a call that comes after.
 - A ticket's "Sales so far" is the number of its dish that have sold. Its "Forecast" is the adviser's guess at the crowd, which the chart draws too. That counts 20 portions at the usual pace besides the real ones, so that a few customers can't swing it: 4 sold where 2.1 are usual gives 24 to 22.1, or 9% above usual.
 - A wait lasts 3 minutes if a batch would be on sale in a rush, and otherwise up to 15. So it can be long during a rush that would be over before the batch was ready.
+- At a call before kickoff, a wait is also no longer than the dish's cooking time. After kickoff it isn't cut short like that, to spare you idle calls in the first half. So a wait after kickoff can outlast a tray, and the advice or hindsight can still favour a tray that doesn't pay, for the sake of an earlier call. Even before kickoff they can favour one whose next call is later than Wait's and better timed, but never one that's binned by the time the gates open.
 - The kitchen closes at 16:20, during the second half. It offers no batch that couldn't be sold by then, and bins what's left.
 - A call's "Turned away" is how far its answer lowered the most people who could still be served that dish by closing, knowing every order, and with the later calls answered to serve the most. Cost and waste play no part. So any answer can be blamed, even a full tray that tied up the appliance at the wrong time. The totals give the fewest that any answers could turn away, unless that's 0.
 - Undo and retaking are free, though you'll have seen what comes next.

@@ -37,11 +37,11 @@ test "undo in a tab that has fallen behind catches up, and erases nothing" {
   answer_calls(tab, ["Full", "Half"])
   tab.store(:local, "progress", newer_shift, is_heard: false)
   tab.click("Undo")
-  expect tab.texts(css(".badge, .serial span")) == ["Match 7", "Call 7", "14:33"]
+  expect tab.texts(css(".badge, .serial span")) == ["Match 7", "Call 7", "14:32"]
   expect tab.stored(:local, "progress") == newer_shift
 
   tab.click("Undo")
-  expect tab.texts(css(".badge, .serial span")) == ["Match 7", "Call 6", "14:33"]
+  expect tab.texts(css(".badge, .serial span")) == ["Match 7", "Call 6", "14:26"]
 }
 
 fn halves(count: Int) -> Progress {
@@ -118,16 +118,16 @@ test "a call can be retaken from the report, to leave out a tray that was wasted
   set_time_limit(120s)
   tab = open_tab("/")
   play_to_closing(tab, css(".advised"))
-  tab.click("Retake from call 35")
-  expect tab.texts(css(".serial span, mark")) == ["Call 35", "15:48", "Cook wings?"]
+  tab.click("Retake from call 38")
+  expect tab.texts(css(".serial span, mark")) == ["Call 38", "15:48", "Cook wings?"]
 
   // The chips are cooked as before. Those wings had lost 35 × £3, and made only 9 × £4.
   answer_calls(tab, ["Wait", "Wait", "Full"])
   play_to_closing(tab, "Wait")
   expect tab.is_visible("You beat the adviser by £69.")
 
-  tab.click("Retake call 10")
-  expect tab.texts(css(".serial span, mark")) == ["Call 10", "14:37", "Cook pies?"]
+  tab.click("Retake call 11")
+  expect tab.texts(css(".serial span, mark")) == ["Call 11", "14:37", "Cook pies?"]
 }
 
 test "the report leads to the same match again, or to the next" {
@@ -152,7 +152,7 @@ test "after a stray tap at closing, undo takes back what followed and then bring
   tab.click("Next match")
   answer_calls(tab, ["Full"])
   tab.reload()
-  for (badge, shown) in [("Match 2", "Call 1"), ("Match 1", "£1,677"), ("Match 1", "Call 40")] {
+  for (badge, shown) in [("Match 2", "Call 1"), ("Match 1", "£1,687"), ("Match 1", "Call 43")] {
     tab.click("Undo")
     expect place(tab) == [badge, shown]
   }
@@ -162,15 +162,15 @@ test "undo brings back the report after a retake, and after a match in which not
   set_time_limit(120s)
   tab = open_tab("/")
   play_to_closing(tab, css(".advised"))
-  tab.click("Retake from call 35")
+  tab.click("Retake from call 38")
   tab.click("Undo")
-  expect place(tab) == ["Match 1", "£1,677"]
+  expect place(tab) == ["Match 1", "£1,687"]
 
   tab.click("Next match")
   open_match(tab, 7)
   expect place(tab) == ["Match 7", "Call 1"]
   tab.click("Undo")
-  expect place(tab) == ["Match 1", "£1,677"]
+  expect place(tab) == ["Match 1", "£1,687"]
 }
 
 test "only the latest dropped shift is kept" {

@@ -24,17 +24,23 @@ pub fn asks_again(figures: Figures, minute: Size, answer: Answer) -> Size {
 }
 
 // A wait is short when timing matters. In a lull it's longer, to spare the cook from idle calls,
-// but it ends about when a batch could first be of use in the next rush.
+// but it ends about when a batch could first be of use in the next rush. Before kickoff it never
+// outlasts a tray, or one that's sure to be binned could be worth cooking just for its earlier
+// call.
 fn wait_minutes(figures: Figures, minute: Size) -> Size {
+  longest: Size = if minute < kickoff { min(figures.cook_minutes, long_wait) } else { long_wait }
   ready = minute + figures.cook_minutes
-  rush = Timetable {}.next_rush(ready) else return long_wait
-  Size((rush.start + useful_overlap - ready - figures.hold_minutes).clamp(short_wait, long_wait))
+  rush = Timetable {}.next_rush(ready) else return longest
+  Size((rush.start + useful_overlap - ready - figures.hold_minutes).clamp(short_wait, longest))
 }
 
 test asks_again {
   standard_menu.pies, 50, :full  => 64
   standard_menu.pies, 50, :half  => 64
   standard_menu.pies, 50, :wait  => 53
+  standard_menu.chips, 0, :wait  => 6
+  standard_menu.chips, 39, :wait => 45
+  standard_menu.chips, 40, :wait => 55
   standard_menu.chips, 50, :wait => 65
   standard_menu.chips, 65, :wait => 76
   standard_menu.chips, 76, :wait => 79

@@ -8,8 +8,8 @@ test "each call in the queue has a notice, with its tray's portions" {
   day = Matchday(1)
   expect notices_for(replay(day.menu, day.orders[..5], [:half, :wait, :wait, :wait]), day.fixture)
     == [
+      Notice { dish: :chips, minute: 6, answer: :wait, portions: 0 },
       Notice { dish: :wings, minute: 7, answer: :half, portions: 22 },
-      Notice { dish: :chips, minute: 13, answer: :wait, portions: 0 },
       Notice { dish: :pies, minute: 14, answer: :wait, portions: 0 },
     ]
 }

@@ -130,14 +130,14 @@ test "a half is blamed when it makes the next tray run out early" {
   // These chips sold out early in halftime, and their time was up before anyone was turned away.
   // But the other 30 would have made the next tray last for 30 more people.
   day = Matchday(20)
-  expect blame(review(day, follow_advice(day)), 29) == ("half on chips, 15:36", 30)
+  expect blame(review(day, follow_advice(day)), 32) == ("half on chips, 15:36", 30)
 }
 
 test "a wait isn't blamed for people whom the best answers wouldn't have served either" {
   day = Matchday(20)
   kitchen = follow_advice(day)
-  expect total_missed(day, kitchen) == 224 and fewest_turned_away(day) == 33
-  expect blame(review(day, kitchen), 19) == ("wait on pies, 15:06", 0)
+  expect total_missed(day, kitchen) == 221 and fewest_turned_away(day) == 33
+  expect blame(review(day, kitchen), 23) == ("wait on pies, 15:05", 0)
 }
 
 test "nobody goes unblamed whom the cook could have served" {
@@ -146,9 +146,9 @@ test "nobody goes unblamed whom the cook could have served" {
   expect review(day, play(day, [:half])).sum(verdict => verdict.missed) == 100
 
   verdicts = review(day, follow_advice(day))
-  expect verdicts.sum(verdict => verdict.missed) == 101
-  expect blame(verdicts, 29) == ("wait on chips, 15:36", 11)
-  expect blame(verdicts, 34) == ("wait on chips, 15:45", 24)
+  expect verdicts.sum(verdict => verdict.missed) == 100
+  expect blame(verdicts, 32) == ("wait on chips, 15:36", 11)
+  expect blame(verdicts, 37) == ("wait on chips, 15:45", 24)
 }
 
 test "a cook who never cooks isn't blamed for the 17 whom nobody could serve" {
@@ -157,8 +157,8 @@ test "a cook who never cooks isn't blamed for the 17 whom nobody could serve" {
   verdicts = review(day, kitchen)
   expect total_missed(day, kitchen) == 672 and fewest_turned_away(day) == 17
   expect verdicts.sum(verdict => verdict.missed) == 655
-  expect blame(verdicts, 41) == ("wait on pies, 15:27", 22)
-  expect blame(verdicts, 47) == ("wait on pies, 15:36", 1)
+  expect blame(verdicts, 43) == ("wait on pies, 15:27", 22)
+  expect blame(verdicts, 50) == ("wait on pies, 15:36", 1)
 }
 
 test "a full tray is blamed if it ties up the appliance at the wrong time" {
@@ -241,10 +241,10 @@ fn total_sold(kitchen: Kitchen) -> Int { kitchen.stations.sum(station => station
 test "quicker chips in smaller trays change the chips' day, and no other dish's" {
   day = Matchday(1, menu: quick_chips)
   kitchen = follow_advice(day)
-  expect kitchen.calls.size == 44 and kitchen.profit() == 1466 and perfect_profit(day) == 1585
-  expect total_missed(day, kitchen) == 151 and fewest_turned_away(day) == 99
-  expect kitchen.stations.map(station => station.stock().sold) == [193, 141, 187]
-  expect kitchen.station(:chips).stock().discarded == 41
+  expect kitchen.calls.size == 47 and kitchen.profit() == 1525 and perfect_profit(day) == 1615
+  expect total_missed(day, kitchen) == 144 and fewest_turned_away(day) == 99
+  expect kitchen.stations.map(station => station.stock().sold) == [193, 141, 194]
+  expect kitchen.station(:chips).stock().discarded == 22
 }
 
 test "profits and losses are exact to the penny" {
@@ -252,8 +252,8 @@ test "profits and losses are exact to the penny" {
   kitchen = play(day, [:half])
   verdicts = review(day, kitchen)
   expect total_sold(kitchen) == 486 and verdicts.sum(verdict => verdict.binned) == 610
-  expect kitchen.profit() == 777.10 and perfect_profit(day) == 1844.15
-  expect verdicts.sum(verdict => verdict.loss) == 1067.05
+  expect kitchen.profit() == 777.10 and perfect_profit(day) == 1862.20
+  expect verdicts.sum(verdict => verdict.loss) == 1085.10
 }
 
 test "usual orders set the size of each dish's crowd" {

@@ -68,7 +68,7 @@ fn checksum_of_matches(first: MatchNumber, last: MatchNumber) -> u32 {
   checksum
 }
 
-// The checksum was taken before a cook could enter their own figures.
-test "in the standard kitchen, matches play as they always have" {
-  expect checksum_of_matches(1, 10) == 1943980852
+// Only a change to the rules of the game should change this checksum.
+test "in the standard kitchen, matches keep their advice, profits and verdicts" {
+  expect checksum_of_matches(1, 10) == 214274172
 }

@@ -168,7 +168,7 @@ test "each report is judged in its own kitchen, when one takes another's place" 
   tab.click("Save")
   expect place(tab) == ["Match 1", "Own kitchen", "Call 1"]
   tab.click("Undo")
-  expect tab.texts(css(".standings dd"))[2] == "£1,844.15"
+  expect tab.texts(css(".standings dd"))[2] == "£1,862.20"
 
   // Another tab finishes a shift that has other calls at other times.
   _ = open_shift(all_alike(smallest), :full, 9)

@@ -66,29 +66,29 @@ test "a ticket only guesses at halftime, and says when a wait would be the last"
 test "a ticket gives its dish's sales as they are, and the forecast that's drawn from them" {
   tab = open_tab("/")
   tab.store(:local, "progress", `{"number":2,"answers":[]}`)
-  answer_calls(tab, ["Half", "Wait", "Wait", "Wait", "Half", "Wait", "Wait", "Wait", "Wait"])
+  answer_calls(tab, [
+    "Half", "Wait", "Wait", "Wait", "Wait", "Half", "Wait", "Wait", "Wait", "Wait",
+  ])
   expect tab.texts(css(".question dt"))[3..] == ["Sales so far", "Forecast"]
 
   // A usual crowd would have bought 2.1 pies. The forecast adds 20 to both, which makes 24 to 22.1.
-  expect tab.texts(css(".serial span, mark")) == ["Call 10", "14:37", "Cook pies?"]
+  expect tab.texts(css(".serial span, mark")) == ["Call 11", "14:37", "Cook pies?"]
   expect tab.texts(css(".question dd"))[2..] == ["26", "4", "9% above usual"]
 
   // Wings have been out for three minutes, in which a usual crowd buys 2.4. That's 21 to 22.4.
-  answer_calls(tab, ["Half"])
-  expect tab.texts(css(".serial span, mark")) == ["Call 11", "14:39", "Cook wings?"]
+  answer_calls(tab, ["Half", "Wait"])
+  expect tab.texts(css(".serial span, mark")) == ["Call 13", "14:39", "Cook wings?"]
   expect tab.texts(css(".question dd"))[2..] == ["21", "1", "6% below usual"]
 }
 
 test "when half a tray and waiting tie, only waiting is advised" {
+  set_time_limit(120s)
   tab = open_tab("/")
-  for _ in 0..8 {
-    tab.press("a")
-    wait(5s)
-  }
+  tab.store(:local, "progress", `{"number":8,"answers":[]}`)
+  for _ in 0..31 { answer_calls(tab, [css(".advised")]) }
 
-  // The other 30 chips of a full tray would all be binned, at £2 each.
-  expect tab.texts(css(".serial span, mark")) == ["Call 9", "14:36", "Cook chips?"]
-  expect tab.texts(css(".regret")) == ["£60 worse", "As good", "Advised"]
+  expect tab.texts(css(".serial span, mark")) == ["Call 32", "15:36", "Cook chips?"]
+  expect tab.texts(css(".regret")) == ["£34 worse", "As good", "Advised"]
   expect tab.texts(css(".advice"))
     == ["Advice: Wait. A tray would pay now, but a later one should do as well."]
 }
@@ -106,16 +106,17 @@ test "the next calls have the adviser's answers, at a ticket and while the clock
   tab = open_tab("/")
   answer_calls(tab, ["Half", "Wait", "Wait"])
   expect call(tab) == ["Call 4", "14:24", "Cook wings?"]
-  expect next_calls(tab) == ["Chips 14:33 Wait", "Pies 14:34 Wait"]
+  expect next_calls(tab) == ["Chips 14:26 Wait", "Pies 14:34 Wait"]
 
   tab.click("Wait")
-  wait(450ms)
-  expect tab.texts(css("#time")) == ["14:26"]
-  expect next_calls(tab) == ["Wings 14:27 Half (22)", "Chips 14:33 Wait", "Pies 14:34 Wait"]
+  wait(200ms)
+  expect tab.texts(css("#time")) == ["14:25"]
+  expect next_calls(tab) == ["Chips 14:26 Wait", "Wings 14:27 Half (22)", "Pies 14:34 Wait"]
   expect tab.texts(css(".queue strong")) == ["Half (22)"]
 
   expect becomes_true(1s, () => is_asking(tab))
-  expect call(tab) == ["Call 5", "14:27", "Cook wings?"]
+  answer_calls(tab, ["Wait"])
+  expect call(tab) == ["Call 6", "14:27", "Cook wings?"]
   expect tab.texts(css(".advice b")) == ["Advice: Cook half a tray."]
 }
 
@@ -150,10 +151,10 @@ test "each call up to kickoff has the same next calls, however the shift got the
 }
 
 test "a call that's due now has the answer that its ticket then advises" {
-  tab = open_shift(standard_menu, :wait, 49)
-  expect call(tab) == ["Call 50", "15:39", "Cook pies?"]
+  tab = open_shift(standard_menu, :wait, 52)
+  expect call(tab) == ["Call 53", "15:39", "Cook pies?"]
   expect next_calls(tab) == ["Wings now Full (44)", "Chips now Full (60)"]
-  for (number, question) in [("Call 51", "Cook wings?"), ("Call 52", "Cook chips?")] {
+  for (number, question) in [("Call 54", "Cook wings?"), ("Call 55", "Cook chips?")] {
     answer_calls(tab, ["Wait"])
     expect call(tab) == [number, "15:39", question]
     expect tab.texts(css(".advice b")) == ["Advice: Cook a full tray."]
@@ -166,21 +167,19 @@ test "a later call's answer follows the sales as they happen, and doesn't know t
     each((2, "Half (30)", "Advice: Cook half a tray."), (3, "Wait", "Advice: Wait."))
   tab = open_tab("/")
   tab.store(:local, "progress", "\{\"number\":{number},\"answers\":[]}")
-  answer_calls(tab, ["Half", "Wait", "Wait", "Wait", "Half", "Wait"])
-  tab.click("Wait")
-  wait(200ms)
+  answer_calls(tab, ["Half", "Wait", "Wait", "Wait", "Wait", "Half", "Wait", "Wait"])
   expect tab.texts(css("#time")) == ["14:35"]
   expect tab.texts(css(".queue .dish-pies")) == ["Pies 14:37 Half (30)"]
 
-  expect becomes_true(1s, () => is_asking(tab))
+  answer_calls(tab, ["Wait"])
   expect tab.texts(css(".queue .dish-pies")) == ["Pies 14:37 {answer}"]
-  answer_calls(tab, ["Wait", "Wait"])
-  expect call(tab) == ["Call 10", "14:37", "Cook pies?"] and tab.texts(css(".advice b")) == [advice]
+  answer_calls(tab, ["Wait"])
+  expect call(tab) == ["Call 11", "14:37", "Cook pies?"] and tab.texts(css(".advice b")) == [advice]
 }
 
 test "the last call has none behind it" {
-  tab = open_shift(standard_menu, :wait, 68)
-  expect call(tab) == ["Call 69", "16:12", "Cook chips?"] and next_calls(tab).is_empty()
+  tab = open_shift(standard_menu, :wait, 71)
+  expect call(tab) == ["Call 72", "16:12", "Cook chips?"] and next_calls(tab).is_empty()
   expect tab.texts(css(".queue p")) == ["None. The kitchen closes at 16:20."]
 }
 
@@ -206,7 +205,9 @@ test "the next calls are advised on and counted in the cook's own kitchen" {
   tab = open_shift(menu, :wait, 0)
   answer_calls(tab, ["Half", "Wait", "Wait"])
   expect call(tab) == ["Call 4", "14:23", "Cook wings?"]
-  expect next_calls(tab) == ["Pies 14:34 Full (48)", "Chips 14:35 Half (12)"]
+  expect next_calls(tab) == ["Chips 14:24 Wait", "Pies 14:34 Full (48)"]
+  cook_only(tab, [], "14:29")
+  expect next_calls(tab) == ["Chips 14:32 Half (12)", "Pies 14:34 Full (48)"]
 }
 
 test "clicking one of the next calls answers nothing" {
@@ -248,4 +249,19 @@ test "chips that would be binned before the gates open aren't advised" {
   answer_calls(tab, [css(".advised"), css(".advised")])
   expect call(tab) == ["Call 5", "14:26", "Cook chips?"]
   expect tab.texts(css(".advice b")) == ["Advice: Cook a full tray."]
+}
+
+test "before kickoff a wait is no longer than the cooking time, and after it a lull is still long" {
+  set_time_limit(120s)
+  tab = open_tab("/")
+  for (number, time, question, next) in [
+    ("Call 3", "14:20", "Cook chips?", "14:26"),
+    ("Call 18", "14:51", "Cook wings?", "15:00"),
+    ("Call 21", "14:56", "Cook chips?", "15:02"),
+    ("Call 22", "15:00", "Cook wings?", "15:15"),
+  ] {
+    while call(tab)[0] != number { answer_calls(tab, [css(".advised")]) }
+    expect call(tab) == [number, time, question]
+    expect tab.texts(css("#outlook-wait")) == ["Ask again at {next}"]
+  }
 }

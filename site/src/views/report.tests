@@ -15,13 +15,13 @@ test "the report adds up, and names the calls behind the waste and the shortages
   expect tab.is_focused(css("#headline")) and tab.is_visible("You drew with the adviser.")
   expect not tab.has_text(css("body"), "Own kitchen")
 
-  // Pies make (193 − 17) × £3, wings 141 × £4 − 35 × £3, and chips 234 × £3 − 6 × £2.
-  expect tab.texts(css(".tally b")).join(" ") == "0 0 193 17 3 0 0 141 35 19 0 0 234 6 82"
-  expect tab.texts(css(".standings dd")) == ["£1,677", "£1,677", "£1,827"]
+  // Pies make (193 − 17) × £3, wings 141 × £4 − 35 × £3, and chips 236 × £3 − 4 × £2.
+  expect tab.texts(css(".tally b")).join(" ") == "0 0 193 17 3 0 0 141 35 19 0 0 236 4 80"
+  expect tab.texts(css(".standings dd")) == ["£1,687", "£1,687", "£1,832"]
   expect tab.texts(css(".totals li")) == [
-    "You cooked 626 portions, sold 568 and binned 58.",
-    "You turned away 104 people. The fewest possible was 17.",
-    "You took the advice on 40 of 40 calls.",
+    "You cooked 626 portions, sold 570 and binned 56.",
+    "You turned away 102 people. The fewest possible was 17.",
+    "You took the advice on 43 of 43 calls.",
   ]
 
   expect tab.texts(css(".slip h3"))
@@ -46,8 +46,8 @@ test "a cook who always waits makes nothing, and turns everyone away" {
   set_time_limit(120s)
   tab = open_tab("/")
   play_to_closing(tab, "Wait")
-  expect tab.is_visible("The adviser beat you by £1,677.")
-  expect tab.texts(css(".standings dd")) == ["£0", "£1,677", "£1,827"]
+  expect tab.is_visible("The adviser beat you by £1,687.")
+  expect tab.texts(css(".standings dd")) == ["£0", "£1,687", "£1,832"]
   expect tab.texts(css(".totals li"))[..2] == [
     "You cooked 0 portions, sold 0 and binned 0.",
     "You turned away 672 people. The fewest possible was 17.",
@@ -56,7 +56,7 @@ test "a cook who always waits makes nothing, and turns everyone away" {
   // The first wait could have had pies out from 14:34, and the next from 14:37.
   expect tab.texts(css("tbody tr"))[0].starts_with("14:20 Pies Wait Half Half 0 1 ")
   bars = [1, 2, 3].map(n => tab.attribute(css(".standings div:nth-child({n}) i"), "style") else "")
-  expect bars == ["width: 0%;", "width: 91%;", "width: 100%;"]
+  expect bars == ["width: 0%;", "width: 92%;", "width: 100%;"]
 }
 
 test "the totals leave out the fewest possible when everyone could have been served" {
@@ -64,13 +64,13 @@ test "the totals leave out the fewest possible when everyone could have been ser
   tab = open_tab("/")
   tab.store(:local, "progress", `{"number":3,"answers":[]}`)
   play_to_closing(tab, css(".advised"))
-  expect tab.texts(css(".totals li"))[1] == "You turned away 101 people."
-  expect tab.texts(css(".standings dd"))[0] == "£1,238"
+  expect tab.texts(css(".totals li"))[1] == "You turned away 100 people."
+  expect tab.texts(css(".standings dd"))[0] == "£1,243"
 
   first_page = tab.texts(css("tbody .missed"))
   tab.click("Next page")
   figures = first_page + tab.texts(css("tbody .missed"))
-  expect figures.filter_map(figure => figure.to_int()).sum() == 101
+  expect figures.filter_map(figure => figure.to_int()).sum() == 100
   expect tab.has_text(css(".report"), "even a full tray can turn people away")
 }
 
@@ -79,10 +79,10 @@ test "the tickets and the report go by the shift's own figures" {
   tab = open_shift(quick_chips, :wait, 0)
   play_to_closing(tab, css(".advised"))
   expect tab.texts(css(".result .caption")) == ["Closing report · Own kitchen"]
-  expect tab.texts(css(".standings dd")) == ["£1,466", "£1,466", "£1,585"]
+  expect tab.texts(css(".standings dd")) == ["£1,525", "£1,525", "£1,615"]
   expect tab.texts(css(".totals li"))[1..] == [
-    "You turned away 151 people. The fewest possible was 99.",
-    "You took the advice on 44 of 44 calls.",
+    "You turned away 144 people. The fewest possible was 99.",
+    "You took the advice on 47 of 47 calls.",
   ]
 }
 
@@ -90,12 +90,12 @@ test "the report shows pence, and its calls' losses add up to the penny" {
   tab = open_shift(with_pence, :half, 40)
   expect tab.texts(css(".totals li"))[0] == "You cooked 1096 portions, sold 486 and binned 610."
   expect tab.texts(css("#profit")) == ["£777.10"]
-  expect tab.texts(css(".standings dd"))[2] == "£1,844.15"
+  expect tab.texts(css(".standings dd"))[2] == "£1,862.20"
 
   first_page = tab.texts(css("tbody td:nth-last-child(2)"))
   tab.click("Next page")
   losses = first_page + tab.texts(css("tbody td:nth-last-child(2)"))
-  expect losses.filter_map(loss => Pounds.read(loss.replace("£", ""))).sum() == 1067.05
+  expect losses.filter_map(loss => Pounds.read(loss.replace("£", ""))).sum() == 1085.10
 }
 
 test "the largest kitchen gets its report" {
