@@ -1,6 +1,7 @@
 // Kitchens that the tests share, and steps for the page tests.
 import json
 import test_tabs { BoundingBox, BrowserTab, becomes_true, css, open_tab }
+import ./rules/matchday { MatchNumber }
 import ./rules/menu { Answer, Figures, Menu, standard_menu }
 import ./rules/progress { Progress }
 
@@ -41,9 +42,9 @@ pub fn all_alike(figures: Figures) -> Menu {
   Menu { pies: figures, wings: figures, chips: figures }
 }
 
-// Opens a saved shift at match 1, in which every call so far has had the same answer.
-pub fn open_shift(menu: Menu, answer: Answer, calls: Int) -> BrowserTab {
-  var saved = Progress().started(1, menu)
+// Opens a saved shift in which every call so far has had the same answer.
+pub fn open_shift(menu: Menu, answer: Answer, calls: Int, number: MatchNumber = 1) -> BrowserTab {
+  var saved = Progress().started(number, menu)
   for _ in 0..calls { saved = saved.answered(answer) }
 
   tab = open_tab("/")

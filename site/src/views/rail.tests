@@ -265,3 +265,20 @@ test "before kickoff a wait is no longer than the cooking time, and after it a l
     expect tab.texts(css("#outlook-wait")) == ["Ask again at {next}"]
   }
 }
+
+// Match 1 has four minutes of added time, and match 2 has one.
+test "a wait is short until a batch would miss even the latest halftime rush" {
+  tab = open_shift(standard_menu, :wait, 67, number: each(1, 2))
+  for (number, time, question, outlook) in [
+    ("Call 68", "15:54", "Cook wings?", "Ask again at 15:57"),
+    ("Call 69", "15:54", "Cook chips?", "Ask again at 15:57"),
+    ("Call 70", "15:57", "Cook wings?", "Cook no more wings today"),
+    ("Call 71", "15:57", "Cook chips?", "Ask again at 16:00"),
+  ] {
+    expect call(tab) == [number, time, question] and tab.texts(css("#outlook-wait")) == [outlook]
+    answer_calls(tab, ["Wait"])
+  }
+
+  expect call(tab) == ["Call 72", "16:00", "Cook chips?"]
+  expect tab.texts(css("#outlook-wait")) == ["Cook no more chips today"]
+}
