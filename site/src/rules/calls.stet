@@ -1,6 +1,6 @@
 // A call is the question that a free oven or fryer asks: full, half or wait?
 import ./menu { Answer, Dish, Figures, standard_menu }
-import ./timetable { Timetable, closing, kickoff }
+import ./timetable { AddedTime, Timetable, closing, kickoff }
 
 const short_wait = 3
 const long_wait = 15
@@ -19,6 +19,13 @@ pub fn asks_again(figures: Figures, minute: Size, answer: Answer) -> Size {
 
   // Before kickoff, cooking is never the way to get an earlier call.
   claim if minute < kickoff { result <= minute + figures.cook_minutes }
+
+  // However late the whistle goes, a wait is short if a batch would come out during halftime.
+  claim every added: AddedTime {
+    if answer == :wait and Timetable { added }.period(minute + figures.cook_minutes) == :halftime {
+      result == minute + 3
+    }
+  }
 
   minute + if answer == :wait { wait_minutes(figures, minute) } else { figures.cook_minutes }
 }
