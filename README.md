@@ -59,6 +59,7 @@ These are proved for any orders and any answers, in every allowed kitchen. The p
 - The Kitchen form refuses a dish's figures if it finds one of them wrong, and never otherwise. Which figures it finds wrong, and that it reads the rest as they were typed, is only tested.
 - A dish's closing profit is its takings less the cost of all that was cooked. Adding up the three dishes is only tested.
 - **Before kickoff, Wait never asks again later than cooking would.** And if nobody orders before the gates open, the planner puts a tray that would be binned by then behind Wait by just what it cost. That the advice is then Wait, and that the report blames Wait for no loss and nobody turned away, is only tested, for every cooking and holding time that allows such a tray.
+- A wait lasts 3 minutes if a batch would come out during halftime, whatever the added time.
 - No answer on a ticket has a better expected profit, in whole pounds, than the advised one. Working out those expectations is only tested.
 
 The compiler also stops the views from making a match from its number, which would let them read ahead (see package.stet). site/src/shift.stet doesn't give them the match until closing, but no proof covers that.
@@ -78,7 +79,7 @@ These are only tested:
 - Both rush labels are whole, with nothing drawn over them, at every minute of a shift on a desktop and on a phone.
 - Trays, shelves and charts don't overlap or overflow in the largest kitchen, on a desktop and on a phone, and a tray of 10 to 120 fits its picture.
 - A link reads back as its match and its kitchen, and is applied only once. "My kitchen" outlasts reloads, Undo and links.
-- The forecast's figures, a wait's length, the order of the queue, the profit before closing, all that the page draws and says, saving, and the controls.
+- The forecast's figures, the length of any other wait, the order of the queue, the profit before closing, all that the page draws and says, saving, and the controls.
 
 Speed is only measured by hand. In Chromium on a desktop, the slowest kitchen found takes about 1.2 s to load its report in the busiest match, and under 60 ms for a ticket. The answers under "Next calls" add about 10 ms to each minute of the clock in the largest kitchen, where the slowest minute took under 60 ms to draw.
 
@@ -88,7 +89,7 @@ Speed is only measured by hand. In Chromium on a desktop, the slowest kitchen fo
 - Besides sales, the adviser knows its own trays, the timetable and how a usual crowd buys. It leaves out minutes in which the shelf was empty, since those understate demand. It tries each answer against quieter and busier crowds and earlier and later whistles, and picks the best on average.
 - For a later call, the adviser tries each answer at that call's minute, against the crowds and whistles that it thinks possible now. In each of them, the trays that it already has go on selling until then. It doesn't know the added time until that's announced, even for a call that comes after.
 - A ticket's "Sales so far" is the number of its dish that have sold. Its "Forecast" is the adviser's guess at the crowd, which the chart draws too. That counts 20 portions at the usual pace besides the real ones, so that a few customers can't swing it: 4 sold where 2.1 are usual gives 24 to 22.1, or 9% above usual.
-- A wait lasts 3 minutes if a batch would be on sale in a rush, and otherwise up to 15. So it can be long during a rush that would be over before the batch was ready.
+- A wait lasts 3 minutes if a batch would be on sale in a rush, and otherwise up to 15. So it can be long during a rush that would be over before the batch was ready. Whatever the added time, a wait takes the halftime rush to run from 15:48, its usual start, to 16:05, the latest that it can end.
 - At a call before kickoff, a wait is also no longer than the dish's cooking time. After kickoff it isn't cut short like that, to spare you idle calls in the first half. So a wait after kickoff can outlast a tray, and the advice or hindsight can still favour a tray that doesn't pay, for the sake of an earlier call. Even before kickoff they can favour one whose next call is later than Wait's and better timed, but never one that's binned by the time the gates open.
 - The kitchen closes at 16:20, during the second half. It offers no batch that couldn't be sold by then, and bins what's left.
 - A call's "Turned away" is how far its answer lowered the most people who could still be served that dish by closing, knowing every order, and with the later calls answered to serve the most. Cost and waste play no part. So any answer can be blamed, even a full tray that tied up the appliance at the wrong time. The totals give the fewest that any answers could turn away, unless that's 0.

@@ -1,6 +1,6 @@
 // A call is the question that a free oven or fryer asks: full, half or wait?
 import ./menu { Answer, Dish, Figures, standard_menu }
-import ./timetable { AddedTime, Timetable, closing, kickoff }
+import ./timetable { AddedTime, Timetable, closing, kickoff, most_added_time }
 
 const short_wait = 3
 const long_wait = 15
@@ -37,8 +37,11 @@ pub fn asks_again(figures: Figures, minute: Size, answer: Answer) -> Size {
 fn wait_minutes(figures: Figures, minute: Size) -> Size {
   longest: Size = if minute < kickoff { min(figures.cook_minutes, long_wait) } else { long_wait }
   ready = minute + figures.cook_minutes
-  rush = Timetable {}.next_rush(ready) else return longest
-  Size((rush.start + useful_overlap - ready - figures.hold_minutes).clamp(short_wait, longest))
+
+  // Whatever the added time, halftime's rush counts from its usual start to its latest end.
+  rush = Timetable { added: most_added_time }.next_rush(ready) else return longest
+  start = min(rush.start, Timetable {}.halftime())
+  Size((start + useful_overlap - ready - figures.hold_minutes).clamp(short_wait, longest))
 }
 
 test asks_again {
@@ -51,5 +54,6 @@ test asks_again {
   standard_menu.chips, 50, :wait => 65
   standard_menu.chips, 65, :wait => 76
   standard_menu.chips, 76, :wait => 79
-  standard_menu.chips, 97, :wait => 112
+  standard_menu.chips, 98, :wait => 101
+  standard_menu.chips, 99, :wait => 114
 }

@@ -241,10 +241,10 @@ fn total_sold(kitchen: Kitchen) -> Int { kitchen.stations.sum(station => station
 test "quicker chips in smaller trays change the chips' day, and no other dish's" {
   day = Matchday(1, menu: quick_chips)
   kitchen = follow_advice(day)
-  expect kitchen.calls.size == 47 and kitchen.profit() == 1525 and perfect_profit(day) == 1615
-  expect total_missed(day, kitchen) == 144 and fewest_turned_away(day) == 99
-  expect kitchen.stations.map(station => station.stock().sold) == [193, 141, 194]
-  expect kitchen.station(:chips).stock().discarded == 22
+  expect kitchen.calls.size == 47 and kitchen.profit() == 1530 and perfect_profit(day) == 1621
+  expect total_missed(day, kitchen) == 143 and fewest_turned_away(day) == 99
+  expect kitchen.stations.map(station => station.stock().sold) == [193, 141, 195]
+  expect kitchen.station(:chips).stock().discarded == 21
 }
 
 test "profits and losses are exact to the penny" {

@@ -70,5 +70,5 @@ fn checksum_of_matches(first: MatchNumber, last: MatchNumber) -> u32 {
 
 // Only a change to the rules of the game should change this checksum.
 test "in the standard kitchen, matches keep their advice, profits and verdicts" {
-  expect checksum_of_matches(1, 10) == 214274172
+  expect checksum_of_matches(1, 10) == 2642821976
 }

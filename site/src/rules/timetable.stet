@@ -15,7 +15,8 @@ pub fn clock_time(minute: Int) -> Text {
 }
 
 // The minutes that the referee adds to the first half. Nobody knows them until the 45 are up.
-pub type AddedTime = Int where 1 <= it <= 5
+pub type AddedTime = Int where 1 <= it <= most_added_time
+pub const most_added_time = 5
 pub const added_time_shown = kickoff + half_length
 const usual_added_time = 3
 

@@ -179,7 +179,7 @@ test "a later call's answer follows the sales as they happen, and doesn't know t
 
 test "the last call has none behind it" {
   tab = open_shift(standard_menu, :wait, 71)
-  expect call(tab) == ["Call 72", "16:12", "Cook chips?"] and next_calls(tab).is_empty()
+  expect call(tab) == ["Call 72", "16:00", "Cook chips?"] and next_calls(tab).is_empty()
   expect tab.texts(css(".queue p")) == ["None. The kitchen closes at 16:20."]
 }
 

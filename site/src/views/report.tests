@@ -37,7 +37,7 @@ test "the report adds up, and names the calls behind the waste and the shortages
     "15:43 Pies Half Half Half 14 0 £0",
   ]
 
-  expect tab.count(css("tbody tr")) == 20
+  expect tab.count(css("tbody tr")) == 21
   tab.click("Show the harmless calls too")
   expect tab.texts(css("tbody tr")).first() == "14:20 Pies Half Half Half 0 0 £0"
 }
@@ -79,9 +79,9 @@ test "the tickets and the report go by the shift's own figures" {
   tab = open_shift(quick_chips, :wait, 0)
   play_to_closing(tab, css(".advised"))
   expect tab.texts(css(".result .caption")) == ["Closing report · Own kitchen"]
-  expect tab.texts(css(".standings dd")) == ["£1,525", "£1,525", "£1,615"]
+  expect tab.texts(css(".standings dd")) == ["£1,530", "£1,530", "£1,621"]
   expect tab.texts(css(".totals li"))[1..] == [
-    "You turned away 144 people. The fewest possible was 99.",
+    "You turned away 143 people. The fewest possible was 99.",
     "You took the advice on 47 of 47 calls.",
   ]
 }
