@@ -75,6 +75,7 @@ These are only tested:
 - Each reason on a ticket is borne out by the adviser's figures, in generated kitchens too.
 - A later call's entry is planned for that call's minute, and follows the sales as they come. A shift has the same entries at a call after playing, Undo or a reload, and in another tab. Three entries are whole on a desktop and on a phone.
 - One Undo puts back whatever any control or key did to the shift. Longer runs of answers, retakes, new matches, changes of kitchen and undos agree with a plain model.
+- A shift that was saved before the waits changed keeps only its match and its kitchen, and the page says why once. The calls' times are recorded with the save's version, so a test fails if a wait changes and the version needs raising.
 - No control or key saves over a shift that its tab hasn't shown.
 - Both rush labels are whole, with nothing drawn over them, at every minute of a shift on a desktop and on a phone.
 - Trays, shelves and charts don't overlap or overflow in the largest kitchen, on a desktop and on a phone, and a tray of 10 to 120 fits its picture.
@@ -96,6 +97,7 @@ Speed is only measured by hand. In Chromium on a desktop, the slowest kitchen fo
 - Undo and retaking are free, though you'll have seen what comes next.
 - Retaking a call or starting a match keeps the shift that it drops. Undo first takes back any answers given since, and then brings that shift back, at its next call or its report. None is kept after that. Only the latest is kept, and dropping a shift with no answers leaves it as it is.
 - Tabs share one shift and the kept one, and both survive a reload. If a tab has missed another's save, its next answer, undo, retake, new match or save of the figures only brings it up to date. The form then stays open with what was typed, and says so.
+- A shift that was saved before the waits last changed opens as the same match in the same kitchen, with no answers and no kept shift, since its answers would land on other calls. If it or its kept shift had any, the page says why, once. "My kitchen" and links aren't affected. A tab that still has the old page can't read a newer save, and playing there replaces it, so reload such a tab first.
 - The forms say that Undo can bring the shift back whenever it has an answer, even at its report. "My kitchen" is disabled until there is one.
 - A cost or a price may have a pound sign, and a comma for its point. A price that isn't above the cost is marked at the price.
 - The adviser compares profits after rounding them to pounds, and a tie goes to cooking less. So where only pence are at stake it says to wait, because "No tray is likely to make as much as £1".

@@ -1,6 +1,7 @@
 // The page's state. Everything in the kitchen follows from a match, its figures, the answers and
 // the clock.
 import storage
+import widgets/toasts
 import ./rules/advice { forecast_for }
 import ./rules/forecast { Forecast }
 import ./rules/kitchen { replay, turned_away }
@@ -114,6 +115,18 @@ fn save(next: Progress) -> Bool {
     it = next
     true
   })
+}
+
+// Saving the upgraded shift is what stops a reload or another tab from saying this again.
+task explain_lost_answers {
+  run while @progress.value.has_lost_answers
+
+  toasts.show(
+    "Your saved answers have been cleared, because the waits have changed and so the calls now come at different times.",
+    kind: :warning,
+    duration: 0s,
+  )
+  _ = save(@progress.value.told_of_loss())
 }
 
 task run_clock {

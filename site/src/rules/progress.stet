@@ -13,13 +13,14 @@ pub data Kept {
 
 Kept is Json
 
-// Only this file can change a Progress, and each method that drops a shift claims to keep it. A
-// save that has no menu is from before there were any but the standard.
+// Only this file can change a Progress, and each method that drops a shift claims to keep it.
+// `has_lost_answers` is true from an upgrade that dropped some until the cook has been told.
 pub type Progress {
   pub readonly number: MatchNumber = 1,
   pub readonly menu: Menu = standard_menu,
   pub readonly answers: List<Answer> = [],
   pub readonly kept: Kept? = none,
+  pub readonly has_lost_answers: Bool = false,
 }
   claim if @kept is some(kept) {
     kept.inherited <= min(@answers.size, kept.answers.size)
@@ -27,9 +28,39 @@ pub type Progress {
       and (kept.inherited == 0 or (kept.number == @number and kept.menu == @menu))
   }
 
-pub Progress is Json
+// An answer is saved without its call, so any change that moves the calls needs a new version.
+pub Progress is Json {
+  is_saved = true
+  version = 2
+  fn upgrade(take old: ProgressV1) -> Progress { old.restarted() }
+}
+
+// A save from when the waits had other lengths. One that has no menu is from before there were any
+// but the standard.
+data ProgressV1 {
+  number: MatchNumber = 1,
+  menu: Menu = standard_menu,
+  answers: List<Answer> = [],
+  kept: Kept? = none,
+}
+
+pub ProgressV1 is Json
+
+fn ProgressV1.restarted(self) -> Progress {
+  claim result.plays(@number, @menu) and result.answers.is_empty() and result.kept is none
+  claim result.has_lost_answers == (@answers.size > 0 or (@kept?.answers.size else 0) > 0)
+
+  has_kept_answers = @kept is some(kept) and not kept.answers.is_empty()
+  Progress {
+    number: @number,
+    menu: @menu,
+    has_lost_answers: has_kept_answers or not @answers.is_empty(),
+  }
+}
 
 pub fn Progress.new() -> Progress { Progress {} }
+
+pub fn Progress.told_of_loss(self) -> Progress { Progress { ..self, has_lost_answers: false } }
 
 // Whether the shift is at this match, in this kitchen.
 spec fn Progress.plays(self, number: MatchNumber, menu: Menu) -> Bool {
@@ -51,7 +82,13 @@ pub fn Progress.started(self, number: MatchNumber, menu: Menu) -> Progress {
   claim result.plays(number, menu) and result.answers.is_empty()
   claim if @answers.is_empty() { result.kept == @kept } else { undo_brings_back(result, self) }
 
-  Progress { number, menu, kept: if @answers.is_empty() { @kept } else { @keep(0) } }
+  Progress {
+    ..self,
+    number,
+    menu,
+    answers: [],
+    kept: if @answers.is_empty() { @kept } else { @keep(0) },
+  }
 }
 
 // Starts this match in this kitchen, unless the shift already has both.
@@ -111,7 +148,13 @@ pub fn Progress.undone(self, calls: Size) -> Progress {
       and result.answers == kept.answers)
 
   if @kept is some(kept) and calls <= kept.inherited {
-    return Progress { number: kept.number, menu: kept.menu, answers: kept.answers }
+    return Progress {
+      ..self,
+      number: kept.number,
+      menu: kept.menu,
+      answers: kept.answers,
+      kept: none,
+    }
   }
 
   if calls == 0 { self } else { Progress { ..self, answers: @answers[..calls - 1] } }
