@@ -176,6 +176,34 @@ test "undo brings back the report after a retake, and after a match in which not
   expect place(tab) == ["Match 1", "£1,687"]
 }
 
+test "dropping a retake that has no new answer keeps the finished shift" {
+  set_time_limit(120s)
+  tab = open_shift(standard_menu, :half, 40)
+  tab.click("Retake from call 21")
+  match each("new match", "new figures", "link") {
+    "new match" => open_match(tab, 2)
+    "new figures" => {
+      tab.click("Kitchen")
+      tab.type("Pies: Cooking time", "20")
+      tab.click("Save")
+    }
+    else => tab.visit(short_lived_chips_link)
+  }
+
+  tab.reload()
+  expect place(tab).last() == "Call 1"
+  tab.click("Undo")
+  expect place(tab) == ["Match 1", "£130"]
+
+  // Once the retake has a new answer, it's the one that's kept.
+  tab.click("Retake from call 21")
+  answer_calls(tab, ["Wait"])
+  open_match(tab, 2)
+  tab.click("Undo")
+  expect tab.texts(css(".badge, .serial span, mark"))
+    == ["Match 1", "Call 22", "15:16", "Cook pies?"]
+}
+
 test "only the latest dropped shift is kept" {
   tab = open_tab("/")
   answer_calls(tab, ["Full", "Half"])
