@@ -121,11 +121,14 @@ fn Progress.keep(self, inherited: Size) -> Kept {
 }
 
 // One undo brings back the dropped shift's match, its kitchen and all its answers, and then none is
-// kept.
+// kept. If an undo would have brought back more of that shift before the drop, it still does.
 spec fn undo_brings_back(after: Progress, dropped: Progress) -> Bool {
   undone = after.undone(after.answers.size)
+  undone_before = dropped.undone(dropped.answers.size)
+  fullest = if undone_before.answers.size > dropped.answers.size { undone_before } else { dropped }
   undone.plays(dropped.number, dropped.menu)
-    and undone.answers == dropped.answers
+    and undone.answers == fullest.answers
+    and undone.answers[..dropped.answers.size] == dropped.answers
     and undone.kept is none
 }
 

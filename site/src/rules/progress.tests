@@ -20,6 +20,8 @@ test "undo takes back the answers given since, then brings back the latest dropp
   var progress = Progress(), shift = Shift {}, given_since = 0
   var kept: Shift? = none
   for step in steps {
+    // A retake with no new answer is only a start of the shift that's already kept.
+    is_worth_keeping = not shift.answers.is_empty() and (given_since > 0 or kept is none)
     match step {
       :answer(answer) => {
         progress = progress.answered(answer)
@@ -28,14 +30,14 @@ test "undo takes back the answers given since, then brings back the latest dropp
       }
       :start(number) => {
         progress = progress.started(MatchNumber(number), progress.menu)
-        if not shift.answers.is_empty() { kept = shift }
+        if is_worth_keeping { kept = shift }
         shift = Shift { number, menu: shift.menu }
         given_since = 0
       }
       :move(number, choice) => {
         progress = progress.moved_to(MatchNumber(number), menus[choice])
         if number != shift.number or menus[choice] != shift.menu {
-          if not shift.answers.is_empty() { kept = shift }
+          if is_worth_keeping { kept = shift }
           shift = Shift { number, menu: menus[choice] }
           given_since = 0
         }
@@ -44,7 +46,7 @@ test "undo takes back the answers given since, then brings back the latest dropp
         if shift.answers.is_empty() { continue }
         earlier = Int(choice) % shift.answers.size
         progress = progress.retaken(earlier + 1)
-        kept = shift
+        if is_worth_keeping { kept = shift }
         shift.answers.truncate(earlier)
         given_since = 0
       }
