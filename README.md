@@ -53,7 +53,7 @@ These are proved for any orders and any answers, in every allowed kitchen. The p
 - An appliance cooks one tray at a time, and asks again in the minute that the tray comes out, unless it's too late for another. The calls get your answers in order, and an answer cooks just the batch that it names.
 - **The report accounts for everyone who was turned away.** A call's "Turned away" is how far its answer raised the fewest people that the shift could still turn away, and is never negative. These figures and "the fewest possible" add up to exactly the people turned away. The report gets them by playing your answers again, and that this gives the shift that you saw is only tested.
 - **"The fewest possible" is exact.** No way of answering turns away fewer, and some way turns away just that many. That also holds from any call on, given the answers before it.
-- **Straight after a retake, a new match, new figures or a link that drops answers, one Undo brings them all back,** with their match and their kitchen. Only the latest dropped shift is kept, so dropping another loses the one before. An Undo straight after an answer takes back just that answer, and no Undo loses any of the current shift's answers but the last.
+- **Straight after a retake, a new match, new figures or a link that drops answers, one Undo brings them all back,** with their match and their kitchen. If the dropped shift was a retake with no new answer, Undo brings back the whole of the shift that it was retaken from. Otherwise only the latest dropped shift is kept, so dropping another loses the one before. An Undo straight after an answer takes back just that answer, and no Undo loses any of the current shift's answers but the last.
 - **A shift stays in the kitchen that it began in.** Answering and retaking keep its figures, and other figures start a shift with no answers. Undo gives either an earlier point in this shift or the whole of the kept one, each with its own figures.
 - **One dish's figures never change another dish's orders, and only its usual orders change its own.** At every minute its orders so far are the standard kitchen's in proportion, rounded down. The added time, the goals and the tip are the same in every kitchen.
 - The Kitchen form refuses a dish's figures if it finds one of them wrong, and never otherwise. Which figures it finds wrong, and that it reads the rest as they were typed, is only tested.
@@ -95,7 +95,7 @@ Speed is only measured by hand. In Chromium on a desktop, the slowest kitchen fo
 - The kitchen closes at 16:20, during the second half. It offers no batch that couldn't be sold by then, and bins what's left.
 - A call's "Turned away" is how far its answer lowered the most people who could still be served that dish by closing, knowing every order, and with the later calls answered to serve the most. Cost and waste play no part. So any answer can be blamed, even a full tray that tied up the appliance at the wrong time. The totals give the fewest that any answers could turn away, unless that's 0.
 - Undo and retaking are free, though you'll have seen what comes next.
-- Retaking a call or starting a match keeps the shift that it drops. Undo first takes back any answers given since, and then brings that shift back, at its next call or its report. None is kept after that. Only the latest is kept, and dropping a shift with no answers leaves it as it is.
+- Retaking a call or starting a match keeps the shift that it drops. Undo first takes back any answers given since, and then brings that shift back, at its next call or its report. None is kept after that. Only the latest is kept, and dropping a shift with no answers leaves it as it is. So does dropping a retake that has no new answer, whether by a new match, new figures or a link, and Undo then brings back the finished shift's report. An answer that's been undone doesn't count as new.
 - Tabs share one shift and the kept one, and both survive a reload. If a tab has missed another's save, its next answer, undo, retake, new match or save of the figures only brings it up to date. The form then stays open with what was typed, and says so.
 - A shift that was saved before the waits last changed opens as the same match in the same kitchen, with no answers and no kept shift, since its answers would land on other calls. If it or its kept shift had any, the page says why, once. "My kitchen" and links aren't affected. A tab that still has the old page can't read a newer save, and playing there replaces it, so reload such a tab first.
 - The forms say that Undo can bring the shift back whenever it has an answer, even at its report. "My kitchen" is disabled until there is one.

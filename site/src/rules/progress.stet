@@ -117,6 +117,8 @@ pub fn Progress.retaken(self, call: Int) -> Progress {
 }
 
 fn Progress.keep(self, inherited: Size) -> Kept {
+  // A retake that has no new answer is only the start of the shift that's already kept.
+  if @kept is some(kept) and kept.inherited == @answers.size { return Kept { ..kept, inherited } }
   Kept { number: @number, menu: @menu, answers: @answers, inherited }
 }
 

@@ -29,7 +29,8 @@ pub view Help(on.close) {
       <p>
         "Undo takes back your answers one at a time. If you retake a call or start a match, the shift "
         "that you dropped is kept. Once any answers given since are taken back, the next Undo "
-        "brings it back. Only the latest one is kept."
+        "brings it back. Only the latest one is kept, but a retake doesn't take the finished shift's "
+        "place unless it has a new answer."
       </p>
       <p>
         <b>"Practise in your own kitchen."</b>
