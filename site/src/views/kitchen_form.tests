@@ -175,3 +175,25 @@ test "each report is judged in its own kitchen, when one takes another's place" 
   expect place(tab) == ["Match 1", "Own kitchen", "−£6"]
     and tab.texts(css(".standings dd"))[2] == "£123"
 }
+
+// A dialog's backdrop counts as the dialog, so this is a point just to the left of the form.
+fn click_beside(tab: BrowserTab) {
+  tab.point_at(css("dialog"), -5.0, 40.0)
+  tab.pointer_down()
+  tab.pointer_up()
+}
+
+test "a click beside the form leaves it open with what was typed, until Escape or Cancel" {
+  tab = open_shift(standard_menu, :half, 2)
+  tab.click("Kitchen")
+  tab.type("Pies: Cooking time", "20")
+  click_beside(tab)
+  expect tab.count(css("dialog")) == 1 and tab.value("Pies: Cooking time") == "20"
+
+  // The click has taken the focus out of the field, but the keys still don't reach the shift.
+  tab.press("u")
+  if each(true, false) { tab.press("escape") } else { tab.click("Cancel") }
+  expect tab.count(css("dialog")) == 0 and place(tab) == ["Match 1", "Call 3"]
+  tab.click("Kitchen")
+  expect tab.value("Pies: Cooking time") == "14"
+}
