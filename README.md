@@ -32,7 +32,7 @@ An entry that says "now" gives the same answer as the ticket that then asks abou
 | Price | above the cost, up to £20.00 | £6, £7, £5 |
 | Usual orders in a match | a whole number from 50 to 600 | 210, 160, 230 |
 
-A wrong entry says what's allowed and stops the save, and nothing is rounded to fit. **Standard kitchen** fills in the standard figures. **My kitchen** fills in the last ones saved from the form that weren't standard, and reloads, Undo and links leave those alone.
+A wrong entry says what's allowed and stops the save, and nothing is rounded to fit. A click outside the form leaves it open with what was typed, and Escape and **Cancel** close it without saving. **Standard kitchen** fills in the standard figures. **My kitchen** fills in the last ones saved from the form that weren't standard, and reloads, Undo and links leave those alone.
 
 Saving different figures starts this match again with them, and keeps the dropped shift for Undo, which brings it back in its own kitchen. Saving the same figures leaves the shift alone. Retakes and new matches stay in the current kitchen, and tabs share it. The header and the report say "Own kitchen" when it isn't the standard one.
 

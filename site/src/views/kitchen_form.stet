@@ -15,8 +15,11 @@ pub view KitchenForm(on.close) {
     if not @was_behind { on.close() }
   }
 
-  <dialog.Dialog
+  // This kind of dialog ignores a click outside, which would lose what's been typed. It's still a
+  // form and not an alert, so it has a plain dialog's role.
+  <dialog.AlertDialog
     class="kitchen-form"
+    role="dialog"
     aria-label="Kitchen figures"
     on.close={on.close()}
     on.mount={shift.refresh_my_kitchen()}
@@ -55,7 +58,7 @@ pub view KitchenForm(on.close) {
         <button class="primary">"Save"</button>
       </footer>
     </form>
-  </dialog.Dialog>
+  </dialog.AlertDialog>
 }
 
 view DishFields(dish: Dish, edit entries: List<Text>) {
