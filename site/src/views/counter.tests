@@ -2,7 +2,7 @@
 //   Pies:  1 0 3 2 0  2 3 2 0 0  2 0 1 1 6
 //   Wings: 1 0 0 3 1  1 1 0 1 1  0 1 4 3 3
 //   Chips: 1 0 3 3 1  0 2 0 1 2  4 1 2 3 5
-import test_tabs { css, open_tab }
+import test_tabs { BrowserTab, css, open_tab }
 import ../helpers { all_alike, are_apart, cook_only, is_inside, largest, open_shift }
 import ../rules/menu { Figures, FullBatch }
 
@@ -95,4 +95,23 @@ test "the fullest shelves and the longest sums fit a phone and a desktop" {
   for words in tab.bounding_boxes(css(".shelf :is(span, .more)")) {
     expect shelves.any(shelf => is_inside(words, shelf))
   }
+}
+
+// A caption's own box doesn't grow with words that spill out of it, so that's asked separately.
+fn expect_whole_appliances(tab: BrowserTab) {
+  appliances = tab.bounding_boxes(css(".appliance"))
+  for part in [".window", "figcaption"] {
+    boxes = tab.bounding_boxes(css(".appliance {part}"))
+    expect boxes.size == 3
+    for i, box in boxes { expect is_inside(box, appliances[i]) }
+  }
+
+  expect not tab.overflows_horizontally(css(".appliance, .appliance > *"))
+}
+
+test "at the first call, each appliance has its whole picture and caption inside its edges" {
+  set_time_limit(120s)
+  tab = open_tab("/")
+  tab.resize(each(320, 900, 910, 930), 800)
+  expect_whole_appliances(tab)
 }
