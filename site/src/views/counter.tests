@@ -115,3 +115,16 @@ test "at the first call, each appliance has its whole picture and caption inside
   tab.resize(each(320, 900, 910, 930), 800)
   expect_whole_appliances(tab)
 }
+
+// The layout only changes at multiples of 16 pixels, up to 1,344, so these widths include the
+// narrowest of each layout.
+test "at any width, an appliance holds its picture and caption whether it's free or cooking" {
+  set_time_limit(120s)
+
+  // After two answers, the oven and the wing fryer say "Ready in 30 min" under their largest trays.
+  tab = open_shift(all_alike(Figures { ..largest, cook_minutes: 30 }), :full, each(0, 2))
+  for width in [320] + List.filled_by(65, i => 321 + 16 * i) {
+    tab.resize(width, 800)
+    expect_whole_appliances(tab)
+  }
+}
