@@ -79,6 +79,7 @@ These are only tested:
 - No control or key saves over a shift that its tab hasn't shown.
 - Both rush labels are whole, with nothing drawn over them, at every minute of a shift on a desktop and on a phone.
 - Trays, shelves and charts don't overlap or overflow in the largest kitchen, on a desktop and on a phone, and a tray of 10 to 120 fits its picture.
+- Each appliance's picture and caption are whole and inside it, free or cooking, at widths 16 pixels apart from 320 up.
 - A link reads back as its match and its kitchen, and is applied only once. "My kitchen" outlasts reloads, Undo and links.
 - The forecast's figures, the length of any other wait, the order of the queue, the profit before closing, all that the page draws and says, saving, and the controls.
 

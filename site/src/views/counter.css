@@ -26,7 +26,7 @@ figure { margin: 0 }
 figcaption { line-height: 1.5; text-align: center; white-space: nowrap }
 
 .appliance { display: grid; grid-template-rows: 1fr auto; padding: 0.3rem 0.35rem 0.05rem; border-radius: 8px; background: linear-gradient(#59636a, #394147) }
-.appliance figcaption { color: #f1f3f4 }
+.appliance figcaption { color: #f1f3f4; white-space: normal; text-wrap: balance }
 .window { display: grid; align-items: center; min-height: 3rem; padding: 0.2rem 0.35rem; border-radius: 5px; background: linear-gradient(115deg, #0c0f11 55%, #1a2024 55% 68%, #0c0f11 68%) }
 .lit .window { background: radial-gradient(at 50% 120%, #ffb23d, #c9441a 60%, #6b1c0c); box-shadow: 0 0 14px #ff7a2a70 }
 .fryer .window { border-radius: 2px 2px 12px 12px; background: linear-gradient(#0c0f11 22%, #4b3a12 22%, #2c220c) }
