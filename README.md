@@ -67,7 +67,7 @@ The compiler also stops the views from making a match from its number, which wou
 These are only tested:
 
 - In the standard kitchen, ten matches give the advice, profits and verdicts that were recorded for them.
-- In the standard kitchen, following the advice makes at least two thirds of the best possible profit on ten matches. That doesn't hold of every match: it makes just under half in match 4346. In a kitchen whose margins are a few pence, it can make a loss.
+- In the standard kitchen, following the advice makes at least two thirds of the best possible profit on ten matches. That doesn't hold of every match: it makes just over half in match 4346. The advice can also lose money, both where the margins are a few pence and on a dish with an ordinary margin. In match 1841, with `wings=30,22,96,155,3.33,5.39`, it loses £55.57 on the wings.
 - The news and the score don't depend on what's to come, and the chart doesn't show the added time at any minute before it's announced.
 - A call's "Turned away" counts only its own dish. Each figure is checked against a slow search of every answer for that dish, in generated shifts. For other kitchens, that search only covers shelves that hold up to three trays.
 - The hindsight plan, against a search of every plan for halftime, or in generated kitchens for the last few calls. The calls' losses add up to the gap between your profit and the best.

@@ -52,3 +52,10 @@ This second review looked where the first didn't, and found one more bug. The co
 - Shortcuts behind each dialog, Enter held on an answer and on Undo, Back after a link and after another tab's answer, storage that's blocked or cleared, no clipboard, the Kitchen form left open over closing, and a dish filter with no rows. None lost an answer or gave a wrong one.
 - Widths from 320 to 1,366 px, phones on their side, and forced colours. At 320 px and from about 900 to 930, "Wing fryer is free" runs up to 20 px past its fryer, which is only untidy.
 - The largest kitchen with the processor slowed four times. In the nine calls timed, no pause reached 100 ms, and the report loaded in 1.7 s.
+
+## 2027-01-09, after the ticket "Five faults"
+
+Nothing above is still open.
+
+- Both bugs are fixed, and so are the lost shift after a retake, the click outside the Kitchen form and the fryers' captions.
+- The owner has settled the other two questions. Later entries under "Next calls" stay as they are, and README.md now says that the advice can lose money on a dish with an ordinary margin.

@@ -1,5 +1,5 @@
 import ./matchday { Orders }
-import ./menu { Dish, standard_menu }
+import ./menu { Dish, Figures, Menu, standard_menu }
 import ./planner { best_possible }
 
 fn idle_until(dish: Dish, minute: Int) -> Station {
@@ -45,6 +45,20 @@ test "following the advice makes at least two thirds of what hindsight could" {
   day = Matchday(each(1..=10))
   best = Dish.all.sum(dish => best_possible(dish, day.menu.figures(dish), day.orders_of(dish)))
   expect best * 2 <= follow_advice(day).profit() * 3 <= best * 3
+}
+
+test "the advice can lose money on a dish with an ordinary margin, as README.md warns" {
+  wings = Figures {
+    cook_minutes: 30,
+    hold_minutes: 22,
+    full_batch: 96,
+    cost: 3.33,
+    price: 5.39,
+    usual_orders: 155,
+  }
+
+  day = Matchday(1841, menu: Menu { ..standard_menu, wings })
+  expect follow_advice(day).station(:wings).profit() == -55.57
 }
 
 fn mean_profit(profits: [Pounds]) -> Pounds {
