@@ -74,6 +74,10 @@ pub proof fn some_way_turns_away_the_fewest(day: Matchday, answers: [Answer]) {
     spec best = line.best_answer(kitchen.station(dish), day.orders_of(dish))
     what_an_answer_loses(day, kitchen, dish, best)
     only_answers_lose_people(day, closing, answers, answers + [best])
+
+    // Without this, showing that the induction ends needs a long search.
+    prove kitchen.after_answering(best).next_calls.sum(due => max(0, closing - due))
+      < kitchen.next_calls.sum(due => max(0, closing - due))
     some_way_turns_away_the_fewest(day, answers + [best])
   } else {
     at_closing_the_lost_are_the_unserved(day, kitchen)
