@@ -38,7 +38,7 @@ Saving different figures starts this match again with them, and keeps the droppe
 
 At every minute, a dish's orders so far are the standard kitchen's, times its usual orders, divided by the standard's, rounded down. The adviser expects a crowd of that size. Money is exact to the penny, but a ticket's expected profits are rounded to whole pounds.
 
-**Copy link**, in "New match" and in the report, copies an address with that match's number and the kitchen, but no answers. Opening it starts that match in that kitchen and keeps the dropped shift, or just carries on if the shift already has both. A reload never applies it again. A link with figures that are missing or not allowed changes nothing, and the page says so.
+**Copy link**, in "New match" and in the report, copies an address with that match's number and the kitchen, but no answers. Opening it starts that match in that kitchen and keeps the dropped shift, or just carries on if the shift already has both. A reload never applies it again. A link with figures that are missing or not allowed changes nothing, and the page says so. But a link that has lost its last digit or two can still open, with the wrong price for chips.
 
 ## The rules that it keeps
 

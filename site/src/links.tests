@@ -88,3 +88,16 @@ test "a link leaves my kitchen alone" {
   tab.click("My kitchen")
   expect tab.value("Pies: Holding time") == "60"
 }
+
+test "a link that has lost its last digit opens with the wrong price, as README.md warns" {
+  link = "/?match=7&pies=14,26,60,210,1.15,4.50&wings=9,16,44,160,3.00,7.00&chips=6,10,60,230,0.62,"
+  chips: List<Text> = ["Cook 6 min · keep 10 min · cost £0.62 · sell £3.20"]
+  tab = open_tab("{link}3.2")
+  expect place(tab) == ["Match 7", "Own kitchen", "Call 1"]
+  expect tab.texts(css(".dish-chips header p")) == chips
+  expect not tab.has_text(css("body"), "That link can't be used")
+
+  tab.visit(link)
+  expect tab.has_text(css("body"), "That link can't be used")
+  expect tab.texts(css(".dish-chips header p")) == chips
+}
