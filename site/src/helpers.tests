@@ -1,6 +1,6 @@
 // Kitchens that the tests share, and steps for the page tests.
 import json
-import test_tabs { BoundingBox, BrowserTab, becomes_true, css, open_tab }
+import test_tabs { BoundingBox, BrowserTab, becomes_true, css, open_blank_tab }
 import ./rules/matchday { MatchNumber }
 import ./rules/menu { Answer, Figures, Menu, standard_menu }
 import ./rules/progress { Progress }
@@ -42,14 +42,34 @@ pub fn all_alike(figures: Figures) -> Menu {
   Menu { pies: figures, wings: figures, chips: figures }
 }
 
-// Opens a saved shift in which every call so far has had the same answer.
-pub fn open_shift(menu: Menu, answer: Answer, calls: Int, number: MatchNumber = 1) -> BrowserTab {
-  var saved = Progress().started(number, menu)
-  for _ in 0..calls { saved = saved.answered(answer) }
+// What the page saves after these answers.
+pub fn save_of(answers: [Answer], menu: Menu = standard_menu, number: MatchNumber = 1) -> Text {
+  var progress = Progress().started(number, menu)
+  for answer in answers { progress = progress.answered(answer) }
 
-  tab = open_tab("/")
-  tab.store(:local, "progress", json.encode(saved))
+  json.encode(progress)
+}
+
+// Loads the page in a browser that has this save. Only a test of the format should write one out.
+pub fn open_saved(saved: Str, address: Str = "/", my_kitchen: Str? = none) -> BrowserTab {
+  tab = open_blank_tab()
+  tab.store(:local, "progress", saved)
+  if my_kitchen is some(menu) { tab.store(:local, "my_kitchen", menu) }
+  tab.visit(address)
   tab
+}
+
+// Opens a shift in which every call so far has had the same answer.
+pub fn open_shift(menu: Menu, answer: Answer, calls: Int, number: MatchNumber = 1) -> BrowserTab {
+  open_saved(save_of(List.filled(calls, answer), menu: menu, number: number))
+}
+
+// Opens a match at its first call, in the standard kitchen.
+pub fn open_match(number: MatchNumber) -> BrowserTab { open_saved(save_of([], number: number)) }
+
+// Another tab saves this. One that's frozen in the background isn't told of it.
+pub fn miss_save(tab: BrowserTab, saved: Str) {
+  tab.store(:local, "progress", saved, is_heard: false)
 }
 
 // The match, whether the kitchen is the cook's own, and then either the call that's being asked or

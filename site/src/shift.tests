@@ -2,7 +2,8 @@ import json
 import test_tabs { BrowserTab, css, open_blank_tab, open_tab, wait }
 import ./commands { commands }
 import ./helpers {
-  answer_calls, open_shift, place, play_to_closing, short_lived_chips_link, with_pence,
+  answer_calls, miss_save, open_saved, open_shift, place, play_to_closing, save_of,
+  short_lived_chips_link, with_pence,
 }
 
 with test_tabs
@@ -31,14 +32,12 @@ test "two tabs work the same shift, and can take turns at it" {
   }
 }
 
-// A tab that's frozen in the background isn't told of what the others save.
-const newer_shift =
-  `{"stet_version":2,"number":7,"answers":["wait","wait","wait","full","full","half"]}`
+const newer_shift = save_of([:wait, :wait, :wait, :full, :full, :half], number: 7)
 
 test "undo in a tab that has fallen behind catches up, and erases nothing" {
   tab = open_tab("/")
   answer_calls(tab, ["Full", "Half"])
-  tab.store(:local, "progress", newer_shift, is_heard: false)
+  miss_save(tab, newer_shift)
   tab.click("Undo")
   expect tab.texts(css(".badge, .serial span")) == ["Match 7", "Call 7", "14:32"]
   expect tab.stored(:local, "progress") == newer_shift
@@ -47,23 +46,14 @@ test "undo in a tab that has fallen behind catches up, and erases nothing" {
   expect tab.texts(css(".badge, .serial span")) == ["Match 7", "Call 6", "14:26"]
 }
 
-fn halves(count: Int) -> Progress {
-  var saved = Progress()
-  for _ in 0..count { saved = saved.answered(:half) }
-
-  saved
-}
-
 // This walks through the controls with Tab, so it finds any that's added. The first 22 reach the
 // report's table, whose rows are all alike.
 test "no control or key saves over a shift that its tab hasn't shown" {
   set_time_limit(120s)
   walks = List.filled_by(22, tabs => List<Text>.filled(tabs, "tab") + ["enter"])
   presses = walks + commands.map(command => [Text(command.keys)])
-  shown = halves(each(2, 40))
-  tab = open_tab("/")
-  tab.store(:local, "progress", json.encode(shown))
-  tab.store(:local, "progress", newer_shift, is_heard: false)
+  tab = open_shift(standard_menu, :half, each(2, 40))
+  miss_save(tab, newer_shift)
   tab.focus("Undo")
   for key in presses[each(0..presses.size)] { tab.press(key) }
   if tab.count(css("dialog")) == 1 { tab.click(css("dialog .primary")) }
@@ -95,8 +85,7 @@ test "an older save that couldn't be replaced isn't taken for another tab's work
 }
 
 test "a new match replaces a save that can't be read" {
-  tab = open_tab("/")
-  tab.store(:local, "progress", "nonsense")
+  tab = open_saved("nonsense")
   tab.click("New match")
   tab.click("Open the kitchen")
   tab.reload()
@@ -142,7 +131,7 @@ test "the report leads to the same match again, or to the next" {
   expect tab.is_visible(badge) and tab.texts(css(".serial span")) == ["Call 1", "14:20"]
 }
 
-fn open_match(tab: BrowserTab, number: Int) {
+fn start_match(tab: BrowserTab, number: Int) {
   tab.click("New match")
   tab.type("Match number", "{number}")
   tab.click("Open the kitchen")
@@ -170,7 +159,7 @@ test "undo brings back the report after a retake, and after a match in which not
   expect place(tab) == ["Match 1", "£1,687"]
 
   tab.click("Next match")
-  open_match(tab, 7)
+  start_match(tab, 7)
   expect place(tab) == ["Match 7", "Call 1"]
   tab.click("Undo")
   expect place(tab) == ["Match 1", "£1,687"]
@@ -181,7 +170,7 @@ test "dropping a retake that has no new answer keeps the finished shift" {
   tab = open_shift(standard_menu, :half, 40)
   tab.click("Retake from call 21")
   match each("new match", "new figures", "link") {
-    "new match" => open_match(tab, 2)
+    "new match" => start_match(tab, 2)
     "new figures" => {
       tab.click("Kitchen")
       tab.type("Pies: Cooking time", "20")
@@ -198,7 +187,7 @@ test "dropping a retake that has no new answer keeps the finished shift" {
   // Once the retake has a new answer, it's the one that's kept.
   tab.click("Retake from call 21")
   answer_calls(tab, ["Wait"])
-  open_match(tab, 2)
+  start_match(tab, 2)
   tab.click("Undo")
   expect tab.texts(css(".badge, .serial span, mark"))
     == ["Match 1", "Call 22", "15:16", "Cook pies?"]
@@ -207,9 +196,9 @@ test "dropping a retake that has no new answer keeps the finished shift" {
 test "only the latest dropped shift is kept" {
   tab = open_tab("/")
   answer_calls(tab, ["Full", "Half"])
-  open_match(tab, 7)
+  start_match(tab, 7)
   answer_calls(tab, ["Wait"])
-  open_match(tab, 9)
+  start_match(tab, 9)
   for call in ["Call 2", "Call 1"] {
     tab.click("Undo")
     expect place(tab) == ["Match 7", call]
@@ -224,9 +213,8 @@ test "whatever a control or a key does to the shift, one undo puts it back" {
   walks = List.filled_by(21, tabs => List<Text>.filled(tabs, "tab") + ["enter"])
   others = commands.filter(command => command.id != :undo)
   presses = walks + others.map(command => [Text(command.keys)])
-  shown = halves(each(2, 40))
-  tab = open_tab("/")
-  tab.store(:local, "progress", json.encode(shown))
+  shown = save_of(List.filled(each(2, 40), Answer.half))
+  tab = open_saved(shown)
   before = place(tab)
   tab.focus("New match")
   for key in presses[each(0..presses.size)] {
@@ -236,14 +224,14 @@ test "whatever a control or a key does to the shift, one undo puts it back" {
   }
 
   if tab.count(css("dialog")) == 1 { tab.click(css("dialog .primary")) }
-  if tab.stored(:local, "progress") != json.encode(shown) { tab.click("Undo") }
-  expect tab.stored(:local, "progress") == json.encode(shown) and place(tab) == before
+  if tab.stored(:local, "progress") != shown { tab.click("Undo") }
+  expect tab.stored(:local, "progress") == shown and place(tab) == before
 }
 
 test "tabs share the kept shift" {
   (first, second) = (open_tab("/"), open_tab("/"))
   answer_calls(first, ["Full", "Half"])
-  open_match(first, 7)
+  start_match(first, 7)
   second.press("u")
   expect place(first) == ["Match 1", "Call 3"] and place(second) == ["Match 1", "Call 3"]
   first.click("Undo")
@@ -253,9 +241,9 @@ test "tabs share the kept shift" {
 test "a tab only catches up, even if all that it missed was which shift is kept" {
   tab = open_tab("/")
   answer_calls(tab, ["Full"])
-  open_match(tab, 7)
-  newer = json.encode(halves(2).started(7, standard_menu))
-  tab.store(:local, "progress", newer, is_heard: false)
+  start_match(tab, 7)
+  newer = json.encode(Progress().answered(:half).answered(:half).started(7, standard_menu))
+  miss_save(tab, newer)
   tab.click("Undo")
   expect place(tab) == ["Match 7", "Call 1"] and tab.stored(:local, "progress") == newer
   tab.click("Undo")
@@ -264,24 +252,21 @@ test "a tab only catches up, even if all that it missed was which shift is kept"
 
 test "an undo just after a tab has caught up by answering takes back only one answer" {
   tab = open_tab("/")
-  tab.store(:local, "progress", newer_shift, is_heard: false)
+  miss_save(tab, newer_shift)
   tab.click("Full")
   tab.click("Undo")
   expect place(tab) == ["Match 7", "Call 6"]
 }
 
 test "a save that doesn't mention a kept shift opens with none" {
-  tab = open_tab("/")
-  tab.store(:local, "progress", `{"stet_version":2,"number":7,"answers":["wait"]}`)
-  tab.reload()
+  tab = open_saved(`{"stet_version":2,"number":7,"answers":["wait"]}`)
   expect place(tab) == ["Match 7", "Call 2"]
   tab.click("Undo")
   expect place(tab) == ["Match 7", "Call 1"] and tab.is_disabled("Undo")
 }
 
 test "undo reopens the last call of a save that has answers to spare" {
-  tab = open_tab("/")
-  tab.store(:local, "progress", json.encode(halves(45)))
+  tab = open_shift(standard_menu, :half, 45)
   tab.click("Undo")
   expect place(tab) == ["Match 1", "Call 40"]
 }
@@ -317,20 +302,12 @@ const old_shift = `{"number":7,"menu":`
   + old_kitchen
   + `,"answers":["half","wait","half","wait","full","half","full","wait","wait","wait"]}`
 
-fn open_saved(saved: Str, address: Str = "/") -> BrowserTab {
-  tab = open_blank_tab()
-  tab.store(:local, "progress", saved)
-  tab.store(:local, "my_kitchen", old_kitchen)
-  tab.visit(address)
-  tab
-}
-
 fn explanations(tab: BrowserTab) -> Int {
   tab.texts(css(".toast")).count(toast => toast.contains("because the waits have changed"))
 }
 
 test "a shift from before the waits changed starts again in its kitchen, and says why once" {
-  tab = open_saved(old_shift)
+  tab = open_saved(old_shift, my_kitchen: old_kitchen)
   wait(1m)
   expect place(tab) == ["Match 7", "Own kitchen", "Call 1"] and tab.is_disabled("Undo")
   expect tab.has_text(css(".dish-chips header"), "keep 8 min")
@@ -355,7 +332,7 @@ test "an old save only says why if it or its kept shift had answers" {
     (`{"number":7,"answers":[],"kept":{"number":1,"answers":["full","half"],"inherited":0}}`, 1),
     (`{"number":7,"answers":["wait"],"kept":{"number":1,"answers":["full"],"inherited":0}}`, 1),
   )
-  tab = open_saved(saved)
+  tab = open_saved(saved, my_kitchen: old_kitchen)
   expect place(tab) == ["Match 7", "Call 1"] and tab.is_disabled("Undo")
   expect explanations(tab) == count
   tab.reload()
@@ -364,7 +341,8 @@ test "an old save only says why if it or its kept shift had answers" {
 
 test "a link that's opened over an old save keeps none of its answers, and still says why" {
   (linked, badge) = each((1, "Match 1"), (7, "Match 7"))
-  tab = open_saved(old_shift, address: short_lived_chips_link.replace("match=1", "match={linked}"))
+  link = short_lived_chips_link.replace("match=1", "match={linked}")
+  tab = open_saved(old_shift, address: link, my_kitchen: old_kitchen)
   expect place(tab) == [badge, "Own kitchen", "Call 1"] and tab.is_disabled("Undo")
   expect explanations(tab) == 1
   tab.reload()

@@ -1,7 +1,8 @@
 import json
 import test_tabs { BrowserTab, css, open_tab, wait }
-import ../helpers { all_alike, answer_calls, open_shift, place, smallest, with_pence }
-import ../rules/progress { Progress }
+import ../helpers {
+  all_alike, answer_calls, miss_save, open_shift, place, save_of, smallest, with_pence,
+}
 
 with test_tabs
 
@@ -122,8 +123,8 @@ test "tabs share the kitchen, and a form that was open saves over the shift that
 
 test "a tab that has missed a save only catches up, and keeps what was typed" {
   tab = open_tab("/")
-  newer = json.encode(Progress().started(1, with_pence).answered(:full))
-  tab.store(:local, "progress", newer, is_heard: false)
+  newer = save_of([:full], menu: with_pence)
+  miss_save(tab, newer)
   enter_quick_chips(tab)
   tab.click("Save")
   expect tab.stored(:local, "progress") == newer and tab.is_disabled("My kitchen")

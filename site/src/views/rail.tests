@@ -1,8 +1,9 @@
 import test_tabs { BrowserTab, becomes_true, css, open_tab, wait }
 import ../helpers {
-  all_alike, answer_calls, are_apart, cook_only, is_asking, is_inside, largest, open_shift,
-  quick_chips, short_lived_chips_link,
+  all_alike, answer_calls, are_apart, cook_only, is_asking, is_inside, largest, open_match,
+  open_shift, quick_chips, short_lived_chips_link,
 }
+import ../rules/matchday { MatchNumber }
 import ../rules/menu { Figures, Menu, standard_menu }
 
 with test_tabs
@@ -64,8 +65,7 @@ test "a ticket only guesses at halftime, and says when a wait would be the last"
 }
 
 test "a ticket gives its dish's sales as they are, and the forecast that's drawn from them" {
-  tab = open_tab("/")
-  tab.store(:local, "progress", `{"number":2,"answers":[]}`)
+  tab = open_match(2)
   answer_calls(tab, [
     "Half", "Wait", "Wait", "Wait", "Wait", "Half", "Wait", "Wait", "Wait", "Wait",
   ])
@@ -83,8 +83,7 @@ test "a ticket gives its dish's sales as they are, and the forecast that's drawn
 
 test "when half a tray and waiting tie, only waiting is advised" {
   set_time_limit(120s)
-  tab = open_tab("/")
-  tab.store(:local, "progress", `{"number":8,"answers":[]}`)
+  tab = open_match(8)
   for _ in 0..31 { answer_calls(tab, [css(".advised")]) }
 
   expect tab.texts(css(".serial span, mark")) == ["Call 32", "15:36", "Cook chips?"]
@@ -165,8 +164,7 @@ test "a call that's due now has the answer that its ticket then advises" {
 test "a later call's answer follows the sales as they happen, and doesn't know those to come" {
   (number, answer, advice) =
     each((2, "Half (30)", "Advice: Cook half a tray."), (3, "Wait", "Advice: Wait."))
-  tab = open_tab("/")
-  tab.store(:local, "progress", "\{\"number\":{number},\"answers\":[]}")
+  tab = open_match(MatchNumber(number))
   answer_calls(tab, ["Half", "Wait", "Wait", "Wait", "Wait", "Half", "Wait", "Wait"])
   expect tab.texts(css("#time")) == ["14:35"]
   expect tab.texts(css(".queue .dish-pies")) == ["Pies 14:37 Half (30)"]

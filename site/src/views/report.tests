@@ -1,7 +1,7 @@
 // The crowd at match 1 places 672 orders.
 import test_tabs { css, open_tab }
 import ../helpers {
-  all_alike, answer_calls, largest, open_shift, play_to_closing, quick_chips,
+  all_alike, answer_calls, largest, open_match, open_shift, play_to_closing, quick_chips,
   short_lived_chips_link, with_pence,
 }
 import ../rules/menu { Figures }
@@ -61,8 +61,7 @@ test "a cook who always waits makes nothing, and turns everyone away" {
 
 test "the totals leave out the fewest possible when everyone could have been served" {
   set_time_limit(120s)
-  tab = open_tab("/")
-  tab.store(:local, "progress", `{"number":3,"answers":[]}`)
+  tab = open_match(3)
   play_to_closing(tab, css(".advised"))
   expect tab.texts(css(".totals li"))[1] == "You turned away 100 people."
   expect tab.texts(css(".standings dd"))[0] == "£1,243"
