@@ -1,9 +1,11 @@
-// Kitchens that the tests share, and steps for the page tests.
+// What the tests share: kitchens and cooks, then saved shifts, then steps for the page tests.
 import json
 import test_tabs { BoundingBox, BrowserTab, becomes_true, css, open_blank_tab }
+import ./commands { commands }
 import ./rules/matchday { MatchNumber }
 import ./rules/menu { Answer, Figures, Menu, standard_menu }
 import ./rules/progress { Progress }
+import ./rules/station { Station }
 
 pub const quick_chips = Menu {
   ..standard_menu,
@@ -42,6 +44,14 @@ pub fn all_alike(figures: Figures) -> Menu {
   Menu { pies: figures, wings: figures, chips: figures }
 }
 
+// Answers for a cook to give over and over.
+pub type Pattern = List<Answer> where it.size >= 1
+
+// Lets some minutes pass in which nobody orders.
+pub fn idle(edit station: Station, minutes: Int) {
+  for _ in 0..minutes { station.serve(0) }
+}
+
 // What the page saves after these answers.
 pub fn save_of(answers: [Answer], menu: Menu = standard_menu, number: MatchNumber = 1) -> Text {
   var progress = Progress().started(number, menu)
@@ -78,6 +88,9 @@ pub fn place(tab: BrowserTab) -> List<Text> {
   tab.texts(css(".badge, .serial span:first-child, .standings div:first-child dd"))
 }
 
+// The number, the time and the question on the ticket.
+pub fn call(tab: BrowserTab) -> List<Text> { tab.texts(css(".serial span, mark")) }
+
 pub fn is_asking(tab: BrowserTab) -> Bool {
   tab.count(css(".answer:not([aria-disabled=true])")) == 3
 }
@@ -95,8 +108,8 @@ pub fn answer_calls(tab: BrowserTab, answers: [Str]) {
 pub fn cook_only(tab: BrowserTab, calls: [Str], end: Str) {
   while tab.texts(css("#time"))[0] < end {
     dish = tab.texts(css("mark"))[0].replace("Cook ", "").replace("?", "")
-    call = "{dish} {tab.texts(css("#time"))[0]}"
-    answer_calls(tab, [if calls.has(call) { "Full" } else { "Wait" }])
+    asked = "{dish} {tab.texts(css("#time"))[0]}"
+    answer_calls(tab, [if calls.has(asked) { "Full" } else { "Wait" }])
   }
 
   expect tab.texts(css("#time")) == [end]
@@ -110,6 +123,23 @@ pub fn play_to_closing(tab: BrowserTab, target: Str) {
     tab.click(target)
     expect becomes_true(20s, () => is_asking(tab) or is_closed(tab))
   }
+}
+
+// Runs the test once for each control and each shortcut, and confirms any form that it opens. It
+// walks from Undo with Tab, so it finds a control that's added. The first 22 reach the report's
+// table, whose rows are all alike.
+pub fn use_each_control(tab: BrowserTab, except_undo: Bool = false) {
+  walks = List.filled_by(22, tabs => List<Text>.filled(tabs, "tab") + ["enter"])
+  shortcuts = commands.filter(command => not except_undo or command.id != :undo)
+  presses = walks + shortcuts.map(command => [Text(command.keys)])
+  tab.focus("Undo")
+  for key in presses[each(0..presses.size)] {
+    // In mid-shift there are few controls, so a long walk comes round to Undo again.
+    if except_undo and key == "enter" and tab.is_focused("Undo") { return }
+    tab.press(key)
+  }
+
+  if tab.count(css("dialog")) == 1 { tab.click(css("dialog .primary")) }
 }
 
 pub fn is_inside(inner: BoundingBox, outer: BoundingBox) -> Bool {

@@ -1,9 +1,8 @@
 import json
 import test_tabs { BrowserTab, css, open_blank_tab, open_tab, wait }
-import ./commands { commands }
 import ./helpers {
-  answer_calls, miss_save, open_saved, open_shift, place, play_to_closing, save_of,
-  short_lived_chips_link, with_pence,
+  answer_calls, call, miss_save, open_saved, open_shift, place, play_to_closing, save_of,
+  short_lived_chips_link, use_each_control, with_pence,
 }
 
 with test_tabs
@@ -46,17 +45,11 @@ test "undo in a tab that has fallen behind catches up, and erases nothing" {
   expect tab.texts(css(".badge, .serial span")) == ["Match 7", "Call 6", "14:26"]
 }
 
-// This walks through the controls with Tab, so it finds any that's added. The first 22 reach the
-// report's table, whose rows are all alike.
 test "no control or key saves over a shift that its tab hasn't shown" {
   set_time_limit(120s)
-  walks = List.filled_by(22, tabs => List<Text>.filled(tabs, "tab") + ["enter"])
-  presses = walks + commands.map(command => [Text(command.keys)])
   tab = open_shift(standard_menu, :half, each(2, 40))
   miss_save(tab, newer_shift)
-  tab.focus("Undo")
-  for key in presses[each(0..presses.size)] { tab.press(key) }
-  if tab.count(css("dialog")) == 1 { tab.click(css("dialog .primary")) }
+  use_each_control(tab)
   expect tab.stored(:local, "progress") == newer_shift
 }
 
@@ -111,7 +104,7 @@ test "a call can be retaken from the report, to leave out a tray that was wasted
   tab = open_tab("/")
   play_to_closing(tab, css(".advised"))
   tab.click("Retake from call 38")
-  expect tab.texts(css(".serial span, mark")) == ["Call 38", "15:48", "Cook wings?"]
+  expect call(tab) == ["Call 38", "15:48", "Cook wings?"]
 
   // The chips are cooked as before. Those wings had lost 35 × £3, and made only 9 × £4.
   answer_calls(tab, ["Wait", "Wait", "Full"])
@@ -119,7 +112,7 @@ test "a call can be retaken from the report, to leave out a tray that was wasted
   expect tab.is_visible("You beat the adviser by £69.")
 
   tab.click("Retake call 11")
-  expect tab.texts(css(".serial span, mark")) == ["Call 11", "14:37", "Cook pies?"]
+  expect call(tab) == ["Call 11", "14:37", "Cook pies?"]
 }
 
 test "the report leads to the same match again, or to the next" {
@@ -189,8 +182,7 @@ test "dropping a retake that has no new answer keeps the finished shift" {
   answer_calls(tab, ["Wait"])
   start_match(tab, 2)
   tab.click("Undo")
-  expect tab.texts(css(".badge, .serial span, mark"))
-    == ["Match 1", "Call 22", "15:16", "Cook pies?"]
+  expect place(tab) == ["Match 1", "Call 22"] and call(tab) == ["Call 22", "15:16", "Cook pies?"]
 }
 
 test "only the latest dropped shift is kept" {
@@ -199,31 +191,20 @@ test "only the latest dropped shift is kept" {
   start_match(tab, 7)
   answer_calls(tab, ["Wait"])
   start_match(tab, 9)
-  for call in ["Call 2", "Call 1"] {
+  for shown in ["Call 2", "Call 1"] {
     tab.click("Undo")
-    expect place(tab) == ["Match 7", call]
+    expect place(tab) == ["Match 7", shown]
   }
 
   expect tab.is_disabled("Undo")
 }
 
-// This walks through the controls that follow Undo, as the test of stale tabs does.
 test "whatever a control or a key does to the shift, one undo puts it back" {
   set_time_limit(120s)
-  walks = List.filled_by(21, tabs => List<Text>.filled(tabs, "tab") + ["enter"])
-  others = commands.filter(command => command.id != :undo)
-  presses = walks + others.map(command => [Text(command.keys)])
   shown = save_of(List.filled(each(2, 40), Answer.half))
   tab = open_saved(shown)
   before = place(tab)
-  tab.focus("New match")
-  for key in presses[each(0..presses.size)] {
-    // In mid-shift there are few controls, so a long walk comes round to Undo itself.
-    if key == "enter" and tab.is_focused("Undo") { return }
-    tab.press(key)
-  }
-
-  if tab.count(css("dialog")) == 1 { tab.click(css("dialog .primary")) }
+  use_each_control(tab, except_undo: true)
   if tab.stored(:local, "progress") != shown { tab.click("Undo") }
   expect tab.stored(:local, "progress") == shown and place(tab) == before
 }
@@ -279,14 +260,14 @@ test "the help says that undo brings back a dropped shift" {
 
 test "retaking a call and starting a match stay in the current kitchen" {
   tab = open_shift(with_pence, :half, 40)
-  (button, badge, call) = each(
+  (button, badge, shown) = each(
     ("Retake call 3", "Match 1", "Call 3"),
     ("Try this match again", "Match 1", "Call 1"),
     ("Next match", "Match 2", "Call 1"),
   )
   tab.click(button)
   tab.reload()
-  expect place(tab) == [badge, "Own kitchen", call]
+  expect place(tab) == [badge, "Own kitchen", shown]
   expect tab.texts(css(".dish-pies header p"))
     == ["Cook 14 min · keep 26 min · cost £1.15 · sell £4.50"]
   tab.click("Undo")

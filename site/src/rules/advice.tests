@@ -1,17 +1,16 @@
+import ../helpers { idle }
 import ./matchday { Orders }
 import ./menu { Dish, Figures, Menu, standard_menu }
 import ./planner { best_possible }
 
-fn idle_until(dish: Dish, minute: Int) -> Station {
-  var station = Station(dish, standard_menu.figures(dish))
-  for _ in 0..minute { station.serve(0) }
-  station
-}
-
 test "the advice is to wait in the lull, fill the fryer for halftime, and stop after it" {
-  expect advise(idle_until(:chips, 55), 55, none).answer == :wait
-  expect advise(idle_until(:chips, 85), 85, 3).answer == :full
-  expect advise(idle_until(:chips, 103), 103, 3).answer == :wait
+  var station = Station(:chips, standard_menu.chips)
+  idle(edit station, 55)
+  expect advise(station, 55, none).answer == :wait
+  idle(edit station, 30)
+  expect advise(station, 85, 3).answer == :full
+  idle(edit station, 18)
+  expect advise(station, 103, 3).answer == :wait
 }
 
 test "a batch that's sure to be wasted is regretted by what it costs" {

@@ -1,3 +1,4 @@
+import ../helpers { idle }
 import ./menu { Figures, standard_menu }
 
 // A station with a tray of pies that's ready at minute 14, and these orders in minutes 15 to 24. A
@@ -50,7 +51,7 @@ test "an early whistle isn't mistaken for a hungry crowd" {
 
 test "there's less doubt about the crowd once a minute of halftime has been seen" {
   var station = Station(:wings, standard_menu.wings)
-  for _ in 0..87 { station.serve(0) }
+  idle(edit station, 87)
   expect possibilities(station, 2).map(future => future.appetite) == [0.75, 1.0, 1.25]
   station.serve(0)
   expect possibilities(station, 2).map(future => future.appetite) == [0.85, 1.0, 1.15]

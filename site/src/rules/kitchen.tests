@@ -1,3 +1,4 @@
+import ../helpers { Pattern }
 import ./menu { standard_menu }
 
 const steady: List<Orders> = List.filled(closing, Orders { pies: 1, wings: 2, chips: 4 })
@@ -31,10 +32,8 @@ test "whoever isn't served is turned away" {
 
 test "any answers reach closing, through the calls that the queue promised" (
   menu: Menu,
-  pattern: List<Answer>,
+  pattern: Pattern,
 ) {
-  if pattern.is_empty() { return }
-
   var kitchen = Kitchen(menu)
   while kitchen.queue().first() is some(due) {
     expect kitchen.run_to_call(steady) == due.dish and kitchen.now == due.minute

@@ -1,3 +1,4 @@
+import ../helpers { Pattern }
 import ./advice { advice_for }
 import ./kitchen { replay }
 import ./matchday { MatchNumber, Matchday }
@@ -18,10 +19,8 @@ test "each call in the queue has a notice, with its tray's portions" {
 test "a notice is its ticket's advice, if there's nothing to learn in between" (
   number: MatchNumber,
   menu: Menu,
-  pattern: List<Answer>,
+  pattern: Pattern,
 ) {
-  if pattern.is_empty() { return }
-
   day = Matchday(number, menu: menu)
   var kitchen = Kitchen(menu), earlier = List<Notice>(), noticed = 0
   while kitchen.run_to_call(day.orders) is some(dish) {

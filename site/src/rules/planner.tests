@@ -1,3 +1,4 @@
+import ../helpers { Pattern, idle }
 import ./kitchen { Kitchen }
 import ./matchday { MatchNumber, Matchday }
 import ./menu { Menu, standard_menu }
@@ -19,7 +20,7 @@ test "the best plan for one rush is the one worked out by hand" {
 test "a new batch only sells to those that the older tray can't serve" {
   var station = Station(:chips, standard_menu.chips)
   station.cook(20)
-  for _ in 0..6 { station.serve(0) }
+  idle(edit station, 6)
   expect outcomes(station, 6, one_rush(15, 45)).map(outcome => outcome.sold) == [25, 25, 0]
   expect outcomes(station, 6, one_rush(16, 45)).map(outcome => outcome.sold) == [45, 30, 0]
 }
@@ -27,10 +28,8 @@ test "a new batch only sells to those that the older tray can't serve" {
 test "a call that's still to come is planned just as it will be, if the orders go as supposed" (
   number: MatchNumber,
   menu: Menu,
-  pattern: List<Answer>,
+  pattern: Pattern,
 ) {
-  if pattern.is_empty() { return }
-
   day = Matchday(number, menu: menu)
   var kitchen = Kitchen(menu), planned = Map<Dish, List<Outcome>>()
   while kitchen.run_to_call(day.orders) is some(dish) {
@@ -86,7 +85,7 @@ test "the plan for halftime is as good as the best of every possible one" {
   dish = each(Dish.pies, Dish.wings, Dish.chips)
   orders = Matchday(each(1..=4)).orders_of(dish)
   var station = Station(dish, standard_menu.figures(dish))
-  for _ in 0..84 - 2 * station.figures.cook_minutes { station.serve(0) }
+  idle(edit station, 84 - 2 * station.figures.cook_minutes)
   planned = outcomes(station, station.now(), orders).map(outcome => outcome.profit).max()
   expect planned == best_by_trying(station, station.now(), orders)
 }
@@ -98,7 +97,7 @@ test "in any kitchen, the plan for the last few calls is as good as the best of 
 ) {
   orders = Matchday(number, menu: menu).orders_of(dish)
   var station = Station(dish, menu.figures(dish))
-  for _ in 0..98 - station.figures.cook_minutes { station.serve(0) }
+  idle(edit station, 98 - station.figures.cook_minutes)
   planned = outcomes(station, station.now(), orders).map(outcome => outcome.profit).max()
   expect planned == best_by_trying(station, station.now(), orders)
 }

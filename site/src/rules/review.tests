@@ -1,4 +1,4 @@
-import ../helpers { all_alike, largest, quick_chips, smallest, with_pence }
+import ../helpers { Pattern, all_alike, largest, quick_chips, smallest, with_pence }
 import ./advice { follow_advice }
 import ./blame { fewest_turned_away }
 import ./calls { asks_again }
@@ -6,8 +6,6 @@ import ./kitchen { replay, turned_away }
 import ./matchday { MatchNumber }
 import ./menu { CookMinutes, Figures, HoldMinutes, Menu, standard_menu }
 import ./timetable { clock_time, closing, gates_open }
-
-type Pattern = List<Answer> where it.size >= 1
 
 fn play(day: Matchday, pattern: Pattern) -> Kitchen {
   replay(day.menu, day.orders, List.filled_by(closing, i => pattern[i % pattern.size]))

@@ -1,8 +1,5 @@
+import ../helpers { idle }
 import ./menu { standard_menu }
-
-fn idle(edit station: Station, minutes: Int) {
-  for _ in 0..minutes { station.serve(0) }
-}
 
 test "chips go on sale after six minutes, and are thrown away ten minutes later" {
   var station = Station(:chips, standard_menu.chips)
@@ -53,14 +50,13 @@ test "what's on the shelf at closing is thrown away" {
 }
 
 type Few = Int where 0 <= it <= 9
+type Steps = List<(Few, Few)> where it.size >= 1
 
 test "a station agrees with a model that tracks each portion by itself" (
   dish: Dish,
   figures: Figures,
-  steps: List<(Few, Few)>,
+  steps: Steps,
 ) {
-  if steps.is_empty() { return }
-
   // The model has the minute at which each unsold portion is ready.
   var station = Station(dish, figures), model = List<Int>(), discarded = 0
   for now in 0..closing - 1 {

@@ -1,6 +1,6 @@
 import test_tabs { BrowserTab, becomes_true, css, open_tab, wait }
 import ../helpers {
-  all_alike, answer_calls, are_apart, cook_only, is_asking, is_inside, largest, open_match,
+  all_alike, answer_calls, are_apart, call, cook_only, is_asking, is_inside, largest, open_match,
   open_shift, quick_chips, short_lived_chips_link,
 }
 import ../rules/matchday { MatchNumber }
@@ -72,12 +72,12 @@ test "a ticket gives its dish's sales as they are, and the forecast that's drawn
   expect tab.texts(css(".question dt"))[3..] == ["Sales so far", "Forecast"]
 
   // A usual crowd would have bought 2.1 pies. The forecast adds 20 to both, which makes 24 to 22.1.
-  expect tab.texts(css(".serial span, mark")) == ["Call 11", "14:37", "Cook pies?"]
+  expect call(tab) == ["Call 11", "14:37", "Cook pies?"]
   expect tab.texts(css(".question dd"))[2..] == ["26", "4", "9% above usual"]
 
   // Wings have been out for three minutes, in which a usual crowd buys 2.4. That's 21 to 22.4.
   answer_calls(tab, ["Half", "Wait"])
-  expect tab.texts(css(".serial span, mark")) == ["Call 13", "14:39", "Cook wings?"]
+  expect call(tab) == ["Call 13", "14:39", "Cook wings?"]
   expect tab.texts(css(".question dd"))[2..] == ["21", "1", "6% below usual"]
 }
 
@@ -86,7 +86,7 @@ test "when half a tray and waiting tie, only waiting is advised" {
   tab = open_match(8)
   for _ in 0..31 { answer_calls(tab, [css(".advised")]) }
 
-  expect tab.texts(css(".serial span, mark")) == ["Call 32", "15:36", "Cook chips?"]
+  expect call(tab) == ["Call 32", "15:36", "Cook chips?"]
   expect tab.texts(css(".regret")) == ["£34 worse", "As good", "Advised"]
   expect tab.texts(css(".advice"))
     == ["Advice: Wait. A tray would pay now, but a later one should do as well."]
@@ -98,8 +98,6 @@ test "the first ticket doesn't say that waiting would lose sales, when it would 
 }
 
 fn next_calls(tab: BrowserTab) -> List<Text> { tab.texts(css(".queue li")) }
-
-fn call(tab: BrowserTab) -> List<Text> { tab.texts(css(".serial span, mark")) }
 
 test "the next calls have the adviser's answers, at a ticket and while the clock runs" {
   tab = open_tab("/")
