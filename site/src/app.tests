@@ -65,3 +65,9 @@ test "the help explains the answers under the next calls" {
   )
   expect tab.has_text(css("dialog"), "goes by the sales so far, so it can still change")
 }
+
+test "the help says that undo brings back a dropped shift" {
+  tab = open_tab("/")
+  tab.click("How to play")
+  expect tab.has_text(css("dialog"), "the next Undo brings it back")
+}

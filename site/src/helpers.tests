@@ -115,6 +115,12 @@ pub fn cook_only(tab: BrowserTab, calls: [Str], end: Str) {
   expect tab.texts(css("#time")) == [end]
 }
 
+pub fn start_match(tab: BrowserTab, number: Int) {
+  tab.click("New match")
+  tab.type("Match number", "{number}")
+  tab.click("Open the kitchen")
+}
+
 pub fn is_closed(tab: BrowserTab) -> Bool { tab.count(css("#headline")) == 1 }
 
 // Clicks the same target at every call that's left.
