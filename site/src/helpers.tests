@@ -2,10 +2,12 @@
 import json
 import test_tabs { BoundingBox, BrowserTab, becomes_true, css, open_blank_tab }
 import ./commands { commands }
-import ./rules/matchday { MatchNumber }
+import ./rules/kitchen { Kitchen, replay, turned_away }
+import ./rules/matchday { MatchNumber, Matchday }
 import ./rules/menu { Answer, Figures, Menu, standard_menu }
 import ./rules/progress { Progress }
 import ./rules/station { Station }
+import ./rules/timetable { closing }
 
 pub const quick_chips = Menu {
   ..standard_menu,
@@ -46,6 +48,14 @@ pub fn all_alike(figures: Figures) -> Menu {
 
 // Answers for a cook to give over and over.
 pub type Pattern = List<Answer> where it.size >= 1
+
+pub fn play(day: Matchday, pattern: Pattern) -> Kitchen {
+  replay(day.menu, day.orders, List.filled_by(closing, i => pattern[i % pattern.size]))
+}
+
+pub fn total_missed(day: Matchday, kitchen: Kitchen) -> Int {
+  kitchen.stations.sum(station => turned_away(station, day.orders).sum())
+}
 
 // Lets some minutes pass in which nobody orders.
 pub fn idle(edit station: Station, minutes: Int) {

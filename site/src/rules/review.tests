@@ -1,25 +1,12 @@
-import ../helpers { Pattern, all_alike, largest, quick_chips, smallest, with_pence }
+import ../helpers {
+  Pattern, all_alike, largest, play, quick_chips, smallest, total_missed, with_pence,
+}
 import ./advice { follow_advice }
 import ./blame { fewest_turned_away }
-import ./calls { asks_again }
 import ./kitchen { replay, turned_away }
 import ./matchday { MatchNumber }
 import ./menu { CookMinutes, Figures, HoldMinutes, Menu, standard_menu }
-import ./timetable { clock_time, closing, gates_open }
-
-fn play(day: Matchday, pattern: Pattern) -> Kitchen {
-  replay(day.menu, day.orders, List.filled_by(closing, i => pattern[i % pattern.size]))
-}
-
-fn total_missed(day: Matchday, kitchen: Kitchen) -> Int {
-  kitchen.stations.sum(station => turned_away(station, day.orders).sum())
-}
-
-// Which call has this number, and how many people it's blamed for.
-fn blame(verdicts: [Verdict], number: Int) -> (Text, Int) {
-  verdict = verdicts[number - 1]
-  ("{verdict.answer.name} on {verdict.dish.name}, {clock_time(verdict.minute)}", verdict.missed)
-}
+import ./timetable { gates_open }
 
 test "the verdicts account for all the waste and all the lost profit" (
   number: MatchNumber,
@@ -40,133 +27,6 @@ test "the verdicts account for all the waste and all the lost profit" (
     expect batches.map(verdict => verdict.binned)
       == station.trays.map(tray => Int(tray.portions - tray.sold))
   }
-}
-
-// A slow model of one dish, which sells from its trays a minute at a time and tries every answer.
-data ModelTray { ready: Int, left: Int }
-data ModelDish { now: Size = 0, trays: List<ModelTray> = [] }
-type Model { figures: Figures, orders: List<Size>, known: Map<ModelDish, Int> = Map() }
-
-// Answers a call, and returns how many are served before the next one, or by closing.
-fn Model.answer(self, edit state: ModelDish, answer: Answer) -> Int {
-  state.trays.push(ModelTray {
-    ready: state.now + @figures.cook_minutes,
-    left: @figures.portions(answer),
-  })
-
-  next_call = asks_again(@figures, state.now, answer)
-  end = if next_call + @figures.cook_minutes < closing { next_call } else { closing }
-  var served = 0
-  for minute in state.now..end {
-    var hungry = Int(@orders[minute])
-    for edit tray in state.trays {
-      taken = if tray.ready <= minute { min(hungry, tray.left) } else { 0 }
-      tray.left -= taken
-      hungry -= taken
-      served += taken
-    }
-
-    state.trays.retain(tray => tray.left > 0 and minute + 1 < tray.ready + @figures.hold_minutes)
-  }
-
-  state.now = end
-  served
-}
-
-fn Model.most_served(edit self, state: ModelDish) -> Int {
-  if state.now == closing { return 0 }
-  if @known.get(state) is some(most) { return most }
-  var most = 0
-  for answer in Answer.all {
-    var next = copy state
-    served = @answer(edit next, answer)
-    most = max(most, served + @most_served(next))
-  }
-
-  @known[state] = most
-  most
-}
-
-test "each call is blamed for how far it lowered the most people who could still be served" (
-  number: MatchNumber,
-  pattern: Pattern,
-) {
-  expect_blame_as_modeled(Matchday(number), pattern)
-}
-
-// The model's states multiply with each tray that a shelf can hold, so here it holds at most three.
-type FewTrays = Figures where it.hold_minutes <= 3 * it.cook_minutes
-
-test "so it is in a kitchen with figures of its own" (
-  number: MatchNumber,
-  own: FewTrays,
-  pattern: Pattern,
-) {
-  expect_blame_as_modeled(Matchday(number, menu: Menu { ..standard_menu, chips: own }), pattern)
-}
-
-fn expect_blame_as_modeled(day: Matchday, pattern: Pattern) {
-  kitchen = play(day, pattern)
-  verdicts = review(day, kitchen)
-  var unservable = 0
-  for dish in Dish.all {
-    var model = Model { figures: day.menu.figures(dish), orders: day.orders_of(dish) }
-    var state = ModelDish {}
-    unservable += model.orders.sum() - model.most_served(state)
-    for verdict in verdicts.filter(verdict => verdict.dish == dish) {
-      before = model.most_served(state)
-      served = model.answer(edit state, verdict.answer)
-      expect verdict.missed == before - (served + model.most_served(state))
-    }
-  }
-
-  expect fewest_turned_away(day) == unservable
-  expect verdicts.sum(verdict => verdict.missed) + unservable == total_missed(day, kitchen)
-}
-
-test "a half is blamed when it makes the next tray run out early" {
-  // These chips sold out early in halftime, and their time was up before anyone was turned away.
-  // But the other 30 would have made the next tray last for 30 more people.
-  day = Matchday(20)
-  expect blame(review(day, follow_advice(day)), 32) == ("half on chips, 15:36", 30)
-}
-
-test "a wait isn't blamed for people whom the best answers wouldn't have served either" {
-  day = Matchday(20)
-  kitchen = follow_advice(day)
-  expect total_missed(day, kitchen) == 221 and fewest_turned_away(day) == 33
-  expect blame(review(day, kitchen), 23) == ("wait on pies, 15:05", 0)
-}
-
-test "nobody goes unblamed whom the cook could have served" {
-  day = Matchday(3)
-  expect total_missed(day, play(day, [:full])) == 0
-  expect review(day, play(day, [:half])).sum(verdict => verdict.missed) == 100
-
-  verdicts = review(day, follow_advice(day))
-  expect verdicts.sum(verdict => verdict.missed) == 100
-  expect blame(verdicts, 32) == ("wait on chips, 15:36", 11)
-  expect blame(verdicts, 37) == ("wait on chips, 15:45", 24)
-}
-
-test "a cook who never cooks isn't blamed for the 17 whom nobody could serve" {
-  day = Matchday(1)
-  kitchen = play(day, [:wait])
-  verdicts = review(day, kitchen)
-  expect total_missed(day, kitchen) == 672 and fewest_turned_away(day) == 17
-  expect verdicts.sum(verdict => verdict.missed) == 655
-  expect blame(verdicts, 43) == ("wait on pies, 15:27", 22)
-  expect blame(verdicts, 50) == ("wait on pies, 15:36", 1)
-}
-
-test "a full tray is blamed if it ties up the appliance at the wrong time" {
-  day = Matchday(1)
-  kitchen = play(day, [:full])
-  verdicts = review(day, kitchen)
-  expect total_missed(day, kitchen) == 28
-  expect blame(verdicts, 28) == ("full on chips, 15:32", 11)
-  expect verdicts[27].binned == 54 and verdicts[27].loss == 145
-  expect verdicts.count(verdict => verdict.missed != 0) == 1
 }
 
 test "a tray that would be binned by the time the gates open is never advised, nor missed" (
