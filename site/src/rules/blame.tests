@@ -61,7 +61,7 @@ test "each call is blamed for how far it lowered the most people who could still
 // The model's states multiply with each tray that a shelf can hold, so here it holds at most three.
 type FewTrays = Figures where it.hold_minutes <= 3 * it.cook_minutes
 
-test "so it is in a kitchen with figures of its own" (
+test "in a cook's own kitchen, each call is blamed for how far it lowered the most who could be served" (
   number: MatchNumber,
   own: FewTrays,
   pattern: Pattern,

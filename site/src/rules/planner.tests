@@ -48,7 +48,10 @@ test "a real kitchen that follows the plan makes just what was planned" {
   expect_plan_comes_true(Matchday(each(1..=8)))
 }
 
-test "so does a kitchen with figures of its own" (number: MatchNumber, menu: Menu) {
+test "a cook's own kitchen that follows the plan makes just what was planned" (
+  number: MatchNumber,
+  menu: Menu,
+) {
   expect_plan_comes_true(Matchday(number, menu: menu))
 }
 

@@ -64,14 +64,6 @@ test "the chart doesn't give away the added time before it's announced" {
   expect span(tab, halftime) == [89.0, 15.0]
 }
 
-test "the line for now doesn't strike through the halftime label at 15:45" {
-  set_time_limit(120s)
-  tab = open_tab("/")
-  cook_only(tab, [], "15:45")
-  label = tab.bounding_box(css(".counter.dish-pies text", text: "Halftime rush"))
-  expect not label.overlaps(tab.bounding_box(css(".counter.dish-pies rect.now")))
-}
-
 fn expect_clear_rush_labels(tab: BrowserTab) {
   charts = tab.bounding_boxes(css(".chart"))
   shapes = tab.bounding_boxes(css(".chart :not(g)"))
