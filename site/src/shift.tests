@@ -1,5 +1,5 @@
 import test_tabs { css, open_tab, wait }
-import ./helpers { answer_calls, call, open_shift, place, play_to_closing, with_pence }
+import ./helpers { answer_calls, call, open_match, open_shift, place, play_to_closing, with_pence }
 
 with test_tabs
 
@@ -39,6 +39,17 @@ test "the report leads to the same match again, or to the next" {
   (button, badge) = each(("Try this match again", "Match 1"), ("Next match", "Match 2"))
   tab.click(button)
   expect tab.is_visible(badge) and tab.texts(css(".serial span")) == ["Call 1", "14:20"]
+}
+
+test "the match after the last is the first, and undo brings back the last one's report" {
+  set_time_limit(120s)
+  tab = open_match(9999)
+  play_to_closing(tab, css(".advised"))
+  expect place(tab) == ["Match 9999", "£1,613"]
+  tab.click("Next match")
+  expect place(tab) == ["Match 1", "Call 1"]
+  tab.click("Undo")
+  expect place(tab) == ["Match 9999", "£1,613"]
 }
 
 test "retaking a call and starting a match stay in the current kitchen" {

@@ -83,6 +83,18 @@ test "dropping a retake that has no new answer keeps the finished shift" {
   expect place(tab) == ["Match 1", "Call 22"] and call(tab) == ["Call 22", "15:16", "Cook pies?"]
 }
 
+test "an answer that's been undone doesn't make a retake take the finished shift's place" {
+  set_time_limit(120s)
+  tab = open_shift(standard_menu, :half, 40)
+  tab.click("Retake from call 21")
+  answer_calls(tab, ["Wait"])
+  tab.click("Undo")
+  start_match(tab, 2)
+  expect place(tab) == ["Match 2", "Call 1"]
+  tab.click("Undo")
+  expect place(tab) == ["Match 1", "£130"]
+}
+
 test "only the latest dropped shift is kept" {
   tab = open_tab("/")
   answer_calls(tab, ["Full", "Half"])

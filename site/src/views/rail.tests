@@ -1,7 +1,7 @@
 import test_tabs { BrowserTab, becomes_true, css, open_tab, wait }
 import ../helpers {
   all_alike, answer_calls, are_apart, call, cook_only, is_asking, is_inside, largest, open_match,
-  open_shift, quick_chips, short_lived_chips_link,
+  open_shift, place, play_to_closing, quick_chips, short_lived_chips_link,
 }
 import ../rules/matchday { MatchNumber }
 import ../rules/menu { Figures, Menu, standard_menu }
@@ -62,6 +62,14 @@ test "a ticket only guesses at halftime, and says when a wait would be the last"
   expect tab.texts(css("#outlook-wait")) == ["Ask again at 15:51"]
   cook_only(tab, [], "15:51")
   expect tab.texts(css("#outlook-wait")) == ["Cook no more pies today"]
+}
+
+test "a ticket shows that closing would cut its tray short" {
+  tab = open_shift(standard_menu, :full, 39)
+  expect call(tab) == ["Call 40", "16:08", "Cook chips?"]
+  expect tab.texts(css(".question dd"))[0] == "16:14–16:20"
+  play_to_closing(tab, "Full")
+  expect place(tab) == ["Match 1", "−£1,700"]
 }
 
 test "a ticket gives its dish's sales as they are, and the forecast that's drawn from them" {

@@ -1,12 +1,17 @@
 // The crowd at match 1 places 672 orders.
-import test_tabs { css, open_tab }
+import test_tabs { BrowserTab, css, open_tab }
 import ../helpers {
-  all_alike, answer_calls, largest, open_match, open_shift, play_to_closing, quick_chips,
+  all_alike, answer_calls, call, largest, open_match, open_shift, play_to_closing, quick_chips,
   short_lived_chips_link, with_pence,
 }
 import ../rules/menu { Figures }
 
 with test_tabs
+
+// What the report says of one of the costliest calls. The worst is 1.
+fn slip(tab: BrowserTab, rank: Int) -> List<Text> {
+  tab.texts(css(".slip:nth-child({rank}) :is(.serial, h3, .story)"))
+}
 
 test "the report adds up, and names the calls behind the waste and the shortages" {
   set_time_limit(120s)
@@ -40,6 +45,54 @@ test "the report adds up, and names the calls behind the waste and the shortages
   expect tab.count(css("tbody tr")) == 21
   tab.click("Show the harmless calls too")
   expect tab.texts(css("tbody tr")).first() == "14:20 Pies Half Half Half 0 0 £0"
+}
+
+test "a costly call that binned nothing and turned nobody away says how it did harm" {
+  set_time_limit(120s)
+  tab = open_match(8)
+  play_to_closing(tab, css(".advised"))
+  expect tab.texts(css(".standings dd")) == ["£1,605", "£1,605", "£1,818"]
+  expect slip(tab, 2) == [
+    "Call 1 · 14:20",
+    "Half on pies −£30",
+    "It left the later calls with worse choices. Hindsight says full, and the advice was half.",
+  ]
+}
+
+test "a call that turned away just one says \"1 person\"" {
+  set_time_limit(120s)
+  tab = open_match(19)
+  play_to_closing(tab, css(".advised"))
+  expect tab.texts(css(".standings dd"))[0] == "£1,784"
+  expect slip(tab, 3)[..2] == ["Call 11 · 14:37", "Half on pies −£12"]
+  expect slip(tab, 3)[2].starts_with("It turned away 1 person. Hindsight says")
+}
+
+test "where no tray could pay, a cook who always waits has no costliest calls" {
+  set_time_limit(120s)
+  figures = "30,5,120,50,19.99,20"
+  tab = open_tab("/?match=1&pies={figures}&wings={figures}&chips={figures}")
+  play_to_closing(tab, "Wait")
+  expect tab.texts(css(".standings dd")) == ["£0", "£0", "£0"]
+  expect tab.texts(css(".totals li"))[1..] == [
+    "You turned away 164 people. The fewest possible was 101.",
+    "You took the advice on 42 of 42 calls.",
+  ]
+
+  expect tab.is_visible("There were none. Nobody could have made more of this match.")
+  expect tab.count(css(".slip")) == 0
+}
+
+test "the table can be filtered by dish, and a row that's left retakes its own call" {
+  set_time_limit(120s)
+  tab = open_tab("/")
+  play_to_closing(tab, css(".advised"))
+  tab.click("Filter by Dish")
+  tab.click("Pies")
+  tab.press("escape")
+  expect tab.texts(css("tbody td:first-child")) == ["14:37", "14:40", "15:43"]
+  tab.click(css("tbody tr:last-child button"))
+  expect call(tab) == ["Call 36", "15:43", "Cook pies?"]
 }
 
 test "a cook who always waits makes nothing, and turns everyone away" {
