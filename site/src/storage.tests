@@ -4,6 +4,26 @@ import ./helpers { answer_calls, open_saved, place }
 
 with test_tabs
 
+// The page wrote this. It's in cooks' browsers, so it has to go on opening as the same shift.
+const written_save = `{"stet_version":2,"number":7,"menu":{`
+  + `"pies":{"cook_minutes":14,"hold_minutes":26,"full_batch":60,"cost":1.15,"price":4.50,"usual_orders":210},`
+  + `"wings":{"cook_minutes":9,"hold_minutes":16,"full_batch":44,"cost":3.00,"price":7.00,"usual_orders":160},`
+  + `"chips":{"cook_minutes":6,"hold_minutes":10,"full_batch":60,"cost":0.62,"price":3.25,"usual_orders":230}},`
+  + `"answers":["wait"],"kept":{"number":1,"menu":{`
+  + `"pies":{"cook_minutes":14,"hold_minutes":26,"full_batch":60,"cost":3.00,"price":6.00,"usual_orders":210},`
+  + `"wings":{"cook_minutes":9,"hold_minutes":16,"full_batch":44,"cost":3.00,"price":7.00,"usual_orders":160},`
+  + `"chips":{"cook_minutes":6,"hold_minutes":10,"full_batch":60,"cost":2.00,"price":5.00,"usual_orders":230}},`
+  + `"answers":["full","half"],"inherited":0},"has_lost_answers":false}`
+
+test "a save opens with its answers, its kitchen and its kept shift" {
+  tab = open_saved(written_save)
+  expect place(tab) == ["Match 7", "Own kitchen", "Call 2"] and tab.count(css(".toast")) == 0
+  expect tab.has_text(css(".dish-pies header"), "cost £1.15 · sell £4.50")
+  tab.double_click("Undo")
+  expect place(tab) == ["Match 1", "Call 3"]
+  expect tab.texts(css(".tally li:first-child")) == ["60 cooking", "22 cooking", "0 cooking"]
+}
+
 test "a save that doesn't mention a kept shift opens with none" {
   tab = open_saved(`{"stet_version":2,"number":7,"answers":["wait"]}`)
   expect place(tab) == ["Match 7", "Call 2"]

@@ -135,6 +135,15 @@ test "a tab that has missed a save only catches up, and keeps what was typed" {
   expect tab.has_text(css(".dish-chips header"), "Cook 4 min")
 }
 
+test "saving the figures that a tab shows doesn't pass for done if another tab has changed them" {
+  tab = open_shift(with_pence, :half, 2)
+  miss_save(tab, save_of([:full]))
+  tab.click("Kitchen")
+  tab.click("Save")
+  expect place(tab) == ["Match 1", "Call 2"]
+  expect tab.has_text(css("dialog"), "Nothing was saved") and tab.is_disabled("My kitchen")
+}
+
 test "my kitchen is the last one saved, even if this tab didn't hear of it" {
   tab = open_tab("/")
   tab.store(:local, "my_kitchen", json.encode(with_pence), is_heard: false)
