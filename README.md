@@ -107,6 +107,6 @@ Speed is only measured by hand. In Chromium on a desktop, the slowest kitchen fo
 
 ## The code
 
-site/src/rules/ has the rules, with no vars or views. Begin at station.stet, and then read kitchen.stet and advice.stet. notice.stet has the entries under "Next calls". past.stet says when two matches look alike so far, and line.stet proves that the planner counts people as a real station serves them. menu.stet has a kitchen's figures, which entries.stet and link.stet read from text. progress.stet has what's saved, and Undo. site/src/shift.stet has the page's state, site/src/links.stet copies and opens links, and site/src/views/ draws it.
+site/src/rules/ has the rules, with no vars or views. Begin at station.stet, and then read kitchen.stet and advice.stet. notice.stet has the entries under "Next calls". past.stet says when two matches look alike so far, and line.stet proves that the planner counts people as a real station serves them. menu.stet has a kitchen's figures, which entries.stet and link_format.stet read from text. progress.stet has what's saved, and Undo. site/src/shift.stet has the page's state, site/src/sharing.stet copies and opens links, and site/src/views/ draws it.
 
 The page uses Stet's look, data table, dialogs, shortcuts, tooltips, toasts and icons. The charts and pictures are its own SVG, since Stet has no part for those. The news is a log and not toasts, because a tip has to stay readable for many calls. The report has no tabs, so that its charts and its table can be read together.

@@ -53,7 +53,7 @@ pub fn play(day: Matchday, pattern: Pattern) -> Kitchen {
   replay(day.menu, day.orders, List.filled_by(closing, i => pattern[i % pattern.size]))
 }
 
-pub fn total_missed(day: Matchday, kitchen: Kitchen) -> Int {
+pub fn total_turned_away(day: Matchday, kitchen: Kitchen) -> Int {
   kitchen.stations.sum(station => turned_away(station, day.orders).sum())
 }
 

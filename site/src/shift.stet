@@ -51,7 +51,10 @@ pub live added_time = @day.fixture.announced_time(@now)
 pub live timetable = Timetable.expected(@added_time)
 pub live is_rush = @timetable.next_rush(@now) is some(rush) and rush.start <= @now
 
-pub fn missed(dish: Dish) -> List<Size> { turned_away(@kitchen.station(dish), @day.orders) }
+pub fn turned_away_from(dish: Dish) -> List<Size> {
+  turned_away(@kitchen.station(dish), @day.orders)
+}
+
 pub fn forecast(dish: Dish) -> Forecast { forecast_for(@kitchen, @day.fixture, dish) }
 
 // The last ticket stays up, stamped with its answer, until there's another call to ask.

@@ -6,12 +6,12 @@ import ./menu { Answer, Dish }
 import ./planner { most_sold }
 import ./timetable { closing }
 
-// Returns how many people each answer turned away, which is how far it lowered the most who could
+// Returns how many people each answer is blamed for, which is how far it lowered the most who could
 // still be served. An answer only makes a difference to its own dish.
-pub fn shortages(day: Matchday, answers: [Answer]) -> List<Int> {
+pub fn people_blamed_for(day: Matchday, answers: [Answer]) -> List<Int> {
   claim result.size == answers.size
-  claim every i, blamed in result {
-    blamed == fewest(day, answers[..i + 1]) - fewest(day, answers[..i]) and blamed >= 0
+  claim every i, blamed_for in result {
+    blamed_for == fewest(day, answers[..i + 1]) - fewest(day, answers[..i]) and blamed_for >= 0
   }
 
   // With the fewest possible, they add up to exactly the people turned away.
@@ -19,18 +19,18 @@ pub fn shortages(day: Matchday, answers: [Answer]) -> List<Int> {
     result.sum() + fewest(day, []) == unserved(day, replay(day.menu, day.orders, answers))
   }
 
-  var blamed = List<Int>(), before = fewest_turned_away(day)
+  var blamed_for = List<Int>(), before = fewest_turned_away(day)
   for i in 0..answers.size {
-    invariant before == fewest(day, answers[..i]) == blamed.sum() + fewest(day, [])
+    invariant before == fewest(day, answers[..i]) == blamed_for.sum() + fewest(day, [])
 
     proof no_answer_wins_anyone_back(day, answers[..i], answers[..i + 1])
     after = fewest_turned_away(day, answers: answers[..i + 1])
-    blamed.push(after - before)
+    blamed_for.push(after - before)
     before = after
   }
 
   proof at_closing_the_lost_are_the_unserved(day, replay(day.menu, day.orders, answers))
-  blamed
+  blamed_for
 }
 
 // The fewest people that a shift could turn away by closing, if it began with these answers.

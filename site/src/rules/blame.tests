@@ -1,4 +1,4 @@
-import ../helpers { Pattern, play, total_missed }
+import ../helpers { Pattern, play, total_turned_away }
 import ./advice { follow_advice }
 import ./calls { asks_again }
 import ./matchday { MatchNumber }
@@ -80,18 +80,18 @@ fn expect_blame_as_modeled(day: Matchday, pattern: Pattern) {
     for verdict in verdicts.filter(verdict => verdict.dish == dish) {
       before = model.most_served(state)
       served = model.answer(edit state, verdict.answer)
-      expect verdict.missed == before - (served + model.most_served(state))
+      expect verdict.blamed_for == before - (served + model.most_served(state))
     }
   }
 
   expect fewest_turned_away(day) == unservable
-  expect verdicts.sum(verdict => verdict.missed) + unservable == total_missed(day, kitchen)
+  expect verdicts.sum(verdict => verdict.blamed_for) + unservable == total_turned_away(day, kitchen)
 }
 
 // Which call has this number, and how many people it's blamed for.
 fn blame_at(verdicts: [Verdict], number: Int) -> (Text, Int) {
   verdict = verdicts[number - 1]
-  ("{verdict.answer.name} on {verdict.dish.name}, {clock_time(verdict.minute)}", verdict.missed)
+  ("{verdict.answer.name} on {verdict.dish.name}, {clock_time(verdict.minute)}", verdict.blamed_for)
 }
 
 test "a half is blamed when it makes the next tray run out early" {
@@ -104,17 +104,17 @@ test "a half is blamed when it makes the next tray run out early" {
 test "a wait isn't blamed for people whom the best answers wouldn't have served either" {
   day = Matchday(20)
   kitchen = follow_advice(day)
-  expect total_missed(day, kitchen) == 221 and fewest_turned_away(day) == 33
+  expect total_turned_away(day, kitchen) == 221 and fewest_turned_away(day) == 33
   expect blame_at(review(day, kitchen), 23) == ("wait on pies, 15:05", 0)
 }
 
 test "nobody goes unblamed whom the cook could have served" {
   day = Matchday(3)
-  expect total_missed(day, play(day, [:full])) == 0
-  expect review(day, play(day, [:half])).sum(verdict => verdict.missed) == 100
+  expect total_turned_away(day, play(day, [:full])) == 0
+  expect review(day, play(day, [:half])).sum(verdict => verdict.blamed_for) == 100
 
   verdicts = review(day, follow_advice(day))
-  expect verdicts.sum(verdict => verdict.missed) == 100
+  expect verdicts.sum(verdict => verdict.blamed_for) == 100
   expect blame_at(verdicts, 32) == ("wait on chips, 15:36", 11)
   expect blame_at(verdicts, 37) == ("wait on chips, 15:45", 24)
 }
@@ -123,8 +123,8 @@ test "a cook who never cooks isn't blamed for the 17 whom nobody could serve" {
   day = Matchday(1)
   kitchen = play(day, [:wait])
   verdicts = review(day, kitchen)
-  expect total_missed(day, kitchen) == 672 and fewest_turned_away(day) == 17
-  expect verdicts.sum(verdict => verdict.missed) == 655
+  expect total_turned_away(day, kitchen) == 672 and fewest_turned_away(day) == 17
+  expect verdicts.sum(verdict => verdict.blamed_for) == 655
   expect blame_at(verdicts, 43) == ("wait on pies, 15:27", 22)
   expect blame_at(verdicts, 50) == ("wait on pies, 15:36", 1)
 }
@@ -133,8 +133,8 @@ test "a full tray is blamed if it ties up the appliance at the wrong time" {
   day = Matchday(1)
   kitchen = play(day, [:full])
   verdicts = review(day, kitchen)
-  expect total_missed(day, kitchen) == 28
+  expect total_turned_away(day, kitchen) == 28
   expect blame_at(verdicts, 28) == ("full on chips, 15:32", 11)
   expect verdicts[27].binned == 54 and verdicts[27].loss == 145
-  expect verdicts.count(verdict => verdict.missed != 0) == 1
+  expect verdicts.count(verdict => verdict.blamed_for != 0) == 1
 }

@@ -1,7 +1,7 @@
 // Goes back over a finished shift, with the hindsight that the cook and the adviser didn't have.
 import fields
 import ./advice { advice_for }
-import ./blame { fewest, reaches_closing, shortages, unserved }
+import ./blame { fewest, reaches_closing, people_blamed_for, unserved }
 import ./calls { Call }
 import ./kitchen { Kitchen, replay }
 import ./matchday { Matchday }
@@ -10,7 +10,8 @@ import ./planner { best_possible, outcomes }
 
 // What came of one call. `best` is the answer that hindsight would give, and `loss` is how far the
 // cook's answer lowered the most that could still be made. The losses therefore add up to the gap
-// between the cook's profit and the best possible. `missed` counts people in the same way.
+// between the cook's profit and the best possible. `blamed_for` counts people in the same way: it's
+// how many of those who were turned away, at whatever minute, are put down to this call.
 pub data Verdict {
   key number: Int,
   minute: Int,
@@ -20,7 +21,7 @@ pub data Verdict {
   best: Answer,
   loss: Pounds,
   binned: Int,
-  missed: Int,
+  blamed_for: Int,
 }
 
 pub Verdict is fields.Fields
@@ -28,21 +29,21 @@ pub Verdict is fields.Fields
 pub fn review(day: Matchday, finished: Kitchen) -> List<Verdict> {
   spec answers = finished.calls.map(call => call.answer)
 
-  // Each call's row has its own shortage, and with the fewest possible they account for everyone.
+  // Each call's row has its own blame, and with the fewest possible they account for everyone.
   claim result.size == answers.size
   claim every i, verdict in result {
     verdict.number == i + 1
       and (verdict.dish, verdict.minute) == (finished.calls[i].dish, finished.calls[i].minute)
-      and verdict.missed == fewest(day, answers[..i + 1]) - fewest(day, answers[..i])
-      and verdict.missed >= 0
+      and verdict.blamed_for == fewest(day, answers[..i + 1]) - fewest(day, answers[..i])
+      and verdict.blamed_for >= 0
   }
 
   claim if reaches_closing(day, answers) {
-    result.sum(verdict => verdict.missed) + fewest(day, [])
+    result.sum(verdict => verdict.blamed_for) + fewest(day, [])
       == unserved(day, replay(day.menu, day.orders, answers))
   }
 
-  blamed = shortages(day, finished.calls.map(call => call.answer))
+  blamed_for = people_blamed_for(day, finished.calls.map(call => call.answer))
   var kitchen = Kitchen(day.menu), verdicts = List<Verdict>()
   for i, call in finished.calls {
     invariant verdicts.size == i
@@ -50,7 +51,7 @@ pub fn review(day: Matchday, finished: Kitchen) -> List<Verdict> {
       verdict.number == done + 1
         and (verdict.dish, verdict.minute)
           == (finished.calls[done].dish, finished.calls[done].minute)
-        and verdict.missed == blamed[done]
+        and verdict.blamed_for == blamed_for[done]
     }
 
     _ = kitchen.run_to_call(day.orders)
@@ -65,7 +66,7 @@ pub fn review(day: Matchday, finished: Kitchen) -> List<Verdict> {
       best,
       loss,
       binned: waste(finished, call),
-      missed: blamed[i],
+      blamed_for: blamed_for[i],
     })
 
     kitchen.answer(call.answer)
@@ -96,7 +97,7 @@ pub fn perfect_profit(day: Matchday) -> Pounds {
   Dish.all.sum(dish => best_possible(dish, day.menu.figures(dish), day.orders_of(dish)))
 }
 
-pub fn Verdict.is_harmless(self) -> Bool { @binned == 0 and @missed == 0 and @loss == 0 }
+pub fn Verdict.is_harmless(self) -> Bool { @binned == 0 and @blamed_for == 0 and @loss == 0 }
 
 // Up to `count` of the calls that lost money, worst first.
 pub fn costliest(verdicts: [Verdict], count: Size) -> List<Verdict> {

@@ -1,5 +1,5 @@
 import ../helpers {
-  Pattern, all_alike, largest, play, quick_chips, smallest, total_missed, with_pence,
+  Pattern, all_alike, largest, play, quick_chips, smallest, total_turned_away, with_pence,
 }
 import ./advice { follow_advice }
 import ./blame { fewest_turned_away }
@@ -29,7 +29,7 @@ test "the verdicts account for all the waste and all the lost profit" (
   }
 }
 
-test "a tray that would be binned by the time the gates open is never advised, nor missed" (
+test "a tray that would be binned by the time the gates open is never advised, nor Wait blamed" (
   number: MatchNumber,
   own: Figures,
   pattern: Pattern,
@@ -56,7 +56,7 @@ test "a tray that would be binned by the time the gates open is never advised, n
 
   expect not verdicts.is_empty()
   for verdict in verdicts {
-    expect verdict.advised == :wait and verdict.best == :wait and verdict.missed == 0
+    expect verdict.advised == :wait and verdict.best == :wait and verdict.blamed_for == 0
     expect verdict.loss == chips.portions(verdict.answer) * chips.cost
   }
 }
@@ -68,7 +68,7 @@ test "the review remembers the advice as it was given at the time" {
   expect verdicts.any(verdict => verdict.best != verdict.advised)
 }
 
-fn verdict_with(number: Int, loss: Pounds, binned: Int = 0, missed: Int = 0) -> Verdict {
+fn verdict_with(number: Int, loss: Pounds, binned: Int = 0, blamed_for: Int = 0) -> Verdict {
   Verdict {
     number,
     minute: 0,
@@ -78,7 +78,7 @@ fn verdict_with(number: Int, loss: Pounds, binned: Int = 0, missed: Int = 0) -> 
     best: :full,
     loss,
     binned,
-    missed,
+    blamed_for,
   }
 }
 
@@ -90,7 +90,8 @@ test "the costliest calls are the worst few of those that lost money" {
 
 test "the report doesn't hide a call that did any of the three kinds of harm" {
   expect verdict_with(1, 0).is_harmless()
-  harmful = each(verdict_with(1, 1), verdict_with(1, 0, binned: 1), verdict_with(1, 0, missed: 1))
+  harmful =
+    each(verdict_with(1, 1), verdict_with(1, 0, binned: 1), verdict_with(1, 0, blamed_for: 1))
   expect not harmful.is_harmless()
 }
 
@@ -100,7 +101,7 @@ test "quicker chips in smaller trays change the chips' day, and no other dish's"
   day = Matchday(1, menu: quick_chips)
   kitchen = follow_advice(day)
   expect kitchen.calls.size == 47 and kitchen.profit() == 1530 and perfect_profit(day) == 1621
-  expect total_missed(day, kitchen) == 143 and fewest_turned_away(day) == 99
+  expect total_turned_away(day, kitchen) == 143 and fewest_turned_away(day) == 99
   expect kitchen.stations.map(station => station.stock().sold) == [193, 141, 195]
   expect kitchen.station(:chips).stock().discarded == 21
 }
@@ -129,12 +130,14 @@ test "the largest kitchen serves everyone, at a heavy loss" {
   day = Matchday(1, menu: all_alike(largest))
   kitchen = play(day, [:full])
   expect kitchen.calls.size == 117 and total_sold(kitchen) == 1984
-  expect total_missed(day, kitchen) == 0 and kitchen.profit() == -30_216
+  expect total_turned_away(day, kitchen) == 0 and kitchen.profit() == -30_216
 }
 
 test "the smallest kitchen has time for three trays of each dish" {
   day = Matchday(1, menu: all_alike(smallest))
   kitchen = play(day, [:full])
-  expect kitchen.calls.size == 9 and total_sold(kitchen) == 44 and total_missed(day, kitchen) == 120
+  expect kitchen.calls.size == 9
+    and total_sold(kitchen) == 44
+    and total_turned_away(day, kitchen) == 120
   expect kitchen.profit() == -6 and perfect_profit(day) == 123
 }

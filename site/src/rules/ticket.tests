@@ -50,7 +50,7 @@ fn transcript(day: Matchday, answers: [Answer]) -> Text {
     text.add("\n{verdict.minute} {ticket.appetite} {reason(ticket.figures, ticket.advice)}")
     for outlook in ticket.advice.outlooks { text.add(" {outlook.sold} {pounds(outlook.profit)}") }
     text.add(" {verdict.advised.name} {verdict.best.name} {pounds(verdict.loss)}")
-    text.add(" {verdict.binned} {verdict.missed}")
+    text.add(" {verdict.binned} {verdict.blamed_for}")
   }
 
   text

@@ -66,11 +66,11 @@ pub fn headline(yours: Pounds, advisers: Pounds) -> Text {
 
 pub fn consequence(verdict: Verdict) -> Text {
   waste = "put {verdict.binned} in the bin"
-  shortage = "turned away {verdict.missed.with_noun("person", "people")}"
-  match (verdict.binned > 0, verdict.missed > 0) {
-    (true, true) => "It {waste} and {shortage}."
+  blame = "turned away {verdict.blamed_for.with_noun("person", "people")}"
+  match (verdict.binned > 0, verdict.blamed_for > 0) {
+    (true, true) => "It {waste} and {blame}."
     (true, false) => "It {waste}."
-    (false, true) => "It {shortage}."
+    (false, true) => "It {blame}."
     (false, false) => "It left the later calls with worse choices."
   }
 }

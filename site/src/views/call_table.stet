@@ -17,7 +17,7 @@ pub view CallTable(verdicts: [Verdict]) {
     column("advised", "Advice"),
     column("best", "Hindsight"),
     column("binned", "Binned"),
-    column("missed", "Turned away"),
+    column("blamed_for", "Turned away"),
     column("loss", "Profit lost"),
     data_table.actions_column("Retake"),
   ]
@@ -44,8 +44,8 @@ pub view CallTable(verdicts: [Verdict]) {
           "binned" => <span class={if verdict.binned > 0 { "binned" } else { "muted" }}>
             "{verdict.binned}"
           </span>
-          "missed" => <span class={if verdict.missed > 0 { "missed" } else { "muted" }}>
-            "{verdict.missed}"
+          "blamed_for" => <span class={if verdict.blamed_for > 0 { "blamed-for" } else { "muted" }}>
+            "{verdict.blamed_for}"
           </span>
           "loss" => <span class.muted={verdict.loss == 0}>{pounds(verdict.loss)}</span>
           "actions" => <button

@@ -6,7 +6,7 @@ rect { fill: var(--mark) }
 .rule { --mark: #394147 }
 .now { --mark: #fff }
 .sold { --mark: var(--dish) }
-.missed { --mark: var(--turned-away) }
+.turned-away { --mark: var(--turned-away) }
 .forecast { --mark: #68747d }
 .cooking { --mark: #8d969c }
 .keeps { --mark: color-mix(in srgb, var(--dish) 70%, transparent) }

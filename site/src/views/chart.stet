@@ -75,11 +75,11 @@ view Backdrop(timetable: Timetable, axis: Int) {
 }
 
 view Bars(station: Station) {
-  missed = shift.missed(station.dish)
+  turned_away = shift.turned_away_from(station.dish)
   forecast = shift.forecast(station.dish)
   orders = List.filled_by(closing, minute => {
     if minute < station.now() {
-      F64(station.sales[minute].sold + missed[minute])
+      F64(station.sales[minute].sold + turned_away[minute])
     } else {
       forecast.orders_at(minute)
     }
@@ -92,7 +92,7 @@ view Bars(station: Station) {
   for minute, sales in station.sales key minute {
     top_of_sold = F64(sales.sold) * scale
     <Bar kind="sold" minute={minute} bottom={0.0} top={top_of_sold}/>
-    <Bar kind="missed" minute={minute} bottom={top_of_sold} top={orders[minute] * scale}/>
+    <Bar kind="turned-away" minute={minute} bottom={top_of_sold} top={orders[minute] * scale}/>
   }
   for minute in station.now()..closing {
     <Bar kind="forecast" minute={minute} bottom={0.0} top={orders[minute] * scale}/>
@@ -145,7 +145,7 @@ view Proposal(tray: Tray) {
 pub view Legend() {
   <ul class="legend" aria-label="Key to the charts">
     <li><i class="sold"></i>"Sold"</li>
-    <li><i class="missed"></i>"Turned away"</li>
+    <li><i class="turned-away"></i>"Turned away"</li>
     if not shift.is_closed {
       <li><i class="forecast"></i>"Forecast"</li>
       <li><i class="proposed"></i>"When this batch would be on sale"</li>

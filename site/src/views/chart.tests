@@ -24,9 +24,9 @@ test "the chart has bars for the past, a forecast for the rest, and a line for e
 
   // 14:38 is 15% of the way along, and had two orders for pies and three for chips.
   expect tab.count(css(".counter.dish-pies rect.sold")) == 5
-    and tab.count(css(".counter.dish-pies rect.missed")) == 0
+    and tab.count(css(".counter.dish-pies rect.turned-away")) == 0
   expect number(tab, `.counter.dish-pies rect.sold[x="15%"]`, "height").to_fixed(1) == "6.4"
-  expect number(tab, `.counter.dish-chips rect.missed[x="15%"]`, "height").to_fixed(1) == "9.6"
+  expect number(tab, `.counter.dish-chips rect.turned-away[x="15%"]`, "height").to_fixed(1) == "9.6"
 
   // At 15:50 a usual crowd orders 12.18 pies. This one has bought 11 where that would have 7.35.
   expected = 12.18 * (20.0 + 11.0) / (20.0 + 7.35) * 3.2

@@ -19,7 +19,7 @@ p, figcaption, .tally { margin: 0; color: var(--muted-foreground); font-size: 0.
 .tally li { margin: 0 }
 .tally b { color: var(--foreground); font-size: 0.92rem; font-variant-numeric: tabular-nums }
 .binned, .binned b { color: var(--binned) }
-.missed, .missed b { color: var(--turned-away) }
+.turned-away, .turned-away b { color: var(--turned-away) }
 
 .scene { display: grid; grid-template-columns: 9.5rem 18.5rem minmax(0, 1fr); gap: 0.4rem 0.6rem; min-height: 4.7rem }
 figure { margin: 0 }

@@ -22,7 +22,7 @@ pub view Counters() {
 view Counter(dish: Dish) {
   live station = shift.kitchen.station(dish)
   live figures = @station.figures
-  live missed = shift.missed(dish)
+  live turned_away = shift.turned_away_from(dish)
   live is_calling = shift.is_asking and shift.kitchen.calling() == dish
 
   <section class="counter dish-{dish.name}" class.calling={@is_calling} aria-label={dish.title}>
@@ -31,20 +31,20 @@ view Counter(dish: Dish) {
       <p>
         "Cook {@figures.cook_minutes} min · keep {@figures.hold_minutes} min · cost {pounds(@figures.cost)} · sell {pounds(@figures.price)}"
       </p>
-      <Tally station={@station} missed={@missed.sum()}/>
+      <Tally station={@station} turned_away={@turned_away.sum()}/>
     </header>
     if not shift.is_closed {
       <div class="scene">
         <Appliance station={@station}/>
         <Shelf station={@station}/>
-        <Hatch station={@station} missed={@missed.last() else 0}/>
+        <Hatch station={@station} turned_away={@turned_away.last() else 0}/>
       </div>
     }
     <Chart station={@station} proposed={if @is_calling { shift.ticket?.tray } else { none }}/>
   </section>
 }
 
-view Tally(station: Station, missed: Int) {
+view Tally(station: Station, turned_away: Int) {
   stock = station.stock()
 
   <ul class="tally">
@@ -52,7 +52,7 @@ view Tally(station: Station, missed: Int) {
     <li><b>"{stock.held}"</b>" held"</li>
     <li><b>"{stock.sold}"</b>" sold"</li>
     <li class.binned={stock.discarded > 0}><b>"{stock.discarded}"</b>" binned"</li>
-    <li class.missed={missed > 0}><b>"{missed}"</b>" turned away"</li>
+    <li class.turned-away={turned_away > 0}><b>"{turned_away}"</b>" turned away"</li>
   </ul>
 }
 
@@ -109,19 +109,21 @@ view Shelf(station: Station) {
 }
 
 // The people who came in the last minute.
-view Hatch(station: Station, missed: Int) {
+view Hatch(station: Station, turned_away: Int) {
   served = station.sales.last()?.sold else 0
 
   <figure class="hatch">
-    <Crowd key={station.now()} served={served} missed={missed}/>
+    <Crowd key={station.now()} served={served} turned_away={turned_away}/>
     <figcaption>
       if station.now() < gates_open {
         "The gates are shut"
-      } else if served + missed == 0 {
+      } else if served + turned_away == 0 {
         "Nobody at the hatch"
       } else {
         "Just now: {served} served"
-        if missed > 0 { <span class="missed">", {missed} turned away"</span> }
+        if turned_away > 0 {
+          <span class="turned-away">", {turned_away} turned away"</span>
+        }
       }
     </figcaption>
   </figure>

@@ -1,5 +1,5 @@
 import widgets/dialog
-import ../links { CopyLink }
+import ../sharing { CopyLink }
 import ../rules/matchday { MatchNumber, home_team, next_match, visitors_at }
 import ../shift
 import ./undo_note { UndoNote }

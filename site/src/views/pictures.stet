@@ -30,11 +30,11 @@ pub view TrayPicture(station: Station, portions: Int) {
 }
 
 // Those who were served are nearest the hatch, and hold their food. A big crowd bunches up to fit.
-pub view Crowd(served: Int, missed: Int) {
-  spacing = min(24.0, 270.0 / F64(max(served + missed, 1)))
+pub view Crowd(served: Int, turned_away: Int) {
+  spacing = min(24.0, 270.0 / F64(max(served + turned_away, 1)))
 
   <svg class="crowd" viewBox="0 0 300 48" preserveAspectRatio="xMinYMax meet" aria-hidden="true">
-    for i in reverse 0..served + missed {
+    for i in reverse 0..served + turned_away {
       <g
         class="fan kit-{i % 3}"
         class.hungry={i >= served}

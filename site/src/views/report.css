@@ -16,7 +16,7 @@ h2 { margin: 0 0 0.6rem; font: 700 1.35rem/1.2 var(--font-heading) }
 .totals { margin: 0 0 1rem; padding: 0; list-style: none; font-size: 1rem }
 .totals li { margin: 0 }
 .binned { color: var(--binned) }
-.missed { color: var(--turned-away) }
+.turned-away { color: var(--turned-away) }
 
 .standings { display: grid; grid-template-columns: 1fr; gap: 0.8rem; margin: 0 }
 .standings div { position: relative; display: flex; align-items: baseline; justify-content: space-between; padding-bottom: 0.8rem }

@@ -1,5 +1,5 @@
 // The closing report.
-import ../links { CopyLink }
+import ../sharing { CopyLink }
 import ../rules/advice { follow_advice }
 import ../rules/blame { fewest_turned_away }
 import ../rules/matchday { Matchday, next_match }
@@ -73,7 +73,7 @@ view Totals(verdicts: [Verdict], fewest: Int) {
   stations = shift.kitchen.stations
   sold = stations.sum(station => station.stock().sold)
   binned = stations.sum(station => station.stock().discarded)
-  missed = stations.sum(station => shift.missed(station.dish).sum())
+  turned_away = stations.sum(station => shift.turned_away_from(station.dish).sum())
   followed = verdicts.count(verdict => verdict.answer == verdict.advised)
 
   <ul class="totals">
@@ -82,7 +82,7 @@ view Totals(verdicts: [Verdict], fewest: Int) {
       <b class="binned">"binned {binned}"</b>"."
     </li>
     <li>
-      "You " <b class="missed">"turned away {missed.with_noun("person", "people")}"</b>"."
+      "You " <b class="turned-away">"turned away {turned_away.with_noun("person", "people")}"</b>"."
       if fewest > 0 { " The fewest possible was {fewest}." }
     </li>
     <li>"You took the advice on {followed} of {verdicts.size} calls."</li>

@@ -119,9 +119,9 @@ test "the totals leave out the fewest possible when everyone could have been ser
   expect tab.texts(css(".totals li"))[1] == "You turned away 100 people."
   expect tab.texts(css(".standings dd"))[0] == "£1,243"
 
-  first_page = tab.texts(css("tbody .missed"))
+  first_page = tab.texts(css("tbody .blamed-for"))
   tab.click("Next page")
-  figures = first_page + tab.texts(css("tbody .missed"))
+  figures = first_page + tab.texts(css("tbody .blamed-for"))
   expect figures.filter_map(figure => figure.to_int()).sum() == 100
   expect tab.has_text(css(".report"), "even a full tray can turn people away")
 }

@@ -3,7 +3,7 @@ import browser
 import icons { Icon }
 import router
 import widgets/toasts
-import ./rules/link { link_query, read_link }
+import ./rules/link_format { link_query, read_link }
 import ./rules/matchday { MatchNumber }
 import ./shift
 
