@@ -1,5 +1,5 @@
-// The page's state. Everything in the kitchen follows from a match, its figures, the answers and
-// the clock.
+// The page's state. Everything in the kitchen follows from a match, its menu, the answers and the
+// clock.
 import storage
 import widgets/toasts
 import ./rules/advice { forecast_for }
@@ -30,8 +30,8 @@ pub live menu = @progress.value.menu
 pub live is_own_kitchen = @menu != standard_menu
 
 // This has a slot of its own, so that nothing that happens to the shift can change it.
-live my_figures = storage.slot("my_kitchen", standard_menu)
-pub live my_kitchen = @my_figures.found
+live my_kitchen_slot = storage.slot("my_kitchen", standard_menu)
+pub live my_kitchen = @my_kitchen_slot.found
 
 // The match has all that's still to come, so the views aren't given it until the kitchen has
 // closed.
@@ -88,17 +88,17 @@ pub fn undo() {
 }
 
 // Returns false if the tab had fallen behind, and so has only caught up.
-pub fn save_kitchen(figures: Menu) -> Bool {
-  is_saved = move_to(@number, figures)
-  if is_saved and figures != standard_menu { @my_figures.set(figures) }
+pub fn save_kitchen(chosen_menu: Menu) -> Bool {
+  is_saved = move_to(@number, chosen_menu)
+  if is_saved and chosen_menu != standard_menu { @my_kitchen_slot.set(chosen_menu) }
   is_saved
 }
 
-pub fn refresh_my_kitchen() { @my_figures.read_again() }
+pub fn refresh_my_kitchen() { @my_kitchen_slot.read_again() }
 
 // A shift that just carries on keeps its clock.
-pub fn move_to(chosen: MatchNumber, figures: Menu) -> Bool {
-  next = @progress.value.moved_to(chosen, figures)
+pub fn move_to(chosen_number: MatchNumber, chosen_menu: Menu) -> Bool {
+  next = @progress.value.moved_to(chosen_number, chosen_menu)
   if next == @progress.value { save(next) } else { go_to(next) }
 }
 

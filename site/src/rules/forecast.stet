@@ -2,7 +2,7 @@
 import ./menu { Dish, UsualOrders }
 import ./station { Station }
 import ./timetable { AddedTime, Timetable, closing }
-import ./usual { usual_orders }
+import ./usual { usual_per_minute }
 
 // The forecast starts as if it had seen this many portions sell at the usual pace, so that the
 // first few customers don't swing it wildly.
@@ -12,27 +12,27 @@ const prior_portions = 20.0
 const doubt_before_halftime = 0.25
 const doubt_from_halftime = 0.15
 
-// A usual crowd places `in_a_match` orders. `appetite` is 1 for that crowd, and 1.2 for one that
-// buys a fifth more.
-pub data Forecast { dish: Dish, in_a_match: UsualOrders, timetable: Timetable, appetite: F64 }
+// `appetite` is 1 for a crowd that places the dish's `usual_orders` in a match, and 1.2 for one
+// that buys a fifth more.
+pub data Forecast { dish: Dish, usual_orders: UsualOrders, timetable: Timetable, appetite: F64 }
 
 // `added` is the first half's added time, if that has been announced.
 pub fn Forecast.new(station: Station, added: AddedTime?) -> Forecast {
   timetable = Timetable.expected(added)
-  in_a_match = station.figures.usual_orders
+  usual_orders = station.figures.usual_orders
   var sold = prior_portions, usual = prior_portions
   for minute, sales in station.sales {
     // An empty shelf sells nothing however hungry the crowd is, so those minutes aren't evidence.
     if sales.is_sold_out { continue }
     sold += F64(sales.sold)
-    usual += usual_orders(in_a_match, timetable, minute)
+    usual += usual_per_minute(usual_orders, timetable, minute)
   }
 
-  Forecast { dish: station.dish, in_a_match, timetable, appetite: sold / usual }
+  Forecast { dish: station.dish, usual_orders, timetable, appetite: sold / usual }
 }
 
 pub fn Forecast.orders_at(self, minute: Int) -> F64 {
-  @appetite * usual_orders(@in_a_match, @timetable, minute)
+  @appetite * usual_per_minute(@usual_orders, @timetable, minute)
 }
 
 // Each minute's orders in whole people. The fractions carry over, so a slow trickle still adds up.

@@ -2,7 +2,7 @@
 import random
 import ./menu { Dish, Menu, UsualOrders, standard_menu }
 import ./timetable { AddedTime, Timetable, added_time_shown, closing, half_length, kickoff }
-import ./usual { usual_orders }
+import ./usual { usual_per_minute }
 
 // The same number always gives the same match.
 pub type MatchNumber = Int where 1 <= it <= 9999, "Choose a number from 1 to 9999."
@@ -182,11 +182,11 @@ fn make_orders(edit rng: random.Rng, fixture: Fixture) -> List<Orders> {
 
 fn make_dish_orders(edit rng: random.Rng, fixture: Fixture, dish: Dish) -> List<Size> {
   appetite = F64(rng.between(75, 125)) / 100.0
-  in_a_match = standard_menu.figures(dish).usual_orders
+  usual_orders = standard_menu.figures(dish).usual_orders
   var orders = List<Size>()
   for minute in 0..closing {
-    average =
-      usual_orders(in_a_match, fixture.timetable, minute) * appetite * fixture.sway(dish, minute)
+    average = usual_per_minute(usual_orders, fixture.timetable, minute) * appetite
+      * fixture.sway(dish, minute)
     orders.push(poisson(edit rng, average))
   }
 

@@ -28,7 +28,7 @@ pub data Figures {
 
 Figures is Json
 
-// A kitchen's figures.
+// A whole kitchen's figures, which in the code are always called a menu.
 pub data Menu { pies: Figures, wings: Figures, chips: Figures }
 pub Menu is Json
 

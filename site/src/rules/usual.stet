@@ -21,7 +21,7 @@ fn share(timetable: Timetable, minute: Int) -> Int {
   }
 }
 
-// The average number of orders for a dish in one minute.
-pub fn usual_orders(in_a_match: UsualOrders, timetable: Timetable, minute: Int) -> F64 {
-  F64(in_a_match * share(timetable, minute)) / 1000.0
+// How many of a match's usual orders for a dish come in this minute, on average.
+pub fn usual_per_minute(usual_orders: UsualOrders, timetable: Timetable, minute: Int) -> F64 {
+  F64(usual_orders * share(timetable, minute)) / 1000.0
 }
