@@ -3,6 +3,8 @@ import json { Json }
 import ./matchday { MatchNumber }
 import ./menu { Answer, Menu, standard_menu }
 
+part save_format
+
 // A dropped shift. `inherited` is how many of its answers the shift that replaced it began with.
 pub data Kept {
   number: MatchNumber,
@@ -11,10 +13,8 @@ pub data Kept {
   inherited: Size,
 }
 
-Kept is Json
-
-// Only this file can change a Progress, and each method that drops a shift claims to keep it.
-// `has_lost_answers` is true from an upgrade that dropped some until the cook has been told.
+// Only this module can change a Progress, and each method that drops a shift claims that Undo
+// brings it back. `has_lost_answers` is only about old saves, which are in save_format.stet.
 pub type Progress {
   pub readonly number: MatchNumber = 1,
   pub readonly menu: Menu = standard_menu,
@@ -28,39 +28,7 @@ pub type Progress {
       and (kept.inherited == 0 or (kept.number == @number and kept.menu == @menu))
   }
 
-// An answer is saved without its call, so any change that moves the calls needs a new version.
-pub Progress is Json {
-  is_saved = true
-  version = 2
-  fn upgrade(take old: ProgressV1) -> Progress { old.restarted() }
-}
-
-// A save from when the waits had other lengths. One that has no menu is from before there were any
-// but the standard.
-data ProgressV1 {
-  number: MatchNumber = 1,
-  menu: Menu = standard_menu,
-  answers: List<Answer> = [],
-  kept: Kept? = none,
-}
-
-pub ProgressV1 is Json
-
-fn ProgressV1.restarted(self) -> Progress {
-  claim result.plays(@number, @menu) and result.answers.is_empty() and result.kept is none
-  claim result.has_lost_answers == (@answers.size > 0 or (@kept?.answers.size else 0) > 0)
-
-  has_kept_answers = @kept is some(kept) and not kept.answers.is_empty()
-  Progress {
-    number: @number,
-    menu: @menu,
-    has_lost_answers: has_kept_answers or not @answers.is_empty(),
-  }
-}
-
 pub fn Progress.new() -> Progress { Progress {} }
-
-pub fn Progress.told_of_loss(self) -> Progress { Progress { ..self, has_lost_answers: false } }
 
 // Whether the shift is at this match, in this kitchen.
 spec fn Progress.plays(self, number: MatchNumber, menu: Menu) -> Bool {
