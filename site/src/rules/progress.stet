@@ -1,4 +1,5 @@
-// What's saved: the shift that's being worked, and the last one that was dropped.
+// The shift that's being worked, and the one that's kept for Undo, which is the last to have been
+// dropped with a new answer in it.
 import json { Json }
 import ./matchday { MatchNumber }
 import ./menu { Answer, Menu, standard_menu }
@@ -50,13 +51,7 @@ pub fn Progress.started(self, number: MatchNumber, menu: Menu) -> Progress {
   claim result.plays(number, menu) and result.answers.is_empty()
   claim if @answers.is_empty() { result.kept == @kept } else { undo_brings_back(result, self) }
 
-  Progress {
-    ..self,
-    number,
-    menu,
-    answers: [],
-    kept: if @answers.is_empty() { @kept } else { @keep(0) },
-  }
+  Progress { ..self, number, menu, answers: [], kept: @kept_after_drop(0) }
 }
 
 // Starts this match in this kitchen, unless the shift already has both.
@@ -69,9 +64,6 @@ pub fn Progress.moved_to(self, number: MatchNumber, menu: Menu) -> Progress {
     @plays(number, menu) or undo_brings_back(result, self)
   }
 
-  // No answer is ever carried into another kitchen.
-  claim result.answers.is_empty() or result.menu == @menu
-
   if (@number, @menu) == (number, menu) { self } else { @started(number, menu) }
 }
 
@@ -81,23 +73,34 @@ pub fn Progress.retaken(self, call: Int) -> Progress {
   claim result.plays(@number, @menu) and result.answers == @answers[..call - 1]
   claim undo_brings_back(result, self)
 
-  Progress { ..self, answers: @answers[..call - 1], kept: @keep(call - 1) }
+  Progress { ..self, answers: @answers[..call - 1], kept: @kept_after_drop(call - 1) }
 }
 
-fn Progress.keep(self, inherited: Size) -> Kept {
-  // A retake that has no new answer is only the start of the shift that's already kept.
-  if @kept is some(kept) and kept.inherited == @answers.size { return Kept { ..kept, inherited } }
-  Kept { number: @number, menu: @menu, answers: @answers, inherited }
+// What's kept once this shift is dropped, for one that begins with `inherited` of its answers.
+fn Progress.kept_after_drop(self, inherited: Size) -> Kept? {
+  if @has_new_answer() {
+    Kept { number: @number, menu: @menu, answers: @answers, inherited }
+  } else {
+    @kept.map(kept => Kept { ..kept, inherited })
+  }
 }
 
-// One undo brings back the dropped shift's match, its kitchen and all its answers, and then none is
-// kept. If an undo would have brought back more of that shift before the drop, it still does.
+// Without one, a shift is either empty or a retake that's only the start of the kept shift.
+fn Progress.has_new_answer(self) -> Bool { @answers.size > (@kept?.inherited else 0) }
+
+// The answers that dropping this shift mustn't lose: its own, or more if one undo would bring more
+// back. It goes by Undo, and not by `has_new_answer`, so that a slip there can't excuse itself.
+spec fn Progress.answers_at_stake(self) -> List<Answer> {
+  undone = @undone(@answers.size)
+  if undone.answers.size > @answers.size { undone.answers } else { @answers }
+}
+
+// One undo brings back the dropped shift's match, its kitchen and all that was at stake, which
+// begins with its own answers. None is kept after that.
 spec fn undo_brings_back(after: Progress, dropped: Progress) -> Bool {
   undone = after.undone(after.answers.size)
-  undone_before = dropped.undone(dropped.answers.size)
-  fullest = if undone_before.answers.size > dropped.answers.size { undone_before } else { dropped }
   undone.plays(dropped.number, dropped.menu)
-    and undone.answers == fullest.answers
+    and undone.answers == dropped.answers_at_stake()
     and undone.answers[..dropped.answers.size] == dropped.answers
     and undone.kept is none
 }
