@@ -32,7 +32,7 @@ task open_link {
       kind: :error,
       duration: 0s,
     )
-    :to_match(number, menu) => _ = shift.move_to(number, menu)
+    :to_match(number, menu) => _ = shift.start_or_carry_on(number, menu)
   }
 
   router.replace("/")

@@ -71,7 +71,7 @@ pub action answer(choice: Answer) {
 
   if @kitchen.calling() is none { return }
   @clock = @now
-  _ = save(@progress.value.answered(choice))
+  _ = save_unless_behind(@progress.value.answered(choice))
   await sleep(stamping_time)
 }
 
@@ -79,39 +79,47 @@ pub fn take_advice() {
   if @is_asking and @ticket is some(ticket) { answer(ticket.advice.answer) }
 }
 
-pub fn start(chosen: MatchNumber) { _ = go_to(@progress.value.started(chosen, @menu)) }
+pub fn start_match(chosen: MatchNumber) {
+  _ = save_and_skip_to_call(@progress.value.started(chosen, @menu))
+}
 
-pub fn retake(call: Int) { _ = go_to(@progress.value.retaken(call)) }
+pub fn retake(call: Int) { _ = save_and_skip_to_call(@progress.value.retaken(call)) }
 
 pub fn undo() {
-  if @can_undo { _ = go_to(@progress.value.undone(@kitchen.calls.size)) }
+  if @can_undo {
+    _ = save_and_skip_to_call(@progress.value.undone(@kitchen.calls.size))
+  }
 }
 
 // Returns false if the tab had fallen behind, and so has only caught up.
 pub fn save_kitchen(chosen_menu: Menu) -> Bool {
-  is_saved = move_to(@number, chosen_menu)
+  is_saved = start_or_carry_on(@number, chosen_menu)
   if is_saved and chosen_menu != standard_menu { @my_kitchen_slot.set(chosen_menu) }
   is_saved
 }
 
 pub fn refresh_my_kitchen() { @my_kitchen_slot.read_again() }
 
-// A shift that just carries on keeps its clock.
-pub fn move_to(chosen_number: MatchNumber, chosen_menu: Menu) -> Bool {
-  next = @progress.value.moved_to(chosen_number, chosen_menu)
-  if next == @progress.value { save(next) } else { go_to(next) }
+// Starts this match in this kitchen, unless the shift already has both.
+pub fn start_or_carry_on(chosen_number: MatchNumber, chosen_menu: Menu) -> Bool {
+  next = @progress.value.started_or_carried_on(chosen_number, chosen_menu)
+
+  // A shift that carries on keeps its clock. It's still saved, because that's how a tab finds out
+  // that it has fallen behind, and that the real shift may have another match or kitchen by now.
+  if next == @progress.value { save_unless_behind(next) } else { save_and_skip_to_call(next) }
 }
 
-fn go_to(next: Progress) -> Bool {
+// Shows the shift at its next call or its report, without playing the minutes before that.
+fn save_and_skip_to_call(next: Progress) -> Bool {
   answer.stop()
   @clock = closing
-  save(next)
+  save_unless_behind(next)
 }
 
 // The cook acted on the shift that this tab shows. If another tab has saved since, this one just
 // catches up, or else it would erase that work or answer a call that the cook hasn't seen. Returns
 // whether it saved.
-fn save(next: Progress) -> Bool {
+fn save_unless_behind(next: Progress) -> Bool {
   seen = @progress.value
   @progress.change(it => {
     if it != seen { return false }
@@ -129,7 +137,7 @@ task explain_lost_answers {
     kind: :warning,
     duration: 0s,
   )
-  _ = save(@progress.value.told_of_loss())
+  _ = save_unless_behind(@progress.value.told_of_loss())
 }
 
 task run_clock {

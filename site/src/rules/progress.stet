@@ -55,7 +55,7 @@ pub fn Progress.started(self, number: MatchNumber, menu: Menu) -> Progress {
 }
 
 // Starts this match in this kitchen, unless the shift already has both.
-pub fn Progress.moved_to(self, number: MatchNumber, menu: Menu) -> Progress {
+pub fn Progress.started_or_carried_on(self, number: MatchNumber, menu: Menu) -> Progress {
   claim result.plays(number, menu)
   claim if @plays(number, menu) { result == self } else { result.answers.is_empty() }
   claim if @answers.is_empty() {

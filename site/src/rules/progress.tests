@@ -29,7 +29,7 @@ test "undo takes back the answers given since, then brings back the latest dropp
         given_since = 0
       }
       :move(number, choice) => {
-        progress = progress.moved_to(MatchNumber(number), menus[choice])
+        progress = progress.started_or_carried_on(MatchNumber(number), menus[choice])
         if number != shift.number or menus[choice] != shift.menu {
           if is_worth_keeping { kept = shift }
           shift = Shift { number, menu: menus[choice] }

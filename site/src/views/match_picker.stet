@@ -8,7 +8,7 @@ pub view MatchPicker(on.close) {
   var number: MatchNumber? = next_match(shift.number)
 
   fn start() {
-    shift.start(@number else return)
+    shift.start_match(@number else return)
     on.close()
   }
 

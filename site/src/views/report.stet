@@ -54,10 +54,10 @@ view Result(day: Matchday, verdicts: [Verdict]) {
       <h2 id="headline" tabindex="-1" autofocus>{headline(@yours, @advisers)}</h2>
       <Totals verdicts={verdicts} fewest={@fewest}/>
       <div class="row">
-        <button class="primary" on.click={shift.start(next_match(shift.number))}>
+        <button class="primary" on.click={shift.start_match(next_match(shift.number))}>
           "Next match"
         </button>
-        <button on.click={shift.start(shift.number)}>"Try this match again"</button>
+        <button on.click={shift.start_match(shift.number)}>"Try this match again"</button>
         <CopyLink number={shift.number}/>
       </div>
     </div>
