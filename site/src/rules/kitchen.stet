@@ -3,7 +3,7 @@ import ./calls { Call, asks_again }
 import ./matchday { Orders }
 import ./menu { Answer, Dish, Menu, Pounds }
 import ./station { Sales, Station, batch, the_unserved_leave_no_trace }
-import ./timetable { closing }
+import ./timetable { closing, has_time_to_cook }
 
 // `stations` and `next_calls` have an entry for each dish. `calls` are those answered so far.
 pub type Kitchen {
@@ -56,7 +56,7 @@ pub data Due { key dish: Dish, minute: Size }
 pub fn Kitchen.queue(self) -> List<Due> {
   Dish.all
     .map(dish => Due { dish, minute: @next_calls[Int(dish)] })
-    .filter(due => due.minute + @menu.figures(due.dish).cook_minutes < closing)
+    .filter(due => has_time_to_cook(@menu.figures(due.dish), due.minute))
     .sorted_by(due => due.minute)
 }
 

@@ -8,7 +8,7 @@ import ./calls { asks_again }
 import ./line { Reach, most_from, most_with, place_at, potential, reach_of }
 import ./menu { Answer, Dish, Figures, Pounds }
 import ./station { Station, batch }
-import ./timetable { closing, gates_open }
+import ./timetable { closing, gates_open, has_time_to_cook }
 import ./tray { Tray }
 
 // `sold` is how much of an answer's own batch sells. `profit` is what that batch and all the later
@@ -65,8 +65,10 @@ fn Planner.new(
 
   best_profits = List.filled(closing, List<Size>())
   var planner = Planner { figures, price, cost, orders, ordered_before, best_profits }
-  for minute in reverse first_call..closing - figures.cook_minutes {
-    planner.best_profits[minute] = planner.plan_call(minute)
+  for minute in reverse first_call..closing {
+    if has_time_to_cook(figures, minute) {
+      planner.best_profits[minute] = planner.plan_call(minute)
+    }
   }
 
   planner
@@ -134,7 +136,7 @@ fn Planner.run_served(self, tray: Tray, reached: Int) -> Run {
 }
 
 fn Planner.outcome(self, minute: Size, reached: Int, answer: Answer) -> Outcome {
-  require minute + @figures.cook_minutes < closing
+  require has_time_to_cook(@figures, minute)
   claim if @price == 1 and @cost == 0 {
     result.profit.units == most_with(@figures, @orders, minute, reached, answer)
   }
@@ -150,8 +152,8 @@ fn Planner.outcome(self, minute: Size, reached: Int, answer: Answer) -> Outcome 
 fn Planner.best_profit(self, minute: Size, reached: Int) -> Int {
   claim if @price == 1 and @cost == 0 { result == most_from(@figures, @orders, minute, reached) }
 
+  if not has_time_to_cook(@figures, minute) { return 0 }
   ready = minute + @figures.cook_minutes
-  if ready >= closing { return 0 }
   @best_profits[minute][max(0, reached - @ordered_before[ready])]
 }
 
@@ -159,7 +161,7 @@ fn Planner.best_profit(self, minute: Size, reached: Int) -> Int {
 // each place in the line, but a large kitchen's report waits on this loop, so all that the places
 // share is worked out first.
 fn Planner.plan_call(self, minute: Size) -> List<Size> {
-  require minute + @figures.cook_minutes < closing
+  require has_time_to_cook(@figures, minute)
   claim if @price == 1 and @cost == 0 {
     every covered, best in result {
       best == most_from(
@@ -219,9 +221,8 @@ fn Planner.later_row(self, minute: Size, first: Int, people: People) -> ([Size],
     }
   }
 
+  if not has_time_to_cook(@figures, minute) { return (no_profit[..], people) }
   ready = minute + @figures.cook_minutes
-  if ready >= closing { return (no_profit[..], people) }
-
   (@best_profits[minute][..], People(@ordered_before[ready] - first))
 }
 

@@ -1,6 +1,6 @@
 // One dish's oven or fryer, its hot shelf and its till. The rules about food are all kept here.
 import ./menu { Dish, Figures, Pounds }
-import ./timetable { closing }
+import ./timetable { closing, has_time_to_cook }
 import ./tray { Tray }
 
 // What the till rang up in one minute, and whether that left the shelf empty.
@@ -43,12 +43,12 @@ pub fn Station.now(self) -> Size { @sales.size }
 
 // Whether the appliance is free, with time to finish a batch before closing.
 pub fn Station.can_cook(self) -> Bool {
-  @now() + @figures.cook_minutes < closing and @trays.all(tray => tray.ready <= @now())
+  has_time_to_cook(@figures, @now()) and @trays.all(tray => tray.ready <= @now())
 }
 
 // The tray that a batch would be, if it went in at `started`.
 pub fn batch(figures: Figures, started: Size, portions: Size) -> Tray {
-  require started + figures.cook_minutes < closing
+  require has_time_to_cook(figures, started)
   claim result.started == started and result.portions == portions and result.sold == 0
 
   ready = started + figures.cook_minutes

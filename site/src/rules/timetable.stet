@@ -1,10 +1,17 @@
 // The afternoon's timetable. A time is a count of minutes since the kitchen opened.
+import ./menu { Figures }
 
 pub const gates_open = 15
 pub const kickoff = 40
 pub const half_length = 45
 pub const rush_length = 15
 pub const closing = 120
+
+// Whether a batch that went in at this minute would be ready before closing. The claims and the
+// models spell this out instead of calling it, so that a slip here can't excuse itself.
+pub fn has_time_to_cook(figures: Figures, minute: Int) -> Bool {
+  minute + figures.cook_minutes < closing
+}
 
 // The kitchen opens at 14:20, for a three o'clock kickoff.
 const opening_minute_of_day = 14 * 60 + 20

@@ -5,7 +5,7 @@ import ../rules/calls { asks_again }
 import ../rules/menu { Answer }
 import ../rules/notice { Notice }
 import ../rules/ticket { Ticket }
-import ../rules/timetable { clock_time, closing }
+import ../rules/timetable { clock_time, closing, has_time_to_cook }
 import ../rules/wording { appetite_in_words, pounds, proposal, reason }
 import ../shift
 import ./chart { Chart }
@@ -95,11 +95,10 @@ view AnswerButton(ticket: Ticket, answer: Answer) {
 fn outlook(ticket: Ticket, answer: Answer) -> Text {
   if answer == :wait {
     next_call = asks_again(ticket.figures, ticket.tray.started, :wait)
-    is_last = next_call + ticket.figures.cook_minutes >= closing
-    return if is_last {
-      "Cook no more {ticket.dish.name} today"
-    } else {
+    return if has_time_to_cook(ticket.figures, next_call) {
       "Ask again at {clock_time(next_call)}"
+    } else {
+      "Cook no more {ticket.dish.name} today"
     }
   }
 
