@@ -1,6 +1,6 @@
 // A call is the question that a free oven or fryer asks: full, half or wait?
 import ./menu { Answer, Dish, Figures, standard_menu }
-import ./timetable { AddedTime, Timetable, closing, kickoff, most_added_time }
+import ./timetable { AddedTime, Timetable, closing, kickoff, start_of_possible_rush }
 
 const short_wait = 3
 const long_wait = 15
@@ -37,10 +37,7 @@ pub fn asks_again(figures: Figures, minute: Size, answer: Answer) -> Size {
 fn wait_minutes(figures: Figures, minute: Size) -> Size {
   longest: Size = if minute < kickoff { min(figures.cook_minutes, long_wait) } else { long_wait }
   ready = minute + figures.cook_minutes
-
-  // Whatever the added time, halftime's rush counts from its usual start to its latest end.
-  rush = Timetable { added: most_added_time }.next_rush(ready) else return longest
-  start = min(rush.start, Timetable {}.halftime())
+  start = start_of_possible_rush(ready) else return longest
   Size((start + useful_overlap - ready - figures.hold_minutes).clamp(short_wait, longest))
 }
 

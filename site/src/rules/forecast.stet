@@ -1,7 +1,9 @@
 // Guesses a dish's coming orders from its sales so far. It's never given the match itself.
 import ./menu { Dish, UsualOrders }
 import ./station { Station }
-import ./timetable { AddedTime, Timetable, closing }
+import ./timetable {
+  AddedTime, Timetable, closing, least_added_time, most_added_time, usual_added_time,
+}
 import ./usual { usual_per_minute }
 
 // The forecast starts as if it had seen this many portions sell at the usual pace, so that the
@@ -54,7 +56,11 @@ pub fn possibilities(station: Station, added: AddedTime?) -> List<Forecast> {
   likeliest = Forecast(station, added)
   has_seen_halftime = station.now() > likeliest.timetable.halftime()
   doubt = if has_seen_halftime { doubt_from_halftime } else { doubt_before_halftime }
-  whistles: List<AddedTime> = if added is some(known) { [known] } else { [1, 3, 5] }
+  whistles: List<AddedTime> = if added is some(known) {
+    [known]
+  } else {
+    [least_added_time, usual_added_time, most_added_time]
+  }
 
   var forecasts = List<Forecast>()
   for whistle in whistles {

@@ -1,7 +1,10 @@
 // Makes up a match: its teams, its goals, its news and every order that its crowd will place.
 import random
 import ./menu { Dish, Menu, UsualOrders, standard_menu }
-import ./timetable { AddedTime, Timetable, added_time_shown, closing, half_length, kickoff }
+import ./timetable {
+  AddedTime, Timetable, added_time_shown, closing, half_length, kickoff, least_added_time,
+  most_added_time,
+}
 import ./usual { usual_per_minute }
 
 // The same number always gives the same match.
@@ -146,7 +149,7 @@ pub proof fn a_crowd_is_in_proportion(number: MatchNumber, menu: Menu, dish: Dis
 
 fn standard_match(number: MatchNumber) -> Matchday {
   var rng = random.new(number)
-  timetable = Timetable { added: AddedTime(rng.between(1, 5)) }
+  timetable = Timetable { added: AddedTime(rng.between(least_added_time, most_added_time)) }
   fixture = Fixture {
     number,
     visitors: visitors_at(number),

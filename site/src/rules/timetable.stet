@@ -5,6 +5,7 @@ pub const gates_open = 15
 pub const kickoff = 40
 pub const half_length = 45
 pub const rush_length = 15
+pub const pre_match_rush = kickoff - rush_length
 pub const closing = 120
 
 // Whether a batch that went in at this minute would be ready before closing. The claims and the
@@ -22,10 +23,11 @@ pub fn clock_time(minute: Int) -> Text {
 }
 
 // The minutes that the referee adds to the first half. Nobody knows them until the 45 are up.
-pub type AddedTime = Int where 1 <= it <= most_added_time
+pub type AddedTime = Int where least_added_time <= it <= most_added_time
+pub const least_added_time = 1
+pub const usual_added_time = 3
 pub const most_added_time = 5
 pub const added_time_shown = kickoff + half_length
-const usual_added_time = 3
 
 pub data Timetable { added: AddedTime = usual_added_time }
 
@@ -60,7 +62,7 @@ pub data Rush { key name: Text, start: Int, end: Int }
 
 pub fn Timetable.rushes(self) -> List<Rush> {
   [
-    Rush { name: "Pre-match rush", start: kickoff - rush_length, end: kickoff },
+    Rush { name: "Pre-match rush", start: pre_match_rush, end: kickoff },
     Rush { name: "Halftime rush", start: @halftime(), end: @second_half() },
   ]
 }
@@ -68,4 +70,14 @@ pub fn Timetable.rushes(self) -> List<Rush> {
 // The rush that's on now, or else the next to come.
 pub fn Timetable.next_rush(self, minute: Int) -> Rush? {
   @rushes().first_where(rush => minute < rush.end)
+}
+
+const usual_halftime = kickoff + half_length + usual_added_time
+const latest_second_half = kickoff + half_length + most_added_time + rush_length
+
+// The start of the rush that may be on at this minute, or else of the next, whatever the added
+// time. Halftime's counts from its usual start at 15:48 to its latest end at 16:05.
+pub fn start_of_possible_rush(minute: Int) -> Int? {
+  if minute < kickoff { return pre_match_rush }
+  if minute < latest_second_half { usual_halftime } else { none }
 }

@@ -18,3 +18,12 @@ test "a rush is the next one until its last minute is over" {
   expect timetable.next_rush(100)?.end == 101
   expect timetable.next_rush(101) is none
 }
+
+// Minute 25 is 14:45, 88 is 15:48 and 105 is 16:05.
+test start_of_possible_rush {
+  0   => 25
+  39  => 25
+  40  => 88
+  104 => 88
+  105 => none
+}

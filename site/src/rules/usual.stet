@@ -1,6 +1,6 @@
 // How a usual crowd buys. Any cook at this ground would know this before the gates open.
 import ./menu { UsualOrders }
-import ./timetable { Timetable, gates_open, kickoff, rush_length }
+import ./timetable { Timetable, gates_open, pre_match_rush }
 
 // These are thousandths of the day's orders, for each minute of a rush.
 const pre_match_shares: List<Int> = [7, 9, 11, 13, 15, 16, 17, 18, 18, 18, 17, 15, 13, 10, 7]
@@ -10,11 +10,10 @@ const halftime_shares: List<Int> = [32, 50, 58, 60, 58, 54, 50, 46, 42, 38, 33, 
 const early_leaving = 3
 
 fn share(timetable: Timetable, minute: Int) -> Int {
-  pre_match = kickoff - rush_length
   match timetable.period(minute) {
     :before_kickoff if minute < gates_open => 0
-    :before_kickoff if minute < pre_match => 5
-    :before_kickoff => pre_match_shares[minute - pre_match]
+    :before_kickoff if minute < pre_match_rush => 5
+    :before_kickoff => pre_match_shares[minute - pre_match_rush]
     :first_half if minute >= timetable.halftime() - early_leaving => 8
     :halftime => halftime_shares[minute - timetable.halftime()]
     :first_half | :second_half => 2
