@@ -1,5 +1,5 @@
-// Finds the most profitable way to run a station until closing, supposing that its orders are
-// known.
+// Finds the best way to run a station until closing, supposing that its orders are known. The
+// advice and hindsight want the most profit, and blame wants the most people served.
 //
 // The oldest tray sells first and also expires first, so each tray serves one unbroken run of the
 // day's line of people. All that a later call needs to know about the earlier ones is how far
@@ -15,28 +15,29 @@ import ./tray { Tray }
 // ones make, if every later call gets its best answer.
 pub data Outcome { sold: Int, profit: Pounds }
 
+// What a plan scores: its profit in pence, or the number of people that it serves. Both use the
+// same search, but only the plans for people are proved to be the best.
+type Aim = profit | people
+
 // The planner's innermost loop is a third quicker in a browser when its numbers can't be huge.
-type Pence = u16
+type Points = u16
 type People = Int where 0 <= it < 1 << 31
 
-// `price` and `cost` are for one portion. `ordered_before` has the number of people who order
-// before each minute. Its plans are only proved to be the best when it counts people, at a price
-// of 1 and no cost.
+// `ordered_before` has the number of people who order before each minute.
 //
-// `best_profits[minute][covered]` is the most that a call in that minute and the later ones can
-// make, if older trays will serve the first `covered` of those who order while its own is on sale.
+// `best_scores[minute][covered]` is the most that a call in that minute and the later ones can
+// score, if older trays will serve the first `covered` of those who order while its own is on sale.
 type Planner {
+  aim: Aim,
   figures: Figures,
-  price: Pence,
-  cost: Pence,
   orders: [Size],
   ordered_before: List<Int>,
-  best_profits: List<List<Size>>,
+  best_scores: List<List<Size>>,
 }
   claim @orders.size >= closing and @ordered_before.size == closing + 1
   claim every minute, people in @ordered_before { people == place_at(@orders, minute) }
-  claim if @price == 1 and @cost == 0 {
-    every minute, row in @best_profits {
+  claim if @aim == :people {
+    every minute, row in @best_scores {
       every covered, best in row {
         best == most_from(
           @figures,
@@ -49,13 +50,7 @@ type Planner {
   }
 
 // Plans every call that a station could have from `first_call` on, from the last one back.
-fn Planner.new(
-  figures: Figures,
-  first_call: Size,
-  orders: [Size],
-  price: Pence,
-  cost: Pence,
-) -> Planner {
+fn Planner.new(aim: Aim, figures: Figures, first_call: Size, orders: [Size]) -> Planner {
   require orders.size >= closing
 
   var ordered_before = List.filled(closing + 1, 0)
@@ -63,15 +58,22 @@ fn Planner.new(
     ordered_before[minute + 1] = ordered_before[minute] + orders[minute]
   }
 
-  best_profits = List.filled(closing, List<Size>())
-  var planner = Planner { figures, price, cost, orders, ordered_before, best_profits }
+  best_scores = List.filled(closing, List<Size>())
+  var planner = Planner { aim, figures, orders, ordered_before, best_scores }
   for minute in reverse first_call..closing {
-    if has_time_to_cook(figures, minute) {
-      planner.best_profits[minute] = planner.plan_call(minute)
-    }
+    if has_time_to_cook(figures, minute) { planner.best_scores[minute] = planner.plan_call(minute) }
   }
 
   planner
+}
+
+// What a plan gains for each portion that's sold, and loses for each that's cooked.
+fn Planner.sale_points(self) -> Points {
+  if @aim == :people { 1 } else { Points(@figures.price.units) }
+}
+
+fn Planner.cost_points(self) -> Points {
+  if @aim == :people { 0 } else { Points(@figures.cost.units) }
 }
 
 // Returns the outcome of each answer to the station's next call, which is at this minute, in the
@@ -90,21 +92,21 @@ pub fn outcomes(station: Station, next_call: Size, orders: [Size]) -> List<Outco
     }
   }
 
-  figures = station.figures
-  planner =
-    Planner(figures, next_call, orders, Pence(figures.price.units), Pence(figures.cost.units))
+  planner = Planner(:profit, station.figures, next_call, orders)
   reached = planner.cover(station).reached
-  Answer.all.map(answer => planner.outcome(next_call, reached, answer))
+  Answer.all.map(answer => {
+    trial = planner.try_answer(next_call, reached, answer)
+    Outcome { sold: trial.sold, profit: Pounds.units(trial.score) }
+  })
 }
 
 // The most that a station could have sold by closing, if its next call is at this minute.
 pub fn most_sold(station: Station, next_call: Size, orders: [Size]) -> Int {
   claim result == potential(station, next_call, orders)
 
-  // If food were free to cook and sold for a penny, its profit would count the people served.
-  planner = Planner(station.figures, station.now(), orders, 1, 0)
+  planner = Planner(:people, station.figures, station.now(), orders)
   cover = planner.cover(station)
-  station.stock().sold + cover.people + planner.best_profit(next_call, cover.reached)
+  station.stock().sold + cover.people + planner.best_score(next_call, cover.reached)
 }
 
 // How many more people a station's trays will serve, and how far along the line they reach.
@@ -135,34 +137,38 @@ fn Planner.run_served(self, tray: Tray, reached: Int) -> Run {
   Run { start, end: max(start, min(start + tray.unsold(), @ordered_before[tray.expires])) }
 }
 
-fn Planner.outcome(self, minute: Size, reached: Int, answer: Answer) -> Outcome {
+// How much of an answer's own batch sells, and the best score for that batch and all the later
+// ones.
+data Trial { sold: Int, score: Int }
+
+fn Planner.try_answer(self, minute: Size, reached: Int, answer: Answer) -> Trial {
   require has_time_to_cook(@figures, minute)
-  claim if @price == 1 and @cost == 0 {
-    result.profit.units == most_with(@figures, @orders, minute, reached, answer)
+  claim if @aim == :people {
+    result.score == most_with(@figures, @orders, minute, reached, answer)
   }
 
   next_call = asks_again(@figures, minute, answer)
   portions = @figures.portions(answer)
   run = @run_served(batch(@figures, minute, portions), reached)
   sold = run.end - run.start
-  own_profit = sold * @price - portions * @cost
-  Outcome { sold, profit: Pounds.units(own_profit + @best_profit(next_call, run.end)) }
+  own_score = sold * @sale_points() - portions * @cost_points()
+  Trial { sold, score: own_score + @best_score(next_call, run.end) }
 }
 
-fn Planner.best_profit(self, minute: Size, reached: Int) -> Int {
-  claim if @price == 1 and @cost == 0 { result == most_from(@figures, @orders, minute, reached) }
+fn Planner.best_score(self, minute: Size, reached: Int) -> Int {
+  claim if @aim == :people { result == most_from(@figures, @orders, minute, reached) }
 
   if not has_time_to_cook(@figures, minute) { return 0 }
   ready = minute + @figures.cook_minutes
-  @best_profits[minute][max(0, reached - @ordered_before[ready])]
+  @best_scores[minute][max(0, reached - @ordered_before[ready])]
 }
 
-// Returns this minute's row of `best_profits`, from the later rows. It has the best `outcome` for
+// Returns this minute's row of `best_scores`, from the later rows. It has the best `try_answer` for
 // each place in the line, but a large kitchen's report waits on this loop, so all that the places
 // share is worked out first.
 fn Planner.plan_call(self, minute: Size) -> List<Size> {
   require has_time_to_cook(@figures, minute)
-  claim if @price == 1 and @cost == 0 {
+  claim if @aim == :people {
     every covered, best in result {
       best == most_from(
         @figures,
@@ -179,11 +185,12 @@ fn Planner.plan_call(self, minute: Size) -> List<Size> {
   (after_tray, gone_after_tray) = @later_row(asks_again(@figures, minute, :full), first, people)
   (after_wait, gone_after_wait) = @later_row(asks_again(@figures, minute, :wait), first, people)
   (full, half) = (Int(@figures.full_batch), @figures.full_batch / 2)
-  (price, full_cost, half_cost) = (Int(@price), full * @cost, half * @cost)
+  (sale, cost) = (Int(@sale_points()), @cost_points())
+  (full_cost, half_cost) = (full * cost, half * cost)
 
   var row = List.filled(people + 1, Size(0))
   for covered in 0..=people {
-    invariant if @price == 1 and @cost == 0 {
+    invariant if @aim == :people {
       every done in 0..covered {
         row[done] == most_from(@figures, @orders, minute, first + done)
       }
@@ -193,12 +200,12 @@ fn Planner.plan_call(self, minute: Size) -> List<Size> {
     after_full = after_tray[max(0, covered + full_sold - gone_after_tray)]
     after_half = after_tray[max(0, covered + half_sold - gone_after_tray)]
     cooking =
-      max(full_sold * price - full_cost + after_full, half_sold * price - half_cost + after_half)
-    prove if @price == 1 and @cost == 0 {
+      max(full_sold * sale - full_cost + after_full, half_sold * sale - half_cost + after_half)
+    prove if @aim == :people {
       full_sold + after_full == most_with(@figures, @orders, minute, first + covered, :full)
     }
 
-    prove if @price == 1 and @cost == 0 {
+    prove if @aim == :people {
       half_sold + after_half == most_with(@figures, @orders, minute, first + covered, :half)
     }
 
@@ -208,12 +215,12 @@ fn Planner.plan_call(self, minute: Size) -> List<Size> {
   row
 }
 
-const no_profit: List<Size> = [0]
+const no_score: List<Size> = [0]
 
 // Returns a later call's row, and how many of the `people` from place `first` on have gone before
 // its tray is ready. If it's too late for a call, they all have.
 fn Planner.later_row(self, minute: Size, first: Int, people: People) -> ([Size], People) {
-  claim if @price == 1 and @cost == 0 {
+  claim if @aim == :people {
     every covered in 0..=people {
       if result.0.get(max(0, covered - result.1)) is some(best) {
         best == most_from(@figures, @orders, minute, first + covered)
@@ -221,9 +228,9 @@ fn Planner.later_row(self, minute: Size, first: Int, people: People) -> ([Size],
     }
   }
 
-  if not has_time_to_cook(@figures, minute) { return (no_profit[..], people) }
+  if not has_time_to_cook(@figures, minute) { return (no_score[..], people) }
   ready = minute + @figures.cook_minutes
-  (@best_profits[minute][..], People(@ordered_before[ready] - first))
+  (@best_scores[minute][..], People(@ordered_before[ready] - first))
 }
 
 // The most that any cook could have made from a dish, knowing every order in advance.

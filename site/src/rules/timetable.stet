@@ -10,7 +10,7 @@ pub const closing = 120
 
 // Whether a batch that went in at this minute would be ready before closing. The claims and the
 // models spell this out instead of calling it, so that a slip here can't excuse itself.
-pub fn has_time_to_cook(figures: Figures, minute: Int) -> Bool {
+pub fn has_time_to_cook(figures: Figures, minute: Size) -> Bool {
   minute + figures.cook_minutes < closing
 }
 
