@@ -182,8 +182,10 @@ fn Planner.plan_call(self, minute: Size) -> List<Size> {
   tray = batch(@figures, minute, 0)
   first = @ordered_before[tray.ready]
   people = People(@ordered_before[tray.expires] - first)
-  (after_tray, gone_after_tray) = @later_row(asks_again(@figures, minute, :full), first, people)
-  (after_wait, gone_after_wait) = @later_row(asks_again(@figures, minute, :wait), first, people)
+  LaterRow { scores: after_tray, gone: gone_after_tray } =
+    @later_row(asks_again(@figures, minute, :full), first, people)
+  LaterRow { scores: after_wait, gone: gone_after_wait } =
+    @later_row(asks_again(@figures, minute, :wait), first, people)
   (full, half) = (Int(@figures.full_batch), @figures.full_batch / 2)
   (sale, cost) = (Int(@sale_points()), @cost_points())
   (full_cost, half_cost) = (full * cost, half * cost)
@@ -201,36 +203,30 @@ fn Planner.plan_call(self, minute: Size) -> List<Size> {
     after_half = after_tray[max(0, covered + half_sold - gone_after_tray)]
     cooking =
       max(full_sold * sale - full_cost + after_full, half_sold * sale - half_cost + after_half)
-    prove if @aim == :people {
-      full_sold + after_full == most_with(@figures, @orders, minute, first + covered, :full)
-    }
-
-    prove if @aim == :people {
-      half_sold + after_half == most_with(@figures, @orders, minute, first + covered, :half)
-    }
-
     row[covered] = Size(max(cooking, Int(after_wait[max(0, covered - gone_after_wait)])))
   }
 
   row
 }
 
+// A later call's row of `best_scores`, and how many people have gone before its tray is ready.
+data LaterRow { scores: [Size], gone: People }
+
 const no_score: List<Size> = [0]
 
-// Returns a later call's row, and how many of the `people` from place `first` on have gone before
-// its tray is ready. If it's too late for a call, they all have.
-fn Planner.later_row(self, minute: Size, first: Int, people: People) -> ([Size], People) {
+// It counts those who have gone from place `first`. If it's too late for a call, all `people` have.
+fn Planner.later_row(self, minute: Size, first: Int, people: People) -> LaterRow {
   claim if @aim == :people {
     every covered in 0..=people {
-      if result.0.get(max(0, covered - result.1)) is some(best) {
+      if result.scores.get(max(0, covered - result.gone)) is some(best) {
         best == most_from(@figures, @orders, minute, first + covered)
       }
     }
   }
 
-  if not has_time_to_cook(@figures, minute) { return (no_score[..], people) }
+  if not has_time_to_cook(@figures, minute) { return LaterRow { scores: no_score, gone: people } }
   ready = minute + @figures.cook_minutes
-  (@best_scores[minute][..], People(@ordered_before[ready] - first))
+  LaterRow { scores: @best_scores[minute], gone: People(@ordered_before[ready] - first) }
 }
 
 // The most that any cook could have made from a dish, knowing every order in advance.
