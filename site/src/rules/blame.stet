@@ -1,5 +1,5 @@
 // Traces the people who were turned away back to the calls that lost them.
-import ./kitchen { Kitchen, one_more_answer, replay }
+import ./kitchen { Kitchen, replay }
 import ./line
 import ./matchday { Matchday }
 import ./menu { Answer, Dish }
@@ -149,6 +149,21 @@ proof fn only_answers_lose_people(day: Matchday, clock: Size, answers: [Answer],
         one_more_answer(earlier.after_serving(day.orders[clock - 1]), answers, more)
       }
     }
+  }
+}
+
+// One more answer goes to the call that the others left waiting.
+pub proof fn one_more_answer(kitchen: Kitchen, answers: [Answer], more: [Answer]) {
+  require kitchen.calls.size <= answers.size
+  require more.size == answers.size + 1 and more[..answers.size] == answers
+
+  claim kitchen.with_answers(more)
+    == kitchen.with_answers(answers).after_answering(more[answers.size])
+
+  decreases answers.size - kitchen.calls.size
+
+  if kitchen.calling() is not none and kitchen.calls.size < answers.size {
+    one_more_answer(kitchen.after_answering(answers[kitchen.calls.size]), answers, more)
   }
 }
 

@@ -2,7 +2,7 @@
 import ./calls { Call, asks_again }
 import ./matchday { Orders }
 import ./menu { Answer, Dish, Menu, Pounds }
-import ./station { Sales, Station, batch, the_unserved_leave_no_trace }
+import ./station { Sales, Station, batch }
 import ./timetable { closing, has_time_to_cook }
 
 // `stations` and `next_calls` have an entry for each dish. `calls` are those answered so far.
@@ -192,120 +192,4 @@ pub fn Kitchen.with_answers(take self, answers: [Answer]) -> Kitchen {
   if @calling() is none { return self }
   answer = answers.get(@calls.size) else return self
   @after_answering(answer).with_answers(answers)
-}
-
-// One more answer goes to the call that the others left waiting.
-pub proof fn one_more_answer(kitchen: Kitchen, answers: [Answer], more: [Answer]) {
-  require kitchen.calls.size <= answers.size
-  require more.size == answers.size + 1 and more[..answers.size] == answers
-
-  claim kitchen.with_answers(more)
-    == kitchen.with_answers(answers).after_answering(more[answers.size])
-
-  decreases answers.size - kitchen.calls.size
-
-  if kitchen.calling() is not none and kitchen.calls.size < answers.size {
-    one_more_answer(kitchen.after_answering(answers[kitchen.calls.size]), answers, more)
-  }
-}
-
-// While a call waits its turn, the answers to the calls ahead of it leave its station alone.
-pub proof fn a_waiting_call_is_untouched(kitchen: Kitchen, answers: [Answer], dish: Dish) {
-  spec asked = kitchen.with_answers(answers)
-
-  require asked.calling() == dish
-
-  claim asked.station(dish) == kitchen.station(dish)
-    and kitchen.next_calls[Int(dish)] == kitchen.now
-
-  decreases max(0, answers.size - kitchen.calls.size)
-
-  if kitchen.calling() is not none and kitchen.calls.size < answers.size {
-    a_waiting_call_is_untouched(kitchen.after_answering(answers[kitchen.calls.size]), answers, dish)
-  }
-}
-
-// When a call is put to the cook, the kitchen is just as it would be with any other orders to come.
-pub proof fn the_future_is_hidden(
-  menu: Menu,
-  orders: [Orders],
-  others: [Orders],
-  answers: [Answer],
-) {
-  require orders.size <= closing and others.size <= closing
-
-  spec kitchen = replay(menu, orders, answers)
-
-  require kitchen.calling() is not none
-  require kitchen.now <= others.size and others[..kitchen.now] == orders[..kitchen.now]
-
-  claim replay(menu, others, answers) == kitchen
-
-  decreases orders.size + others.size
-
-  if kitchen.now < orders.size {
-    the_future_is_hidden(menu, orders[..orders.size - 1], others, answers)
-  } else if kitchen.now < others.size {
-    the_future_is_hidden(menu, orders, others[..others.size - 1], answers)
-  }
-}
-
-// Whether two kitchens' tills have rung up the same number of each dish, in each minute so far.
-pub spec fn have_same_sales(kitchen: Kitchen, other: Kitchen) -> Bool {
-  kitchen.now == other.now and every i, station in kitchen.stations {
-    every minute, sales in station.sales { sales.sold == other.stations[i].sales[minute].sold }
-  }
-}
-
-// A kitchen keeps no trace of the people that it turned away. Crowds that bought the same leave it
-// just the same, however many of them found a shelf empty.
-pub proof fn only_sales_are_seen(
-  menu: Menu,
-  orders: [Orders],
-  others: [Orders],
-  answers: [Answer],
-) {
-  require orders.size == others.size <= closing
-  require have_same_sales(replay(menu, orders, answers), replay(menu, others, answers))
-
-  claim replay(menu, orders, answers) == replay(menu, others, answers)
-
-  if orders.size > 0 {
-    spec last = orders.size - 1
-    spec before = replay(menu, orders[..last], answers)
-    sales_are_kept(menu, orders, answers)
-    sales_are_kept(menu, others, answers)
-    only_sales_are_seen(menu, orders[..last], others[..last], answers)
-    if before.calling() is none {
-      a_minute_shows_only_sales(before, orders[last], others[last])
-    }
-  }
-}
-
-// The same holds of a single minute.
-proof fn a_minute_shows_only_sales(kitchen: Kitchen, orders: Orders, others: Orders) {
-  require kitchen.now < closing and kitchen.calling() is none
-  require have_same_sales(kitchen.after_serving(orders), kitchen.after_serving(others))
-
-  claim kitchen.after_serving(orders) == kitchen.after_serving(others)
-
-  // Each station is left the same, and serving changes nothing else but the clock.
-  prove every i, station in kitchen.stations {
-    kitchen.after_serving(orders).stations[i] == kitchen.after_serving(others).stations[i]
-  } by {
-    the_unserved_leave_no_trace(station, orders.of_dish(station.dish), others.of_dish(station.dish))
-  }
-}
-
-// A later minute doesn't change the sales that came before it.
-proof fn sales_are_kept(menu: Menu, orders: [Orders], answers: [Answer]) {
-  require 0 < orders.size <= closing
-
-  spec before = replay(menu, orders[..orders.size - 1], answers)
-  spec after = replay(menu, orders, answers)
-
-  claim before.now == min(after.now, orders.size - 1)
-  claim every i, station in before.stations {
-    every minute, sales in station.sales { after.stations[i].sales[minute] == sales }
-  }
 }

@@ -1,6 +1,6 @@
 // What the cook is told of the calls in the queue, so that a tray can be laid out in time.
 import ./advice { advice_for, advise }
-import ./kitchen { Kitchen, a_waiting_call_is_untouched, replay }
+import ./kitchen { Kitchen, replay }
 import ./matchday { Fixture, Matchday }
 import ./menu { Answer, Dish }
 import ./past { alike_days_have_one_kitchen, look_alike }
@@ -48,6 +48,22 @@ pub proof fn a_notice_due_now_is_its_tickets_advice(
   }
 
   if asked.calling() is some(dish) { a_waiting_call_is_untouched(kitchen, answers, dish) }
+}
+
+// While a call waits its turn, the answers to the calls ahead of it leave its station alone.
+pub proof fn a_waiting_call_is_untouched(kitchen: Kitchen, answers: [Answer], dish: Dish) {
+  spec asked = kitchen.with_answers(answers)
+
+  require asked.calling() == dish
+
+  claim asked.station(dish) == kitchen.station(dish)
+    and kitchen.next_calls[Int(dish)] == kitchen.now
+
+  decreases max(0, answers.size - kitchen.calls.size)
+
+  if kitchen.calling() is not none and kitchen.calls.size < answers.size {
+    a_waiting_call_is_untouched(kitchen.after_answering(answers[kitchen.calls.size]), answers, dish)
+  }
 }
 
 // No notice can give away what's still to come. They're shown between calls too, so this holds

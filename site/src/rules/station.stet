@@ -120,17 +120,6 @@ pub fn Station.after_serving(take self, orders: Size) -> Station {
   self
 }
 
-// If two crowds buy the same, it makes no difference to a station how many more wanted to.
-pub proof fn the_unserved_leave_no_trace(station: Station, orders: Size, others: Size) {
-  require station.now() < closing
-
-  claim if station.after_serving(orders) returns served {
-    if station.after_serving(others) returns other {
-      if served.sales[station.now()].sold == other.sales[station.now()].sold { served == other }
-    }
-  }
-}
-
 // Returns how many portions were sold.
 fn sell_oldest_first(edit trays: List<Tray>, now: Size, orders: Size) -> Size {
   var sold: Size = 0
