@@ -1,7 +1,33 @@
 import test_tabs { css, open_tab, wait }
-import ./helpers { play_to_closing }
+import ./helpers { answer_calls, call, play_to_closing }
 
 with test_tabs
+
+test "README.md's example shift goes as it's written" {
+  set_time_limit(120s)
+  tab = open_tab("/")
+  expect tab.texts(css(".question h2")) == ["Oven is free. Cook pies?"]
+  expect tab.texts(css(".question dd"))[0] == "14:34–15:00"
+  expect tab.texts(css(".advice b")) == ["Advice: Cook half a tray."]
+  answer_calls(tab, ["Half"])
+  expect tab.texts(css(".tally li"))[0] == "30 cooking" and call(tab).last() == "Cook wings?"
+  expect tab.texts(css(".advice")) == ["Advice: Wait. Even half a tray would bin about 14."]
+  answer_calls(tab, ["Wait"])
+
+  play_to_closing(tab, css(".advised"))
+  expect tab.texts(css("#headline, .standings dd"))
+    == ["You drew with the adviser.", "£1,687", "£1,687", "£1,832"]
+  for words in ["binned 56.", "turned away 102 people.", "of 43 calls."] {
+    expect tab.has_text(css(".totals"), words)
+  }
+
+  expect tab.texts(css(".slip h3"))[0] == "Full on wings −£73"
+  expect tab.texts(css(".story"))[0].starts_with("It put 35 in the bin.")
+  tab.click("Retake from call 38")
+  answer_calls(tab, ["Wait"])
+  play_to_closing(tab, css(".advised"))
+  expect tab.is_visible("You beat the adviser by £73.")
+}
 
 test "the keys answer, take the advice and undo" {
   tab = open_tab("/")
